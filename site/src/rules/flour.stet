@@ -1,0 +1,52 @@
+// The crumbs on the dish, and the count of where they've all gone.
+import json { Json }
+import ./mesh { Site, site_count }
+
+pub const fullest_heap = 12
+
+pub type Flour { pub readonly heaps: List<u8>, pub readonly served: Int, pub readonly eaten: Int }
+  where heaps.size == site_count and eaten >= 0
+  // Every crumb is either on the dish or counted as eaten.
+  claim @served == @heaps.sum(heap => Int(heap)) + @eaten
+
+pub Flour is Json
+
+pub fn Flour.new() -> Flour {
+  Flour { heaps: List.filled(site_count, u8(0)), served: 0, eaten: 0 }
+}
+
+pub fn Flour.on_dish(self) -> Int {
+  claim result + @eaten == @served
+
+  @heaps.sum(heap => Int(heap))
+}
+
+// Drops one crumb. A heap that's full takes no more, and then the crumb stays in the sieve.
+pub fn Flour.drop_crumb(edit self, site: Site) {
+  spec added = if old @heaps[site] < fullest_heap { 1 } else { 0 }
+  claim @served == old @served + added and @eaten == old @eaten
+  claim @heaps[site] == old @heaps[site] + added
+  claim every other in 0..site_count { other == site or @heaps[other] == old @heaps[other] }
+
+  if @heaps[site] >= fullest_heap { return }
+  @heaps[site] += 1
+  @served += 1
+}
+
+pub fn Flour.eat_crumb(edit self, site: Site) {
+  proved require @heaps[site] > 0
+  claim @served == old @served and @eaten == old @eaten + 1
+  claim @heaps[site] == old @heaps[site] - 1
+  claim every other in 0..site_count { other == site or @heaps[other] == old @heaps[other] }
+
+  @heaps[site] -= 1
+  @eaten += 1
+}
+
+test "crumbs that a full heap can't take aren't counted as served" {
+  var flour = Flour()
+  for _ in 0..20 { flour.drop_crumb(7) }
+  flour.drop_crumb(8)
+  flour.eat_crumb(7)
+  expect (flour.served, flour.on_dish(), flour.eaten) == (13, 12, 1)
+}
