@@ -1,0 +1,83 @@
+// What's on the agar besides the mold and its food: old trails, the lamp's light and knife cuts.
+import json { Json }
+import ./flour { Flour }
+import ./geometry { Point, Segment }
+import ./mesh { Site, link, link_count, site_count }
+
+pub const lamp_radius = 9.0
+
+// This is over half the length of the longest link, so no vein can step across a groove.
+pub const groove_reach = 0.95
+pub const hours_to_heal = 36
+
+pub data Groove { cut: Segment, hours_left: u8 = hours_to_heal }
+pub Groove is Json
+
+pub data Ground {
+  // How strong a trail each link has, from the thickest vein that has lain there.
+  trails: List<u8>,
+  lamp: Point? = none,
+  grooves: List<Groove> = [],
+} where trails.size == link_count
+
+pub Ground is Json
+
+pub fn Ground.new() -> Ground { Ground { trails: List.filled(link_count, u8(0)) } }
+
+pub fn Ground.is_fresh(self, site: Site) -> Bool {
+  claim result == every way in 0..6 { @trails[link(site, way)] == 0 }
+
+  for direction in 0..6 {
+    if @trails[link(site, direction)] > 0 { return false }
+  }
+
+  true
+}
+
+// A thread's trail lasts for hours, and a thick vein's for ten days.
+pub fn Ground.mark_trails(edit self, widths: [u16]) {
+  for vein, width in widths {
+    if width > 0 {
+      @trails[vein] = max(@trails[vein], u8(min(width / 3 + 1, 255)))
+    }
+  }
+}
+
+pub fn Ground.pass_hour(edit self) {
+  for edit trail in @trails {
+    if trail > 0 { trail -= 1 }
+  }
+
+  @grooves.retain(groove => groove.hours_left > 1)
+  for edit groove in @grooves { groove.hours_left -= 1 }
+}
+
+// What the mold can sense at each site.
+pub data Survey {
+  // The crumbs that it's willing to eat, which are those in the shade.
+  food: List<u8>,
+  glare: List<u8>,
+  is_passable: List<Bool>,
+} where food.size == site_count and glare.size == site_count and is_passable.size == site_count
+
+pub fn Ground.survey(self, flour: Flour) -> Survey {
+  var survey = Survey {
+    food: flour.heaps,
+    glare: List.filled(site_count, u8(0)),
+    is_passable: List.filled_by(site_count, site => mesh.is_on_dish(site)),
+  }
+
+  if @lamp is some(lamp) {
+    for site in mesh.sites_around(lamp, lamp_radius) {
+      depth = lamp_radius - lamp.distance_to(mesh.position(site))
+      survey.glare[site] = u8((depth * 10.0).to_int_clamped(1, 255))
+      survey.food[site] = 0
+    }
+  }
+
+  for groove in @grooves {
+    for site in mesh.sites_along(groove.cut, groove_reach) { survey.is_passable[site] = false }
+  }
+
+  survey
+}
