@@ -1,0 +1,74 @@
+// Veins thicken with the flow that they carry, and idle ones are abandoned.
+import ./ground { Survey }
+import ./mesh { Link, Site, far_end, link, link_count, near_end }
+import ./mold { Mold }
+import ./regions { Region }
+import ./routes { Routes, Step }
+
+pub const widest = 2000
+
+// A site is part of the advancing fan for this many pulses, and isn't given up meanwhile.
+pub const youth = 24
+
+const thinnest_idle = 30
+const thinnest_dead_end = 200
+
+// The width that a vein would settle at, if it always carried this flow.
+fn width_for(flow: u32) -> u16 { u16((14.0 * F64(flow).sqrt()).to_int_clamped(0, widest)) }
+
+// A vein thickens faster than it thins, so an occasional surge is enough to keep it open.
+fn next_width(width: u16, needed: u16) -> u16 {
+  claim if needed > width { width < result <= needed }
+  claim if needed == 0 and width > 0 { result < width }
+  claim if needed > 0 { result > 0 }
+
+  if needed >= width { return width + (needed - width).ceil_div(8) }
+  if needed == 0 and width < thinnest_idle { return 0 }
+  width - (width - needed).ceil_div(48)
+}
+
+pub proof fn the_busier_vein_is_never_thinner(width: u16, less: u16, more: u16) {
+  require less <= more
+  claim next_width(width, less) <= next_width(width, more)
+}
+
+pub fn adapt(edit mold: Mold, flows: [u32], survey: Survey) {
+  claim mold.reserves == old mold.reserves
+  claim every vein in 0..link_count { old mold.widths[vein] > 0 or mold.widths[vein] == 0 }
+
+  for vein in 0..link_count {
+    width = mold.widths[vein]
+    if width == 0 { continue }
+    shrunk = if is_lit(vein, survey) { width - width / 16 } else { width }
+    mold.resize_vein(vein, next_width(shrunk, width_for(flows[vein])))
+  }
+}
+
+fn is_lit(vein: Link, survey: Survey) -> Bool {
+  survey.glare[near_end(vein)] > 0 or survey.glare[far_end(vein)] > 0
+}
+
+// Draws back the branches that lead to nothing, starting from their tips.
+pub fn retreat(edit mold: Mold, pieces: [Routes], survey: Survey) {
+  claim every vein in 0..link_count { mold.widths[vein] <= old mold.widths[vein] }
+  claim every region: Region {
+    if old mold.is_cut_off(region) { mold.food_in(region) == old mold.food_in(region) }
+  }
+
+  for piece in pieces {
+    for step in reverse piece.steps {
+      if is_dead_end(step, mold, survey) { mold.withdraw(step.site, step.inward) }
+    }
+  }
+}
+
+fn is_dead_end(step: Step, mold: Mold, survey: Survey) -> Bool {
+  survey.food[step.site] == 0
+    and mold.ages[step.site] > youth
+    and mold.widths[link(step.site, step.inward)] < thinnest_dead_end
+    and veins_at(step.site, mold) == 1
+}
+
+fn veins_at(site: Site, mold: Mold) -> Int {
+  [0, 1, 2, 3, 4, 5].count(direction => mold.has_vein(site, direction))
+}
