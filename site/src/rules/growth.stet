@@ -9,9 +9,12 @@ import ./veins { youth }
 // Food can be smelled from this many sites away, which is right across the dish.
 const scent_range = 100
 
-// A site needs this much food to grow toward a scent, and this much to fan out with none to follow.
 const food_to_grow = 24
-const food_to_explore = 110
+
+// Near a meal the mold fans out freely. Elsewhere it only does so if it has plenty to spare.
+fn food_to_explore(scent: u16) -> u32 {
+  if scent >= scent_range - 8 { 130 } else { 900 }
+}
 
 pub fn spread(edit mold: Mold, ground: Ground, survey: Survey, edit dice: Dice) {
   claim every vein in 0..link_count { mold.widths[vein] >= old mold.widths[vein] }
@@ -96,7 +99,7 @@ fn best_way(
   }
 
   is_fleeing = survey.glare[site] > 0
-  is_exploring = mold.ages[site] < youth and mold.reserves[site] >= food_to_explore
+  is_exploring = mold.ages[site] < youth and mold.reserves[site] >= food_to_explore(scent[site])
   var best: Direction? = none, best_appeal = -1
   for turn in 0..6 {
     way: Direction = (first + turn) % 6

@@ -77,6 +77,6 @@ fn effort_of(step: Step, mold: Mold, survey: Survey, edit dice: Dice) -> u32 {
   length = 100 + scramble(u32(vein)) % 60
   drag = length * (40 + 15_000 / (150 + u32(mold.widths[vein])))
   is_feeding = survey.food[step.site] > 0
-  is_clenched = dice.one_in(if is_feeding { 16 } else { 40 })
+  is_clenched = dice.one_in(if is_feeding { 12 } else { 200 })
   drag / (if is_feeding { 1000 } else { 400 }) + (if is_clenched { clenched_effort } else { 0 })
 }

@@ -13,6 +13,9 @@ pub const youth = 24
 const thinnest_idle = 30
 const thinnest_dead_end = 200
 
+// The mold stops shrinking once its sites are this full, so that it never packs into one speck.
+const packed_reserve = 1500
+
 // The width that a vein would settle at, if it always carried this flow.
 fn width_for(flow: u32) -> u16 { u16((14.0 * F64(flow).sqrt()).to_int_clamped(0, widest)) }
 
@@ -65,6 +68,7 @@ pub fn retreat(edit mold: Mold, pieces: [Routes], survey: Survey) {
 fn is_dead_end(step: Step, mold: Mold, survey: Survey) -> Bool {
   survey.food[step.site] == 0
     and mold.ages[step.site] > youth
+    and mold.reserves[step.site] < packed_reserve
     and mold.widths[link(step.site, step.inward)] < thinnest_dead_end
     and veins_at(step.site, mold) == 1
 }

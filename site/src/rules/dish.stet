@@ -1,0 +1,106 @@
+// The whole dish, the pulse that moves it on, and the things that its keeper can do to it.
+import json { Json }
+import ./dice { Dice }
+import ./flour { Flour }
+import ./geometry { Point }
+import ./ground { Ground, Survey }
+import ./growth
+import ./mesh { site_count }
+import ./mold { Mold }
+import ./regions { Region, occupied_in }
+import ./routes
+import ./streaming
+import ./veins
+
+pub const pulses_per_hour = 20
+pub const pulses_per_day = 24 * pulses_per_hour
+
+// One unit of food keeps one site alive for one pulse.
+pub const food_per_crumb = 500
+const ravenous_below = 200
+const full_from = 1200
+
+const starter_reach = 1.8
+const starter_food_per_site = 8000
+
+pub data Dish { flour: Flour, mold: Mold, ground: Ground, dice: Dice, pulses: Size = 0 }
+
+pub Dish is Json
+
+pub fn Dish.new(seed: u32) -> Dish {
+  Dish { flour: Flour(), mold: Mold(), ground: Ground(), dice: Dice { state: seed } }
+}
+
+pub fn Dish.day(self) -> Int { @pulses / pulses_per_day + 1 }
+
+pub fn Dish.hour(self) -> Int { @pulses % pulses_per_day / pulses_per_hour }
+
+pub fn Dish.pulse(edit self) {
+  // A severed piece lives on its own reserves. If it has no crumbs to eat and doesn't rejoin the
+  // rest, it loses one unit for each living site, and nothing else comes in or goes out.
+  claim every region: Region {
+    has_no_crumbs = every site in 0..site_count {
+      if region.has(site) { old @flour.heaps[site] == 0 }
+    }
+
+    if has_no_crumbs and old @mold.is_cut_off(region) and @mold.is_cut_off(region) {
+      @mold.food_in(region) == old @mold.food_in(region) - occupied_in(region, old @mold.reserves)
+    }
+  }
+
+  claim @flour.served == old @flour.served and @pulses == old @pulses + 1
+
+  spec before = @mold
+  @mold.pay_upkeep()
+  prove every region: Region {
+    @mold.food_in(region) == before.food_in(region) - occupied_in(region, before.reserves)
+  } by {
+    regions.each_site_loses_one(region, before.reserves, @mold.reserves)
+  }
+
+  survey = @ground.survey(@flour)
+  eat(edit @mold, edit @flour, survey, edit @dice)
+  pieces = routes.plan(@mold, survey, edit @dice)
+  flows = streaming.stream(edit @mold, pieces, survey)
+  veins.adapt(edit @mold, flows, survey)
+  veins.retreat(edit @mold, pieces, survey)
+  growth.spread(edit @mold, @ground, survey, edit @dice)
+  @ground.mark_trails(@mold.widths)
+  @pulses += 1
+  if @pulses % pulses_per_hour == 0 { @ground.pass_hour() }
+}
+
+fn eat(edit mold: Mold, edit flour: Flour, survey: Survey, edit dice: Dice) {
+  // Each crumb that leaves the dish becomes food, in the living site that it lay on.
+  claim every site in 0..site_count {
+    crumbs_eaten = old flour.heaps[site] - flour.heaps[site]
+    mold.reserves[site] == old mold.reserves[site] + crumbs_eaten * food_per_crumb
+      and (crumbs_eaten == 0 or (crumbs_eaten == 1 and old mold.covers(site)))
+  }
+
+  claim mold.widths == old mold.widths and flour.served == old flour.served
+
+  for site in 0..site_count {
+    reserve = mold.reserves[site]
+    if flour.heaps[site] == 0 or survey.glare[site] > 0 or not (0 < reserve < full_from) {
+      continue
+    }
+
+    if dice.one_in(if reserve < ravenous_below { 16 } else { 130 }) {
+      flour.eat_crumb(site)
+      mold.nourish(site, food_per_crumb)
+    }
+  }
+}
+
+// Sets down a blob of mold from the culture jar.
+pub fn Dish.set_mold(edit self, at: Point) {
+  for site in mesh.sites_around(at, starter_reach) { @mold.settle(site, starter_food_per_site) }
+}
+
+// Drops a pinch of crumbs by hand.
+pub fn Dish.sprinkle(edit self, at: Point) {
+  for site in mesh.sites_around(at, 1.3) {
+    for _ in 0..6 { @flour.drop_crumb(site) }
+  }
+}
