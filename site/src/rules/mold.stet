@@ -35,6 +35,10 @@ pub fn Mold.has_vein(self, site: Site, direction: Direction) -> Bool {
   @widths[link(site, direction)] > 0
 }
 
+pub fn Mold.veins_at(self, site: Site) -> Int {
+  [0, 1, 2, 3, 4, 5].count(direction => @has_vein(site, direction))
+}
+
 pub spec fn Mold.food_in(self, region: Region) -> Int { total_in(region, @reserves) }
 
 // No vein crosses the edge of the region. A severed piece is such a region.

@@ -1,6 +1,6 @@
 // Veins thicken with the flow that they carry, and idle ones are abandoned.
 import ./ground { Survey }
-import ./mesh { Link, Site, far_end, link, link_count, near_end }
+import ./mesh { Link, far_end, link, link_count, near_end }
 import ./mold { Mold }
 import ./regions { Region }
 import ./routes { Routes, Step }
@@ -70,9 +70,5 @@ fn is_dead_end(step: Step, mold: Mold, survey: Survey) -> Bool {
     and mold.ages[step.site] > youth
     and mold.reserves[step.site] < packed_reserve
     and mold.widths[link(step.site, step.inward)] < thinnest_dead_end
-    and veins_at(step.site, mold) == 1
-}
-
-fn veins_at(site: Site, mold: Mold) -> Int {
-  [0, 1, 2, 3, 4, 5].count(direction => mold.has_vein(site, direction))
+    and mold.veins_at(step.site) == 1
 }

@@ -1,0 +1,65 @@
+// Paints what lies under the mold: the glass, the agar, old trails and flour.
+import browser
+import math { tau }
+import ../rules/dice { noise }
+import ../rules/dish { Dish }
+import ../rules/geometry { Point }
+import ../rules/mesh
+import ./pen { Pen, bundled, fill_circle, radial_fade, stroke_ring, thickness }
+import ./weave { Weave }
+
+pub const agar_radius = 38.0
+
+// Fainter trails than this are the smear that a fan leaves, and would hide the lace if drawn.
+const faintest_trail = 56
+
+pub fn paint(pen: Pen, dish: Dish) {
+  paint_glass(pen)
+  paint_trails(pen, dish.ground.trails, "190 215 190")
+  paint_flour(pen, dish.flour.heaps)
+}
+
+fn paint_glass(pen: Pen) {
+  pen.fill_style = "#0b100f"
+  fill_circle(pen, Point {}, 39.6)
+  pen.fill_style = radial_fade(pen, Point { x: -8.0, y: -10.0 }, 50.0, [(0.0, "#22352f"), (0.65, "#172521"), (1.0, "#0d1614")])
+  fill_circle(pen, Point {}, agar_radius)
+
+  gleam = pen.create_linear_gradient(-28, -28, 28, 28)
+  for (share, opacity) in [(0.0, 0.75), (0.25, 0.2), (0.6, 0.1), (1.0, 0.45)] {
+    gleam.add_color_stop(share, "rgb(215 240 232 / {opacity})")
+  }
+
+  pen.stroke_style = gleam
+  stroke_ring(pen, 39.6, 0.22)
+  stroke_ring(pen, agar_radius + 0.2, 0.1)
+  pen.global_alpha = 0.22
+  stroke_ring(pen, 38.9, 1.3)
+  pen.global_alpha = 1
+}
+
+// `tint` is a color's red, green and blue.
+pub fn paint_trails(pen: Pen, trails: [u8], tint: Str) {
+  widths = trails.map(trail => 3 * u16(max(trail, faintest_trail) - faintest_trail))
+  pen.line_cap = :butt
+  for bundle in bundled(Weave(widths).threads(), thread => thickness(thread.width)) {
+    pen.stroke_style = "rgb({tint} / {min(0.24, bundle.thickness * 0.9)})"
+    pen.line_width = bundle.thickness * 1.5
+    pen.stroke(bundle.path)
+  }
+
+  pen.line_cap = :round
+}
+
+// Every crumb is drawn, and stays in its place until it's eaten.
+fn paint_flour(pen: Pen, heaps: [u8]) {
+  pen.fill_style = "#efe4cb"
+  for site, heap in heaps {
+    for crumb in 0..Int(heap) {
+      key = 100_000 + 3 * (site * 16 + crumb)
+      at = mesh.position(site).plus(Point.polar(0.68 * noise(key).sqrt(), tau * noise(key + 1)))
+      size = 0.1 + 0.16 * noise(key + 2).powi(2)
+      pen.fill_rect(at.x - size / 2.0, at.y - size / 2.0, size, size)
+    }
+  }
+}
