@@ -2,6 +2,81 @@
 
 @palette { color: #f2c522; gray: warm }
 
-.dish { position: relative; width: min(100%, 100dvh - 6.5rem); aspect-ratio: 1; margin-inline: auto }
+:root {
+  --font-heading: "Iowan Old Style", "Palatino Linotype", Palatino, Georgia, "Liberation Serif", serif;
+  --radius: 10px;
+  --yellow: #f5cd34;
+  --ivory: #f1e7d0;
+  --faded: #b3a994;
+  --rule: rgb(241 231 208 / 0.13);
+}
+
+.app {
+  min-height: 100dvh;
+  padding: 0 clamp(0.75rem, 3vw, 2.5rem) 1rem;
+  overflow: clip;
+  color: var(--ivory);
+  background: radial-gradient(90rem 55rem at 32% 22rem, #2a231a, #13100c 70%);
+}
+
+.app > header, main { max-width: 96rem; margin-inline: auto }
+.app > header { display: flex; align-items: center; gap: 0.5rem; min-height: 4rem }
+
+h1, h2 { font-weight: 400; letter-spacing: 0 }
+h1 { margin-inline-end: auto; font-size: clamp(1.15rem, 4vw, 1.75rem); white-space: nowrap }
+h1 em { color: var(--yellow) }
+h2 { font-size: 1.9rem; line-height: 1.15 }
+
+h3, .eyebrow {
+  font: 600 0.72rem var(--font-sans);
+  letter-spacing: 0.1em;
+  text-transform: uppercase;
+  color: var(--faded);
+}
+
+/* The dish */
+
+.workbench { display: grid; grid-template-columns: minmax(0, 1fr) 23.5rem; gap: 1rem 2.5rem; align-items: start }
+
+.dish { position: sticky; top: 0.5rem; width: min(100%, max(17rem, 100dvh - 5.25rem)); aspect-ratio: 1; margin-inline: auto }
 .dish > * { position: absolute; inset: 0; width: 100%; height: 100% }
+.dish > canvas { pointer-events: none }
+
+#agar { border-radius: 50%; box-shadow: 0 1.5rem 3.5rem rgb(0 0 0 / 0.55) }
 #mold { filter: drop-shadow(0 0 5px rgb(250 200 30 / 0.45)) }
+#paper { filter: drop-shadow(1px 3px 3px rgb(0 0 0 / 0.6)) }
+
+#surface { border-radius: 50%; cursor: crosshair; touch-action: none; user-select: none }
+#surface:focus:not(:focus-visible) { outline: none }
+#surface * { pointer-events: none }
+.reach { fill: rgb(255 255 255 / 0.1); stroke: #b9a77c; stroke-width: 0.15 }
+
+/* The panel beside it */
+
+.panel { display: grid; grid-template-columns: minmax(0, 1fr); gap: 1rem; padding-top: 0.75rem; outline: none }
+.panel hgroup, .panel section, .panel footer { display: grid; gap: 0.5rem; align-content: start }
+.panel section, .panel footer { padding-top: 0.9rem; border-top: 1px solid var(--rule) }
+.panel hgroup p, .hint { margin: 0; color: var(--faded) }
+.panel button.primary { min-height: 2.75rem; color: #231a02; background: var(--yellow) }
+
+.tiles { display: grid; grid-auto-flow: column; grid-auto-columns: minmax(0, 1fr); gap: 0.35rem }
+
+.tile {
+  display: grid;
+  justify-items: center;
+  justify-content: center;
+  gap: 0.3rem;
+  padding: 0.5rem 0;
+  border: 1px solid var(--rule);
+  border-radius: var(--radius);
+  font-size: 0.8rem;
+}
+
+.tile:hover { background: rgb(255 255 255 / 0.05) }
+.tile[aria-pressed="true"] { border-color: var(--yellow); color: var(--yellow); background: rgb(245 205 52 / 0.08) }
+.tile canvas { width: 3.25rem; border-radius: 50%; background: var(--ivory) }
+
+@media (max-width: 46rem) {
+  .workbench { grid-template-columns: minmax(0, 1fr) }
+  .dish { position: relative; top: 0 }
+}

@@ -1,8 +1,14 @@
-import ./views/layers { AgarLayer, MoldLayer }
+import ./views/bench { Bench }
+import ./views/stencil_panel { CuttingPanel }
 
 view Page() {
-  <main class="dark">
-    <h1>"Slime Mold Lace"</h1>
-    <div class="dish"><AgarLayer/><MoldLayer/></div>
-  </main>
+  <div class="app dark">
+    <header><h1>"Slime Mold " <em>"Lace"</em></h1></header>
+    <main>
+      <div class="workbench">
+        <Bench/>
+        <div class="panel" tabindex="-1"><CuttingPanel/></div>
+      </div>
+    </main>
+  </div>
 }

@@ -22,7 +22,9 @@ pub fn paint(pen: Pen, dish: Dish) {
 fn paint_glass(pen: Pen) {
   pen.fill_style = "#0b100f"
   fill_circle(pen, Point {}, 39.6)
-  pen.fill_style = radial_fade(pen, Point { x: -8.0, y: -10.0 }, 50.0, [(0.0, "#22352f"), (0.65, "#172521"), (1.0, "#0d1614")])
+  pen.fill_style = radial_fade(pen, Point { x: -8.0, y: -10.0 }, 50.0, [
+    (0.0, "#22352f"), (0.65, "#172521"), (1.0, "#0d1614"),
+  ])
   fill_circle(pen, Point {}, agar_radius)
 
   gleam = pen.create_linear_gradient(-28, -28, 28, 28)

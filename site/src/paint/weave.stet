@@ -33,7 +33,11 @@ pub fn Weave.follow(edit self, widths: [u16], share: F64) {
   for vein in 0..link_count {
     (shown, real) = (@widths[vein], F64(widths[vein]))
     if shown == real { continue }
-    @widths[vein] = if max(shown, real) < faintest_width { real } else { shown + (real - shown) * share }
+    @widths[vein] = if max(shown, real) < faintest_width {
+      real
+    } else {
+      shown + (real - shown) * share
+    }
   }
 
   @tighten(share)

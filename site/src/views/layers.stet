@@ -2,9 +2,11 @@
 import browser
 import ../paint/agar
 import ../paint/pen { fresh_pen }
+import ../paint/sheet
 import ../paint/slime
 import ../paint/weave { Weave }
 import ../state/keeper
+import ../state/paper
 
 var pixels = pixels_to_fit()
 
@@ -35,8 +37,28 @@ pub view AgarLayer() {
   <canvas id="agar" width={@pixels} height={@pixels} aria-hidden="true"></canvas>
 }
 
+pub view PaperLayer() {
+  task repaint {
+    restart on @pixels, paper.stencil, paper.unfinished, paper.fold
+
+    await next_draw()
+    pen = fresh_pen(document.element("canvas#paper")) else return
+    var cuts = copy paper.stencil.cuts
+    if paper.unfinished is some(cut) { cuts.push(cut) }
+    sheet.paint(pen, cuts, paper.fold)
+  }
+
+  <canvas id="paper" width={@pixels} height={@pixels} aria-hidden="true"></canvas>
+}
+
 pub view MoldLayer() {
-  <canvas id="mold" width={@pixels} height={@pixels} aria-hidden="true" on.mount={await animate(element)}></canvas>
+  <canvas
+    id="mold"
+    width={@pixels}
+    height={@pixels}
+    aria-hidden="true"
+    on.mount={await animate(element)}
+  ></canvas>
 }
 
 fn animate(canvas: HTMLCanvasElement) {
@@ -49,6 +71,11 @@ fn animate(canvas: HTMLCanvasElement) {
     weave.follow(keeper.dish.mold.widths, min(1.0, (seconds - painted_at) * 5.0))
     painted_at = seconds
     is_still = Window.matches_media("(prefers-reduced-motion: reduce)")
-    slime.paint(fresh_pen(canvas) else return, keeper.dish.mold, weave, if is_still { 0.0 } else { seconds })
+    slime.paint(
+      fresh_pen(canvas) else return,
+      keeper.dish.mold,
+      weave,
+      if is_still { 0.0 } else { seconds },
+    )
   }
 }

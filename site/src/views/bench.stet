@@ -1,0 +1,57 @@
+// The dish, and the pointer and keys that work on it.
+import ../paint/pen { picture_radius }
+import ../rules/geometry { Point }
+import ../rules/mesh { dish_radius }
+import ../state/hand
+import ./layers { AgarLayer, MoldLayer, PaperLayer }
+
+// The keyboard counts as a pointer, with an id that no real one has.
+const keyboard = -2
+
+pub view Bench() {
+  <div class="dish">
+    <AgarLayer/>
+    <MoldLayer/>
+    <PaperLayer/>
+    <svg
+      id="surface"
+      viewBox="{-picture_radius} {-picture_radius} {2.0 * picture_radius} {2.0 * picture_radius}"
+      role="application"
+      aria-label="The dish. The arrow keys move your hand, and Space presses it down."
+      tabindex="0"
+      on.pointerdown={if event.button == 0 { hand.press(point_of(event), event.id) }}
+      on.pointermove={hand.move(point_of(event), event.id)}
+      on.pointerup={hand.release(event.id)}
+      on.pointercancel={hand.withdraw(event.id)}
+      on.pointerleave={hand.withdraw(event.id)}
+      on.keydown={press_key(event)}
+      on.keyup={if event.key == " " { hand.release(keyboard) }}
+      on.blur={hand.withdraw(keyboard)}
+    >
+      if hand.place is some(place) {
+        <circle class="reach" cx={place.x} cy={place.y} r="0.7"/>
+      }
+    </svg>
+  </div>
+}
+
+fn point_of(event: PointerEvent) -> Point {
+  scale = 2.0 * picture_radius / event.width
+  Point { x: event.x * scale - picture_radius, y: event.y * scale - picture_radius }
+}
+
+fn press_key(event: KeyEvent) {
+  place = hand.place else Point {}
+  match event.key {
+    " " => if not event.repeat { hand.press(place, keyboard) }
+    "ArrowLeft" => nudge(place, Point { x: -1.5 })
+    "ArrowRight" => nudge(place, Point { x: 1.5 })
+    "ArrowUp" => nudge(place, Point { y: -1.5 })
+    "ArrowDown" => nudge(place, Point { y: 1.5 })
+    else => return
+  }
+
+  event.prevent_default()
+}
+
+fn nudge(place: Point, step: Point) { hand.move(place.plus(step).within(dish_radius), keyboard) }
