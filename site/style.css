@@ -22,7 +22,7 @@
 .app > header, main { max-width: 96rem; margin-inline: auto }
 .app > header { display: flex; align-items: center; gap: 0.5rem; min-height: 4rem }
 
-h1, h2 { font-weight: 400; letter-spacing: 0 }
+h1, h2 { margin: 0; font-family: var(--font-heading); font-weight: 400; letter-spacing: 0 }
 h1 { margin-inline-end: auto; font-size: clamp(1.15rem, 4vw, 1.75rem); white-space: nowrap }
 h1 em { color: var(--yellow) }
 h2 { font-size: 1.9rem; line-height: 1.15 }
@@ -45,6 +45,11 @@ h3, .eyebrow {
 #agar { border-radius: 50%; box-shadow: 0 1.5rem 3.5rem rgb(0 0 0 / 0.55) }
 #mold { filter: drop-shadow(0 0 5px rgb(250 200 30 / 0.45)) }
 #paper { filter: drop-shadow(1px 3px 3px rgb(0 0 0 / 0.6)) }
+#paper.lifted { visibility: hidden; opacity: 0; transform: translate(-10%, -14%) rotate(-14deg) scale(1.15) }
+
+@media (prefers-reduced-motion: no-preference) {
+  #paper { transition: transform 0.7s, opacity 0.7s, visibility 0.7s }
+}
 
 #surface { border-radius: 50%; cursor: crosshair; touch-action: none; user-select: none }
 #surface:focus:not(:focus-visible) { outline: none }
@@ -58,6 +63,9 @@ h3, .eyebrow {
 .panel section, .panel footer { padding-top: 0.9rem; border-top: 1px solid var(--rule) }
 .panel hgroup p, .hint { margin: 0; color: var(--faded) }
 .panel button.primary { min-height: 2.75rem; color: #231a02; background: var(--yellow) }
+
+.tally { margin: 0; color: var(--faded) }
+.tally strong { font: 1.6rem/1.1 var(--font-heading); font-variant-numeric: lining-nums tabular-nums; color: var(--ivory) }
 
 .tiles { display: grid; grid-auto-flow: column; grid-auto-columns: minmax(0, 1fr); gap: 0.35rem }
 

@@ -1,5 +1,7 @@
+import ./state/paper
 import ./views/bench { Bench }
-import ./views/stencil_panel { CuttingPanel }
+import ./views/dish_panel { DishPanel }
+import ./views/stencil_panel { CuttingPanel, SiftingPanel }
 
 view Page() {
   <div class="app dark">
@@ -7,7 +9,13 @@ view Page() {
     <main>
       <div class="workbench">
         <Bench/>
-        <div class="panel" tabindex="-1"><CuttingPanel/></div>
+        <div class="panel" tabindex="-1">
+          match paper.stage {
+            :cutting => <CuttingPanel/>
+            :sifting => <SiftingPanel/>
+            :lifted => <DishPanel/>
+          }
+        </div>
       </div>
     </main>
   </div>

@@ -27,3 +27,17 @@ pub fn is_cut_at(tab: BrowserTab, x: F64, y: F64) -> Bool {
   wait(1s)
   color_at(tab, "#paper", x, y).a == 0
 }
+
+// The colors along a short line across a place.
+pub fn colors_near(tab: BrowserTab, canvas: Str, x: F64, y: F64) -> List<TestColor> {
+  List.filled_by(21, index => color_at(tab, canvas, x + F64(index - 10) * 0.15, y))
+}
+
+pub fn has_flour_near(tab: BrowserTab, x: F64, y: F64) -> Bool {
+  colors_near(tab, "#agar", x, y).any(color => color.r > 120 and color.r > color.b)
+}
+
+pub fn number_in(tab: BrowserTab, selector: Str) -> Int {
+  [text] = tab.texts(css(selector)) else panic("{selector} should match one element")
+  text.replace(",", "").to_int() else panic("{text} should be a number")
+}

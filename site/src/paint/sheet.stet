@@ -3,13 +3,14 @@ import browser
 import math { pi, tau }
 import ../rules/dice { noise }
 import ../rules/geometry { Point }
+import ../rules/sieve { sieve_radius }
 import ../rules/stencil { Cut, Fold, slit_reach }
 import ./pen { Pen, add_circle, radial_fade }
 
 const paper_radius = 37.6
 const scallops = 72
 
-pub fn paint(pen: Pen, cuts: [Cut], fold: Fold) {
+pub fn paint(pen: Pen, cuts: [Cut], fold: Fold, dustings: [Point]) {
   pen.fill_style =
     radial_fade(pen, Point { x: -10.0, y: -14.0 }, 60.0, [(0.0, "#f7eedb"), (1.0, "#dccba6")])
   pen.begin_path()
@@ -20,6 +21,7 @@ pub fn paint(pen: Pen, cuts: [Cut], fold: Fold) {
   pen.global_composite_operation = :source_atop
   paint_fibers(pen)
   paint_creases(pen, fold)
+  paint_dust(pen, dustings)
 
   pen.global_composite_operation = :destination_out
   pen.fill_style = "black"
@@ -59,6 +61,16 @@ fn paint_creases(pen: Pen, fold: Fold) {
     pen.move_to(0, 0)
     pen.arc(0, 0, 40, start, start + pi / F64(fold.creases))
     pen.fill()
+  }
+}
+
+fn paint_dust(pen: Pen, dustings: [Point]) {
+  pen.fill_style = "rgb(178 143 84 / 0.6)"
+  for index, center in dustings {
+    for key in 60 * index..60 * (index + 1) by 2 {
+      at = center.plus(Point.polar(sieve_radius * noise(key).sqrt(), tau * noise(key + 1)))
+      pen.fill_rect(at.x, at.y, 0.2, 0.2)
+    }
   }
 }
 

@@ -9,6 +9,7 @@ import ./mesh { site_count }
 import ./mold { Mold }
 import ./regions { Region, occupied_in }
 import ./routes
+import ./sieve
 import ./streaming
 import ./veins
 
@@ -20,7 +21,7 @@ pub const food_per_crumb = 500
 const ravenous_below = 200
 const full_from = 1200
 
-const starter_reach = 1.8
+pub const starter_reach = 1.8
 const starter_food_per_site = 8000
 
 pub data Dish { flour: Flour, mold: Mold, ground: Ground, dice: Dice, pulses: Size = 0 }
@@ -96,6 +97,10 @@ fn eat(edit mold: Mold, edit flour: Flour, survey: Survey, edit dice: Dice) {
 // Sets down a blob of mold from the culture jar.
 pub fn Dish.set_mold(edit self, at: Point) {
   for site in mesh.sites_around(at, starter_reach) { @mold.settle(site, starter_food_per_site) }
+}
+
+pub fn Dish.sift(edit self, over: Point, openings: [Bool]) {
+  sieve.shake(edit @flour, over, openings, edit @dice)
 }
 
 // Drops a pinch of crumbs by hand.

@@ -2,8 +2,16 @@
 import extra/undo
 import ../rules/geometry { Point }
 import ../rules/patterns { Pattern }
+import ../rules/sieve
 import ../rules/stencil { Cut, Fold, Stencil }
+import ./keeper
 
+pub type Stage = cutting | sifting | lifted
+
+// The paper looks no dustier after this many shakes.
+const most_dustings = 400
+
+pub var stage = Stage.cutting
 pub var stencil = Pattern.doily.stencil()
 pub var fold = Fold.in_six
 
@@ -12,6 +20,24 @@ pub var unfinished: Cut? = none
 
 var history = undo.History<Stencil>.new(max_steps: 100)
 pub live can_undo = @history.can_undo()
+
+// Where the sieve has been shaken since the paper was laid down, and how many crumbs got through.
+pub var dustings: List<Point> = []
+pub var crumbs_through = 0
+
+live openings = @stencil.openings()
+
+pub fn lay_down() {
+  @dustings = []
+  @crumbs_through = 0
+  go_to(:cutting)
+}
+
+pub fn go_to(next: Stage) {
+  abandon_cut()
+  sift_evenly.stop()
+  @stage = next
+}
 
 pub fn start_from(pattern: Pattern) { @history.change(edit @stencil, it => it = pattern.stencil()) }
 
@@ -31,3 +57,23 @@ pub fn finish_cut() {
 pub fn abandon_cut() { @unfinished = none }
 
 pub fn undo_cut() { @history.undo(edit @stencil) }
+
+pub fn shake_sieve(over: Point) {
+  served_before = keeper.dish.flour.served
+  keeper.sift(over, @openings)
+  @crumbs_through += keeper.dish.flour.served - served_before
+  if @dustings.size < most_dustings { @dustings.push(over) }
+}
+
+// Sifts over the whole stencil, and then lifts it.
+pub action sift_evenly() {
+  skip if running
+
+  for index, place in sieve.tour() {
+    shake_sieve(place)
+    if index % 6 == 5 { await sleep(50ms) }
+  }
+
+  await sleep(300ms)
+  @stage = :lifted
+}

@@ -29,7 +29,7 @@ pub view Bench() {
       on.blur={hand.withdraw(keyboard)}
     >
       if hand.place is some(place) {
-        <circle class="reach" cx={place.x} cy={place.y} r="0.7"/>
+        <circle class="reach" cx={place.x} cy={place.y} r={hand.tool.reach}/>
       }
     </svg>
   </div>

@@ -39,16 +39,22 @@ pub view AgarLayer() {
 
 pub view PaperLayer() {
   task repaint {
-    restart on @pixels, paper.stencil, paper.unfinished, paper.fold
+    restart on @pixels, paper.stencil, paper.unfinished, paper.fold, paper.dustings.size
 
     await next_draw()
     pen = fresh_pen(document.element("canvas#paper")) else return
     var cuts = copy paper.stencil.cuts
     if paper.unfinished is some(cut) { cuts.push(cut) }
-    sheet.paint(pen, cuts, paper.fold)
+    sheet.paint(pen, cuts, paper.fold, paper.dustings)
   }
 
-  <canvas id="paper" width={@pixels} height={@pixels} aria-hidden="true"></canvas>
+  <canvas
+    id="paper"
+    class.lifted={paper.stage == :lifted}
+    width={@pixels}
+    height={@pixels}
+    aria-hidden="true"
+  ></canvas>
 }
 
 pub view MoldLayer() {

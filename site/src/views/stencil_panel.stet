@@ -9,7 +9,7 @@ import ../state/paper
 
 pub view CuttingPanel() {
   <hgroup>
-    <p class="eyebrow">"First"</p>
+    <p class="eyebrow">"Step 1"</p>
     <h2>"Cut a stencil"</h2>
     <p>
       "Draw on the paper to cut it. Flour will fall through the slits, and the mold will lay its thickest veins there."
@@ -36,6 +36,40 @@ pub view CuttingPanel() {
       </button>
     </div>
   </section>
+  <footer>
+    <button
+      class="primary"
+      disabled={paper.stencil.cuts.is_empty()}
+      on.click={paper.go_to(:sifting)}
+    >
+      "Fetch the sieve"<Icon name={icons.arrow_right}/>
+    </button>
+    <button class="ghost" on.click={paper.go_to(:lifted)}>"Put the paper away"</button>
+  </footer>
+}
+
+pub view SiftingPanel() {
+  <hgroup>
+    <p class="eyebrow">"Step 2"</p>
+    <h2>"Sift the flour"</h2>
+    <p>
+      "Hold the sieve down and move it over the paper. The more sweet oat flour falls through, the longer the meal lasts."
+    </p>
+  </hgroup>
+  <section>
+    <p class="tally">
+      <strong>{paper.crumbs_through.with_commas()}</strong>
+      if paper.crumbs_through == 1 { " crumb has" } else { " crumbs have" }
+      " fallen through"
+    </p>
+  </section>
+  <footer>
+    <button class="primary" aria-busy={paper.sift_evenly.running} on.click={paper.sift_evenly()}>
+      "Sift it all for me"
+    </button>
+    <button on.click={paper.go_to(:lifted)}>"Lift the paper"</button>
+    <button class="ghost" on.click={paper.go_to(:cutting)}>"Back to cutting"</button>
+  </footer>
 }
 
 view PatternButton(pattern: Pattern) {

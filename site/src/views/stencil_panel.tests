@@ -1,5 +1,5 @@
-import test_tabs { css }
-import ../helpers { drag, is_cut_at, open_page, point_at }
+import test_tabs { css, wait }
+import ../helpers { color_at, drag, has_flour_near, is_cut_at, number_in, open_page, point_at }
 
 with test_tabs
 
@@ -49,4 +49,49 @@ test "the keyboard can cut too" {
   tab.key_up("space")
   for _ in 0..4 { tab.press("down") }
   expect is_cut_at(tab, 5.0, 0.0) and not is_cut_at(tab, 6.0, 4.0)
+}
+
+test "flour falls through the slits under the sieve, for as long as it's held" {
+  tab = open_page()
+  tab.click("Blank")
+  expect tab.is_disabled("Fetch the sieve")
+  tab.click("Flat")
+  drag(tab, [(-30.0, 0.0), (30.0, 0.0)])
+  tab.click("Fetch the sieve")
+  drag(tab, [(0.0, 25.0)])
+  expect number_in(tab, ".tally strong") == 0
+  point_at(tab, -20.0, 0.0)
+  tab.pointer_down()
+  wait(400ms)
+  tab.pointer_up()
+  sifted = number_in(tab, ".tally strong")
+  point_at(tab, 20.0, 0.0)
+  wait(1s)
+  expect sifted > 200 and number_in(tab, ".tally strong") == sifted
+  expect has_flour_near(tab, -20.0, 0.0)
+  expect not has_flour_near(tab, -20.0, 4.0) and not has_flour_near(tab, 20.0, 0.0)
+}
+
+test "going back to cutting stops the sieve, and leaves the paper down" {
+  tab = open_page()
+  tab.click("Fetch the sieve")
+  tab.click("Sift it all for me")
+  wait(200ms)
+  tab.click("Back to cutting")
+  wait(3s)
+  expect tab.is_visible("Cut a stencil")
+  expect has_flour_near(tab, 0.0, -7.0) and not has_flour_near(tab, 0.0, -34.0)
+}
+
+test "after sifting, the paper is lifted and the mold goes where the dish is touched" {
+  tab = open_page()
+  tab.click("Fetch the sieve")
+  tab.click("Sift it all for me")
+  wait(3s)
+  expect tab.is_visible("Set the mold") and has_flour_near(tab, 0.0, -34.0)
+  drag(tab, [(15.0, -10.0)])
+  wait(1s)
+  color = color_at(tab, "#mold", 15.0, -10.0)
+  expect color.a > 100 and color.r > 200 and color.b < 120
+  expect color_at(tab, "#mold", 0.0, 0.0).a == 0
 }
