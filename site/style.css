@@ -64,6 +64,13 @@ h3, .eyebrow {
 .panel hgroup p, .hint { margin: 0; color: var(--faded) }
 .panel button.primary { min-height: 2.75rem; color: #231a02; background: var(--yellow) }
 
+.clock { display: grid; grid-template-columns: 1fr auto; gap: 1rem; align-items: center }
+.clock p { margin: 0 0 0.45rem; font-variant-numeric: tabular-nums }
+.condition p { min-height: 2lh }
+
+.bar { height: 4px; overflow: hidden; border-radius: 2px; background: var(--rule) }
+.bar > div { height: 100%; background: var(--yellow) }
+
 .tally { margin: 0; color: var(--faded) }
 .tally strong { font: 1.6rem/1.1 var(--font-heading); font-variant-numeric: lining-nums tabular-nums; color: var(--ivory) }
 

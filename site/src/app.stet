@@ -1,3 +1,4 @@
+import widgets/tooltips
 import ./state/paper
 import ./views/bench { Bench }
 import ./views/dish_panel { DishPanel }
@@ -18,5 +19,6 @@ view Page() {
         </div>
       </div>
     </main>
+    <tooltips.Tooltips/>
   </div>
 }

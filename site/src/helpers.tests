@@ -41,3 +41,32 @@ pub fn number_in(tab: BrowserTab, selector: Str) -> Int {
   [text] = tab.texts(css(selector)) else panic("{selector} should match one element")
   text.replace(",", "").to_int() else panic("{text} should be a number")
 }
+
+pub fn has_mold_near(tab: BrowserTab, x: F64, y: F64) -> Bool {
+  colors_near(tab, "#mold", x, y).any(color => color.a > 100)
+}
+
+pub fn clock(tab: BrowserTab) -> Text { tab.texts(css("[role=timer]")).join("") }
+
+fn sift_and_set_mold(tab: BrowserTab) {
+  tab.click("Fetch the sieve")
+  tab.click("Sift it all for me")
+  wait(2s)
+  tab.click("Set it in the middle")
+}
+
+pub fn open_growing_doily() -> BrowserTab {
+  tab = open_page()
+  sift_and_set_mold(tab)
+  tab
+}
+
+// The only flour is a few specks, which cost more to reach than they're worth.
+pub fn open_lean_dish() -> BrowserTab {
+  tab = open_page()
+  tab.click("Blank")
+  drag(tab, [(0.0, 18.0)])
+  sift_and_set_mold(tab)
+  tab.click("Four days a minute")
+  tab
+}

@@ -1,16 +1,11 @@
 // What the keeper is told about the mold: how many pieces it's in, and how long each could last.
-import ./dish { Dish, food_per_crumb, pulses_per_hour }
+import ./dish { Dish, pulses_per_hour }
 import ./mesh { Site, neighbor, site_count }
 
 pub data Piece { sites: Int = 0, food: Int = 0, crumbs: Int = 0 }
 
 // How long a piece would live at its present size, if it never ate again.
 pub fn Piece.hours_in_reserve(self) -> Int { @food / @sites / pulses_per_hour }
-
-// The same, if it also ate all the crumbs that it's lying on.
-pub fn Piece.hours_in_reach(self) -> Int {
-  (@food + @crumbs * food_per_crumb) / @sites / pulses_per_hour
-}
 
 // The separate pieces of mold, largest first.
 pub fn pieces(dish: Dish) -> List<Piece> {
@@ -53,6 +48,5 @@ test "sites that touch are separate pieces unless a vein joins them" {
   for site in [100, 100, 105] { dish.flour.drop_crumb(site) }
   found = pieces(dish)
   expect found == [Piece { sites: 3, food: 1800 }, Piece { sites: 2, food: 200, crumbs: 2 }]
-  expect found.map(piece => (piece.hours_in_reserve(), piece.hours_in_reach()))
-    == [(30, 30), (5, 30)]
+  expect found.map(piece => piece.hours_in_reserve()) == [30, 5]
 }

@@ -1,9 +1,22 @@
 // The dish that's on the bench, and everything that changes it.
 import ../rules/dish { Dish }
 import ../rules/geometry { Point }
+import ../rules/mood { mood_of }
+import ./timelapse
+
+// This is long enough for a hungry mold to reach crumbs that are put near it.
+const hours_roused_by_food = 2
 
 pub var dish = Dish(u32(Random.below(1 << 32)))
+pub live mood = mood_of(@dish)
 
-pub fn sift(over: Point, openings: [Bool]) { @dish.sift(over, openings) }
+pub fn pulse() { @dish.pulse() }
 
-pub fn set_mold(at: Point) { @dish.set_mold(at) }
+pub fn sift(over: Point, openings: [Bool]) {
+  @dish.sift(over, openings)
+  timelapse.rouse(hours_roused_by_food)
+}
+
+pub fn set_mold(at: Point) {
+  if @mood == :absent { @dish.set_mold(at) }
+}

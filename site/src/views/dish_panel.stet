@@ -1,15 +1,102 @@
 // What's beside the dish while there's no paper on it.
 import icons { Icon }
+import ../rules/dish { pulses_per_day }
 import ../rules/geometry { Point }
+import ../rules/mood { Mood }
 import ../state/keeper
 import ../state/paper
+import ../state/timelapse { Pace }
 
 pub view DishPanel() {
+  if keeper.mood == :absent {
+    <Vacancy/>
+  } else {
+    <DayClock/>
+    <Condition/>
+  }
+}
+
+view Vacancy() {
+  live has_had_mold = keeper.dish.pulses > 0
+
   <hgroup>
-    <p class="eyebrow">"Step 3"</p>
-    <h2>"Set the mold"</h2>
-    <p>"Touch the dish to set down a blob from the jar. It does best close to the flour."</p>
+    <p class="eyebrow">
+      if @has_had_mold { "Day {keeper.dish.day()}" } else { "Step 3" }
+    </p>
+    <h2>
+      if @has_had_mold { "Only trails are left" } else { {headline(:absent)} }
+    </h2>
+    <p>{advice(:absent)}</p>
   </hgroup>
   <button class="primary" on.click={keeper.set_mold(Point {})}>"Set it in the middle"</button>
-  <button on.click={paper.lay_down()}><Icon name={icons.scissors}/>"Feed through a stencil"</button>
+  <StencilButton/>
+}
+
+view StencilButton(...button) {
+  <button ... on.click={paper.lay_down()}>
+    <Icon name={icons.scissors}/>"Feed through a stencil"
+  </button>
+}
+
+view DayClock() {
+  live percent = keeper.dish.pulses % pulses_per_day * 100 / pulses_per_day
+
+  <div class="clock">
+    <div>
+      <p class="eyebrow" role="timer">
+        "Day {keeper.dish.day()} · {keeper.dish.hour().zero_pad(2)}:00"
+      </p>
+      <div class="bar"><div style.width="{@percent}%"></div></div>
+    </div>
+    <div class="segmented" role="group" aria-label="Pace">
+      for pace in Pace.all {
+        <button
+          aria-label={pace.label}
+          data-tip={pace.label}
+          aria-pressed={timelapse.pace == pace}
+          on.click={timelapse.set_pace(pace)}
+        >
+          match pace {
+            :paused => <Icon name={icons.pause}/>
+            :steady => <Icon name={icons.play}/>
+            :fast => <Icon name={icons.fast_forward}/>
+          }
+        </button>
+      }
+    </div>
+  </div>
+}
+
+view Condition() {
+  <hgroup class="condition" role="status">
+    <h2>
+      if timelapse.is_dozing { "Hungry, and dozing" } else { {headline(keeper.mood)} }
+    </h2>
+    <p>
+      if timelapse.is_dozing {
+        "Time stands still until you feed it. You can also "
+        <button class="link" on.click={timelapse.rouse(24)}>"wake it for a day"</button>
+        ", but it may starve."
+      } else {
+        {advice(keeper.mood)}
+      }
+    </p>
+  </hgroup>
+  <StencilButton class.primary={keeper.mood is :fasting | :hungry}/>
+}
+
+table headline(mood: Mood) -> Str {
+  :absent    => "Set the mold"
+  :searching => "Reaching for food"
+  :feeding   => "Feeding and weaving"
+  :fasting   => "Living on its reserves"
+  :hungry    => "Going hungry"
+}
+
+table advice(mood: Mood) -> Str {
+  :absent    => "Touch the dish to set down a blob from the jar. It does best close to the flour."
+  :searching => "It fans out toward the smell of oats, and takes fresh ground before its old trails."
+  :feeding   => "Busy veins thicken, and idle ones are given up. At midnight, its lace goes in the album."
+  :fasting   => "There's nothing left that it can eat. A new stencil would give it a new pattern."
+  :hungry    => "Its reserves are nearly gone. Give it plenty of flour, close to its veins."
 }

@@ -1,0 +1,35 @@
+import ./geometry { Point }
+import ./mesh { site_count }
+import ./patterns { Pattern }
+import ./sieve
+
+test "a meal goes from searching to feeding, and it's hungry days later, well before it starves" {
+  set_time_limit(120s)
+  var dish = Dish(1)
+  openings =
+    each(Pattern.doily, Pattern.daisy, Pattern.snowflake, Pattern.moth).stencil().openings()
+  for place in sieve.tour() { dish.sift(place, openings) }
+  expect mood_of(dish) == :absent
+  dish.set_mold(Point {})
+  expect mood_of(dish) == :searching
+  while mood_of(dish) != :hungry {
+    dish.pulse()
+    expect dish.day() < 15
+    if dish.pulses == 12 * pulses_per_hour { expect mood_of(dish) == :feeding }
+  }
+
+  expect dish.day() >= 3
+  expect census.pieces(dish).map(piece => piece.hours_in_reserve() >= 2) == [true]
+}
+
+test "crumbs under the lamp don't keep it from being hungry" {
+  var dish = Dish(1)
+  dish.mold.settle(site_count / 2, 12 * pulses_per_hour)
+  expect mood_of(dish) == :fasting
+  dish.mold.pay_upkeep()
+  expect mood_of(dish) == :hungry
+  dish.sprinkle(Point { x: 20.0 })
+  expect mood_of(dish) == :searching
+  dish.ground.lamp = Point { x: 20.0 }
+  expect mood_of(dish) == :hungry
+}

@@ -1,0 +1,58 @@
+import test_tabs { becomes_true, wait }
+import ../helpers { clock, has_mold_near, open_growing_doily, open_lean_dish }
+
+with test_tabs
+
+test "a day takes a minute or a quarter of one, and the mold spreads to the rim" {
+  set_time_limit(120s)
+  tab = open_growing_doily()
+  wait(5100ms)
+  expect clock(tab) == "Day 1 · 02:00" and tab.is_visible("Reaching for food")
+  expect has_mold_near(tab, 7.0, 0.0) and not has_mold_near(tab, 29.0, -17.0)
+  tab.click("Four days a minute")
+  wait(10300ms)
+  expect clock(tab) == "Day 1 · 18:00" and tab.is_visible("Feeding and weaving")
+  expect has_mold_near(tab, 29.0, -17.0)
+}
+
+test "time stops while it's paused, under the paper or briefly out of sight" {
+  tab = open_growing_doily()
+  tab.click("Pause")
+  wait(6s)
+  tab.click("A day a minute")
+  tab.click("Feed through a stencil")
+  wait(6s)
+  tab.click("Put the paper away")
+  tab.hide()
+  wait(6s)
+  tab.show()
+  expect clock(tab) == "Day 1 · 00:00"
+  wait(3s)
+  expect clock(tab) == "Day 1 · 01:00"
+}
+
+test "a hungry mold dozes until it's fed" {
+  set_time_limit(120s)
+  tab = open_lean_dish()
+  expect becomes_true(60s, () => tab.is_visible("Hungry, and dozing"))
+  dozed_at = clock(tab)
+  wait(10s)
+  expect clock(tab) == dozed_at
+  for step in ["Feed through a stencil", "Doily", "Fetch the sieve", "Sift it all for me"] {
+    tab.click(step)
+  }
+
+  expect becomes_true(20s, () => tab.is_visible("Feeding and weaving"))
+}
+
+test "a hungry mold that's kept awake starves, and another can take its place" {
+  set_time_limit(120s)
+  tab = open_lean_dish()
+  for _ in 0..40 {
+    if tab.is_visible("wake it for a day") { tab.click("wake it for a day") }
+    if not tab.is_visible("Only trails are left") { wait(5s) }
+  }
+
+  tab.click("Set it in the middle")
+  expect not tab.is_visible("Only trails are left") and tab.is_visible("Pause")
+}
