@@ -72,7 +72,17 @@ h3, .eyebrow {
 .bar > div { height: 100%; background: var(--yellow) }
 
 .tally { margin: 0; color: var(--faded) }
-.tally strong { font: 1.6rem/1.1 var(--font-heading); font-variant-numeric: lining-nums tabular-nums; color: var(--ivory) }
+.tally strong, .figures dd { font: 1.6rem/1.1 var(--font-heading); font-variant-numeric: lining-nums tabular-nums; color: var(--ivory) }
+
+.figures { display: grid; grid-template-columns: repeat(3, 1fr); margin: 0 0 0.2rem }
+.figures div { display: flex; flex-direction: column-reverse }
+.figures dt { font-size: 0.8rem; font-weight: 400; color: var(--faded) }
+.figures dd { margin: 0 }
+#eaten { color: var(--yellow) }
+
+#pieces { display: grid; gap: 0.25rem; margin: 0; padding: 0; list-style: none }
+.line { display: flex; justify-content: space-between; align-items: baseline; gap: 1rem; margin: 0; font-variant-numeric: tabular-nums }
+.line small { color: var(--faded) }
 
 .tiles { display: grid; grid-auto-flow: column; grid-auto-columns: minmax(0, 1fr); gap: 0.35rem }
 

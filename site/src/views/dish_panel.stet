@@ -6,6 +6,7 @@ import ../rules/mood { Mood }
 import ../state/keeper
 import ../state/paper
 import ../state/timelapse { Pace }
+import ./ledger { Ledger }
 
 pub view DishPanel() {
   if keeper.mood == :absent {
@@ -14,6 +15,7 @@ pub view DishPanel() {
     <DayClock/>
     <Condition/>
   }
+  <Ledger/>
 }
 
 view Vacancy() {
