@@ -66,7 +66,7 @@ h3, .eyebrow {
 
 .clock { display: grid; grid-template-columns: 1fr auto; gap: 1rem; align-items: center }
 .clock p { margin: 0 0 0.45rem; font-variant-numeric: tabular-nums }
-.condition p { min-height: 2lh }
+.condition p, .tiles + .hint { min-height: 2lh }
 
 .bar { height: 4px; overflow: hidden; border-radius: 2px; background: var(--rule) }
 .bar > div { height: 100%; background: var(--yellow) }
@@ -99,6 +99,7 @@ h3, .eyebrow {
 
 .tile:hover { background: rgb(255 255 255 / 0.05) }
 .tile[aria-pressed="true"] { border-color: var(--yellow); color: var(--yellow); background: rgb(245 205 52 / 0.08) }
+.tile svg { width: 1.35rem; height: 1.35rem }
 .tile canvas { width: 3.25rem; border-radius: 50%; background: var(--ivory) }
 
 @media (max-width: 46rem) {

@@ -70,3 +70,11 @@ pub fn open_lean_dish() -> BrowserTab {
   tab.click("Four days a minute")
   tab
 }
+
+// It's 16:00 on the first day, and time is going fast.
+pub fn open_grown_doily() -> BrowserTab {
+  tab = open_growing_doily()
+  tab.click("Four days a minute")
+  wait(10300ms)
+  tab
+}

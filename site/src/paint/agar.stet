@@ -4,11 +4,14 @@ import math { tau }
 import ../rules/dice { noise }
 import ../rules/dish { Dish }
 import ../rules/geometry { Point }
+import ../rules/ground { Groove, hours_to_heal, lamp_radius }
 import ../rules/mesh
-import ./pen { Pen, bundled, fill_circle, radial_fade, stroke_ring, thickness }
+import ./pen {
+  Pen, add_circle, bundled, fill_circle, radial_fade, stroke_line, stroke_ring, thickness,
+}
 import ./weave { Weave }
 
-pub const agar_radius = 38.0
+const agar_radius = 38.0
 
 // Fainter trails than this are the smear that a fan leaves, and would hide the lace if drawn.
 const faintest_trail = 56
@@ -16,7 +19,36 @@ const faintest_trail = 56
 pub fn paint(pen: Pen, dish: Dish) {
   paint_glass(pen)
   paint_trails(pen, dish.ground.trails, "190 215 190")
+  pen.save()
+  pen.begin_path()
+  add_circle(pen, Point {}, agar_radius)
+  pen.clip()
+  paint_grooves(pen, dish.ground.grooves)
+  if dish.ground.lamp is some(lamp) { paint_lamplight(pen, lamp) }
+  pen.restore()
   paint_flour(pen, dish.flour.heaps)
+}
+
+// A groove narrows as it heals.
+fn paint_grooves(pen: Pen, grooves: [Groove]) {
+  for (color, margin) in [("#44584f", 0.22), ("#070b0a", 0.0)] {
+    pen.stroke_style = color
+    for groove in grooves {
+      pen.line_width = 0.2 + margin + 0.9 * F64(groove.hours_left) / F64(hours_to_heal)
+      stroke_line(pen, [groove.cut.from, groove.cut.to])
+    }
+  }
+}
+
+fn paint_lamplight(pen: Pen, lamp: Point) {
+  halo = lamp_radius * 1.25
+  pen.fill_style = radial_fade(pen, lamp, halo, [
+    (0.0, "rgb(205 228 255 / 0.72)"),
+    (0.68, "rgb(150 190 255 / 0.46)"),
+    (0.82, "rgb(120 160 255 / 0.12)"),
+    (1.0, "rgb(120 160 255 / 0)"),
+  ])
+  fill_circle(pen, lamp, halo)
 }
 
 fn paint_glass(pen: Pen) {

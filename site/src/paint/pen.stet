@@ -38,6 +38,16 @@ pub fn stroke_ring(pen: Pen, radius: F64, width: F64) {
   pen.stroke()
 }
 
+pub fn stroke_line(pen: Pen, points: [Point]) {
+  start = points.first() else return
+  pen.begin_path()
+
+  // A line with no length isn't drawn, and a single prick of a knife has to be.
+  pen.move_to(start.x + 0.01, start.y)
+  for point in points { pen.line_to(point.x, point.y) }
+  pen.stroke()
+}
+
 pub fn radial_fade(pen: Pen, center: Point, radius: F64, stops: [(F64, Str)]) -> CanvasGradient {
   fade = pen.create_radial_gradient(center.x, center.y, 0, center.x, center.y, radius)
   for (share, color) in stops { fade.add_color_stop(share, color) }

@@ -5,7 +5,7 @@ import ../rules/dice { noise }
 import ../rules/geometry { Point }
 import ../rules/sieve { sieve_radius }
 import ../rules/stencil { Cut, Fold, slit_reach }
-import ./pen { Pen, add_circle, radial_fade }
+import ./pen { Pen, add_circle, radial_fade, stroke_line }
 
 const paper_radius = 37.6
 const scallops = 72
@@ -77,13 +77,5 @@ fn paint_dust(pen: Pen, dustings: [Point]) {
 pub fn stroke_cuts(pen: Pen, cuts: [Cut], color: Str, width: F64) {
   pen.stroke_style = color
   pen.line_width = width
-  for line in cuts.flat_map(cut => cut.unfolded()) {
-    start = line.first() else continue
-    pen.begin_path()
-
-    // A line with no length isn't drawn, and a single prick of the knife has to be.
-    pen.move_to(start.x + 0.01, start.y)
-    for point in line { pen.line_to(point.x, point.y) }
-    pen.stroke()
-  }
+  for line in cuts.flat_map(cut => cut.unfolded()) { stroke_line(pen, line) }
 }

@@ -2,8 +2,8 @@
 import json { Json }
 import ./dice { Dice }
 import ./flour { Flour }
-import ./geometry { Point }
-import ./ground { Ground, Survey }
+import ./geometry { Point, Segment }
+import ./ground { Groove, Ground, Survey, groove_reach }
 import ./growth
 import ./mesh { site_count }
 import ./mold { Mold }
@@ -21,6 +21,7 @@ pub const food_per_crumb = 500
 const ravenous_below = 200
 const full_from = 1200
 
+pub const pinch_reach = 1.1
 pub const starter_reach = 1.8
 const starter_food_per_site = 8000
 
@@ -103,9 +104,17 @@ pub fn Dish.sift(edit self, over: Point, openings: [Bool]) {
   sieve.shake(edit @flour, over, openings, edit @dice)
 }
 
-// Drops a pinch of crumbs by hand.
-pub fn Dish.sprinkle(edit self, at: Point) {
-  for site in mesh.sites_around(at, 1.3) {
+// Drops crumbs by hand.
+pub fn Dish.sprinkle(edit self, along: Segment) {
+  for site in mesh.sites_along(along, pinch_reach) {
     for _ in 0..6 { @flour.drop_crumb(site) }
   }
+}
+
+// Scrapes away the mold under a stroke of the knife, and leaves a groove that it can't grow across.
+pub fn Dish.cut(edit self, along: Segment) {
+  claim identical(@flour, old @flour)
+
+  for site in mesh.sites_along(along, groove_reach) { _ = @mold.lift(site) }
+  @ground.grooves.push(Groove { cut: along })
 }

@@ -11,7 +11,7 @@ fn Dish.is_alive_near(self, at: Point, reach: F64) -> Bool {
 test "the mold finds two heaps, and after a day keeps little but the way between them" {
   (west, east) = (Point { x: -14.0 }, Point { x: 14.0 })
   var dish = Dish(1)
-  for heap in [west, west, east, east] { dish.sprinkle(heap) }
+  for heap in [west, west, east, east] { dish.sprinkle(Segment.dot(heap)) }
   dish.set_mold(Point {})
   dish.pass_hours(24)
   expect dish.is_alive_near(west, 1.0) and dish.is_alive_near(east, 1.0)
@@ -32,4 +32,86 @@ test "a mold that's never fed draws back from its trail, and is gone in three we
 
   while dish.day() < 21 and not census.pieces(dish).is_empty() { dish.pass_hours(1) }
   expect census.pieces(dish).is_empty()
+}
+
+const across_the_dish = Segment { from: Point { y: -38.0 }, to: Point { y: 38.0 } }
+
+fn covered_dish(radius: F64) -> Dish {
+  var dish = Dish(1)
+  for site in mesh.sites_around(Point {}, radius) { dish.mold.settle(site, 100) }
+  dish
+}
+
+test "a cut at any angle leaves no vein across it" (degrees: u8) {
+  angle = F64(degrees).to_radians()
+  var dish = covered_dish(30.0)
+  dish.cut(Segment { from: Point.polar(38.0, angle), to: Point.polar(-38.0, angle) })
+  for vein, width in dish.mold.widths {
+    if width == 0 { continue }
+    (near, far) = (mesh.position(mesh.near_end(vein)), mesh.position(mesh.far_end(vein)))
+    expect (near.turned(-angle).y > 0.0) == (far.turned(-angle).y > 0.0)
+  }
+}
+
+fn Dish.food_in_east(self) -> Int {
+  mesh.sites_around(Point {}, 40.0)
+    .filter(site => mesh.position(site).x > 0.0)
+    .sum(site => Int(@mold.reserves[site]))
+}
+
+test "a severed piece runs down hour by hour, however well the other is fed" {
+  var dish = covered_dish(6.0)
+  dish.cut(across_the_dish)
+  for _ in 0..3 {
+    dish.sprinkle(Segment { from: Point { x: -3.0 }, to: Point { x: -12.0 } })
+    before = dish.food_in_east()
+    dish.pass_hours(1)
+    expect 0 < dish.food_in_east() < before
+  }
+
+  expect census.pieces(dish)[0].food > 10 * dish.food_in_east()
+}
+
+test "pieces that are kept fed join up again once the groove has healed" {
+  var dish = covered_dish(6.0)
+  dish.cut(across_the_dish)
+  for _ in 0..2 {
+    dish.sprinkle(Segment { from: Point { x: -8.0 }, to: Point { x: 8.0 } })
+  }
+
+  dish.pass_hours(35)
+  expect census.pieces(dish).size == 2
+  dish.pass_hours(6)
+  expect census.pieces(dish).size == 1
+}
+
+type Deed = set_mold | sprinkle | cut | aim_lamp
+data Handling { deed: Deed, from: (i8, i8), to: (i8, i8) }
+
+fn place(at: (i8, i8)) -> Point { Point { x: F64(at.0) / 4.0, y: F64(at.1) / 4.0 } }
+
+test "however it's handled, the mold gains food only from crumbs, and loses it only to upkeep" (
+  handlings: [Handling; 6],
+  seed: u32,
+) {
+  set_time_limit(120s)
+  var dish = Dish(seed)
+  dish.set_mold(Point {})
+  for handling in handlings {
+    stroke = Segment { from: place(handling.from), to: place(handling.to) }
+    match handling.deed {
+      :set_mold => dish.set_mold(stroke.from)
+      :sprinkle => dish.sprinkle(stroke)
+      :cut => dish.cut(stroke)
+      :aim_lamp => dish.ground.lamp = stroke.from
+    }
+
+    for _ in 0..3 {
+      after_upkeep = census.pieces(dish).sum(piece => piece.food - piece.sites)
+      crumbs = dish.flour.on_dish()
+      dish.pulse()
+      gained = (crumbs - dish.flour.on_dish()) * food_per_crumb
+      expect census.pieces(dish).sum(piece => piece.food) == after_upkeep + gained
+    }
+  }
 }

@@ -1,4 +1,4 @@
-import ./geometry { Point }
+import ./geometry { Point, Segment }
 import ./mesh { site_count }
 import ./patterns { Pattern }
 import ./sieve
@@ -28,7 +28,7 @@ test "crumbs under the lamp don't keep it from being hungry" {
   expect mood_of(dish) == :fasting
   dish.mold.pay_upkeep()
   expect mood_of(dish) == :hungry
-  dish.sprinkle(Point { x: 20.0 })
+  dish.sprinkle(Segment.dot(Point { x: 20.0 }))
   expect mood_of(dish) == :searching
   dish.ground.lamp = Point { x: 20.0 }
   expect mood_of(dish) == :hungry

@@ -1,53 +1,75 @@
 // The keeper's hand over the dish. A mouse, a finger and the arrow keys all move it.
-import ../rules/dish { starter_reach }
-import ../rules/geometry { Point }
+import ../rules/dish { pinch_reach, starter_reach }
+import ../rules/geometry { Point, Segment }
+import ../rules/ground { groove_reach, lamp_radius }
 import ../rules/mesh { dish_radius }
 import ../rules/sieve { sieve_radius }
 import ../rules/stencil { slit_reach }
 import ./keeper
 import ./paper
 
-pub table Tool | reach: F64 {
-  cutter       | slit_reach
-  sieve        | sieve_radius
-  jar          | starter_reach
+const shortest_stroke = 0.6
+
+pub table Tool | label: Str    | reach: F64 {
+  cutter       | "Paper knife" | slit_reach
+  sieve        | "Sieve"       | sieve_radius
+  jar          | "Jar"         | starter_reach
+  crumbs       | "Crumbs"      | pinch_reach
+  lamp         | "Lamp"        | lamp_radius
+  knife        | "Knife"       | groove_reach
 }
+
+var chosen = Tool.crumbs
 
 pub live tool: Tool = match paper.stage {
   :cutting => :cutter
   :sifting => :sieve
-  :lifted => :jar
+  :lifted => if keeper.mood == :absent { :jar } else { @chosen }
 }
 
 pub var place: Point? = none
 
 // A press belongs to one pointer, and others are ignored until that lets go. It also belongs to one
 // tool, so that it can't carry on with another that has taken its place.
-data Press { pointer: Int, tool: Tool }
+data Press { pointer: Int, tool: Tool, last_used_at: Point }
 
 var pressing: Press? = none
-live tool_in_use: Tool? = if @pressing?.tool == @tool { @tool } else { none }
 
 fn is_busy_with_another(pointer: Int) -> Bool {
   @pressing is some(held) and held.pointer != pointer
 }
 
+pub fn pick_up(next: Tool) { @chosen = next }
+
 pub fn press(at: Point, pointer: Int) {
   if is_busy_with_another(pointer) { return }
   @place = at
-  @pressing = Press { pointer, tool: @tool }
+  @pressing = Press { pointer, tool: @tool, last_used_at: at }
   spot = at.within(dish_radius - 1.0)
   match @tool {
     :cutter => paper.start_cut(spot)
-    :sieve => {}
     :jar => keeper.set_mold(spot)
+    :sieve | :crumbs | :lamp | :knife => draw_along(Segment.dot(at))
   }
 }
 
 pub fn move(to: Point, pointer: Int) {
   if is_busy_with_another(pointer) { return }
   @place = to
-  if @tool_in_use == :cutter { paper.extend_cut(to) }
+  held = @pressing else return
+  if held.tool != @tool or held.last_used_at.distance_to(to) < shortest_stroke { return }
+  @pressing = Press { ..held, last_used_at: to }
+  draw_along(Segment { from: held.last_used_at, to })
+}
+
+fn draw_along(stroke: Segment) {
+  match @tool {
+    :cutter => paper.extend_cut(stroke.to)
+    :crumbs => keeper.sprinkle(stroke)
+    :lamp => keeper.aim_lamp(stroke.to.within(dish_radius))
+    :knife => keeper.cut(stroke)
+    :sieve | :jar => {}
+  }
 }
 
 pub fn release(pointer: Int) {
@@ -65,7 +87,7 @@ pub fn withdraw(pointer: Int) {
 }
 
 task keep_sifting {
-  run while @tool_in_use == :sieve
+  run while @tool == :sieve and @pressing?.tool == :sieve
 
   loop {
     if @place is some(place) { paper.shake_sieve(place) }

@@ -1,6 +1,6 @@
 // The dish that's on the bench, and everything that changes it.
 import ../rules/dish { Dish }
-import ../rules/geometry { Point }
+import ../rules/geometry { Point, Segment }
 import ../rules/mood { mood_of }
 import ./timelapse
 
@@ -20,3 +20,12 @@ pub fn sift(over: Point, openings: [Bool]) {
 pub fn set_mold(at: Point) {
   if @mood == :absent { @dish.set_mold(at) }
 }
+
+pub fn sprinkle(along: Segment) {
+  @dish.sprinkle(along)
+  timelapse.rouse(hours_roused_by_food)
+}
+
+pub fn cut(along: Segment) { @dish.cut(along) }
+
+pub fn aim_lamp(at: Point?) { @dish.ground.lamp = at }

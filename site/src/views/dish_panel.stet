@@ -7,6 +7,7 @@ import ../state/keeper
 import ../state/paper
 import ../state/timelapse { Pace }
 import ./ledger { Ledger }
+import ./toolbox { Toolbox }
 
 pub view DishPanel() {
   if keeper.mood == :absent {
@@ -14,6 +15,7 @@ pub view DishPanel() {
   } else {
     <DayClock/>
     <Condition/>
+    <Toolbox/>
   }
   <Ledger/>
 }

@@ -27,7 +27,11 @@ pub view AgarLayer() {
   live stage = keeper.dish.pulses / 10
 
   task repaint {
-    restart on @pixels, @stage, keeper.dish.flour.served
+    restart on @pixels,
+      @stage,
+      keeper.dish.flour.served,
+      keeper.dish.ground.lamp,
+      keeper.dish.ground.grooves.size
 
     await next_draw()
     canvas = document.element("canvas#agar")

@@ -1,0 +1,41 @@
+// The tools for tending a living mold.
+import icons { Icon }
+import ../state/hand { Tool }
+import ../state/keeper
+
+pub const tending_tools: List<Tool> = [:crumbs, :lamp, :knife]
+
+pub view Toolbox() {
+  <section>
+    <div class="tiles" role="group" aria-label="Tools">
+      for tool in tending_tools {
+        <button class="plain tile" aria-pressed={hand.tool == tool} on.click={hand.pick_up(tool)}>
+          <ToolIcon tool={tool}/>
+          {tool.label}
+        </button>
+      }
+    </div>
+    <p class="hint">
+      {hint(hand.tool)}
+      if keeper.dish.ground.lamp is not none {
+        " "
+        <button class="link" on.click={keeper.aim_lamp(none)}>"Switch the lamp off"</button>
+      }
+    </p>
+  </section>
+}
+
+view ToolIcon(tool: Tool) {
+  match tool {
+    :crumbs => <Icon name={icons.wheat}/>
+    :lamp => <Icon name={icons.lamp_desk}/>
+    else => <Icon name={icons.slice}/>
+  }
+}
+
+table hint(tool: Tool) -> Str {
+  :crumbs => "Touch the dish for a pinch of crumbs, or drag to lay a line of them."
+  :lamp   => "Touch the dish to aim the lamp. The mold won't eat in its light, and creeps away."
+  :knife  => "Drag across veins to cut them. A severed piece lives on its own reserves."
+  else    => ""
+}
