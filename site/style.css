@@ -34,6 +34,10 @@ h3, .eyebrow {
   color: var(--faded);
 }
 
+[role="tablist"] { flex: none; margin: 0; border: 0; box-shadow: none }
+[role="tabpanel"] { margin: 0; padding: 0 }
+.app button.primary { color: #231a02; background: var(--yellow) }
+
 /* The dish */
 
 .workbench { display: grid; grid-template-columns: minmax(0, 1fr) 23.5rem; gap: 1rem 2.5rem; align-items: start }
@@ -62,7 +66,7 @@ h3, .eyebrow {
 .panel hgroup, .panel section, .panel footer { display: grid; gap: 0.5rem; align-content: start }
 .panel section, .panel footer { padding-top: 0.9rem; border-top: 1px solid var(--rule) }
 .panel hgroup p, .hint { margin: 0; color: var(--faded) }
-.panel button.primary { min-height: 2.75rem; color: #231a02; background: var(--yellow) }
+.panel > button, .panel button.primary { min-height: 2.6rem }
 
 .clock { display: grid; grid-template-columns: 1fr auto; gap: 1rem; align-items: center }
 .clock p { margin: 0 0 0.45rem; font-variant-numeric: tabular-nums }
@@ -101,6 +105,48 @@ h3, .eyebrow {
 .tile[aria-pressed="true"] { border-color: var(--yellow); color: var(--yellow); background: rgb(245 205 52 / 0.08) }
 .tile svg { width: 1.35rem; height: 1.35rem }
 .tile canvas { width: 3.25rem; border-radius: 50%; background: var(--ivory) }
+
+/* The album */
+
+.album {
+  display: grid;
+  grid-template-columns: repeat(auto-fill, minmax(min(16rem, 42vw), 1fr));
+  gap: clamp(0.75rem, 2.5vw, 2rem);
+  margin: 1.25rem 0;
+  padding: 0;
+  list-style: none;
+  outline: none;
+}
+
+.mount {
+  --faded: #6a5c42;
+  display: grid;
+  grid-template-columns: minmax(0, 1fr);
+  gap: 0.1rem;
+  width: 100%;
+  padding: 6% 6% 5%;
+  border-radius: 2px;
+  text-align: start;
+  color: #33291a;
+  background: linear-gradient(150deg, #f7eedb, #e6d7b6);
+  box-shadow: 0 0.6rem 1.5rem rgb(0 0 0 / 0.5);
+  transition: translate 0.2s;
+}
+
+.mount:hover { translate: 0 -4px }
+.album li:nth-child(3n + 1) { rotate: -0.7deg }
+.album li:nth-child(3n) { rotate: 0.6deg }
+.mount canvas { width: 100%; margin-bottom: 0.5rem }
+.mount .line { flex-wrap: wrap; gap: 0 0.5rem }
+.mount strong { font: italic 1.3rem var(--font-heading) }
+.caption { font-size: 0.85rem; white-space: normal }
+
+.blank-album { display: grid; gap: 0.75rem; max-width: 22rem; margin: 25dvh auto 0; text-align: center }
+.earlier { display: flex; margin-inline: auto }
+
+.close-up { width: min(100vw - 1rem, max(22rem, 100dvh - 11rem)); max-width: none; max-height: 100dvh }
+.close-up header { display: flex; justify-content: space-between; align-items: start }
+.close-up canvas { display: block; width: 100% }
 
 @media (max-width: 46rem) {
   .workbench { grid-template-columns: minmax(0, 1fr) }

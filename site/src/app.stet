@@ -1,24 +1,62 @@
+import widgets/dialog
+import widgets/tabs
+import widgets/toasts
 import widgets/tooltips
+import ./state/album
 import ./state/paper
+import ./views/album_pages { AlbumPages }
 import ./views/bench { Bench }
 import ./views/dish_panel { DishPanel }
 import ./views/stencil_panel { CuttingPanel, SiftingPanel }
 
+type Room = dish | album
+
 view Page() {
+  var room = Room.dish
+
   <div class="app dark">
-    <header><h1>"Slime Mold " <em>"Lace"</em></h1></header>
+    <header>
+      <h1>"Slime Mold " <em>"Lace"</em></h1>
+      <tabs.Tabs
+        id="rooms"
+        aria-label="Views"
+        items={Room.all}
+        selected={@room}
+        on.select={@room = value}
+      >
+        view label(item) { {label_of(item, album.newest_first.size)} }
+      </tabs.Tabs>
+    </header>
     <main>
-      <div class="workbench">
-        <Bench/>
-        <div class="panel" tabindex="-1">
-          match paper.stage {
-            :cutting => <CuttingPanel/>
-            :sifting => <SiftingPanel/>
-            :lifted => <DishPanel/>
-          }
-        </div>
-      </div>
+      <tabs.Panel id="rooms">
+        match @room {
+          :dish => <Workbench/>
+          :album => <AlbumPages/>
+        }
+      </tabs.Panel>
     </main>
+    <dialog.ConfirmDialog/>
+    <toasts.ToastList/>
     <tooltips.Tooltips/>
+  </div>
+}
+
+fn label_of(room: Room, pages: Int) -> Text {
+  match room {
+    :dish => "Dish"
+    :album => if pages == 0 { "Album" } else { "Album ({pages})" }
+  }
+}
+
+view Workbench() {
+  <div class="workbench">
+    <Bench/>
+    <div class="panel" tabindex="-1">
+      match paper.stage {
+        :cutting => <CuttingPanel/>
+        :sifting => <SiftingPanel/>
+        :lifted => <DishPanel/>
+      }
+    </div>
   </div>
 }

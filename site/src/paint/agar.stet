@@ -13,12 +13,9 @@ import ./weave { Weave }
 
 const agar_radius = 38.0
 
-// Fainter trails than this are the smear that a fan leaves, and would hide the lace if drawn.
-const faintest_trail = 56
-
 pub fn paint(pen: Pen, dish: Dish) {
   paint_glass(pen)
-  paint_trails(pen, dish.ground.trails, "190 215 190")
+  paint_trails(pen, dish.ground.trail_widths(), "190 215 190")
   pen.save()
   pen.begin_path()
   add_circle(pen, Point {}, agar_radius)
@@ -73,8 +70,7 @@ fn paint_glass(pen: Pen) {
 }
 
 // `tint` is a color's red, green and blue.
-pub fn paint_trails(pen: Pen, trails: [u8], tint: Str) {
-  widths = trails.map(trail => 3 * u16(max(trail, faintest_trail) - faintest_trail))
+pub fn paint_trails(pen: Pen, widths: [u16], tint: Str) {
   pen.line_cap = :butt
   for bundle in bundled(Weave(widths).threads(), thread => thickness(thread.width)) {
     pen.stroke_style = "rgb({tint} / {min(0.24, bundle.thickness * 0.9)})"

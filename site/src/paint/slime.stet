@@ -52,7 +52,7 @@ fn sheet_opacity(site: Site, mold: Mold) -> F64 {
   if is_speck { 0.6 } else { max(0.5 * youth * youth, min(plumpness, 0.85)) }
 }
 
-fn paint_tubes(pen: Pen, bundles: [Bundle], wall: Str, core: Str) {
+pub fn paint_tubes(pen: Pen, bundles: [Bundle], wall: Str, core: Str) {
   pen.stroke_style = wall
   for bundle in bundles {
     pen.line_width = bundle.thickness

@@ -25,12 +25,20 @@ pub const pinch_reach = 1.1
 pub const starter_reach = 1.8
 const starter_food_per_site = 8000
 
-pub data Dish { flour: Flour, mold: Mold, ground: Ground, dice: Dice, pulses: Size = 0 }
+pub data Dish {
+  // The number that its dice started from, which also tells it from other dishes.
+  seed: u32,
+  flour: Flour,
+  mold: Mold,
+  ground: Ground,
+  dice: Dice,
+  pulses: Size = 0,
+}
 
 pub Dish is Json
 
 pub fn Dish.new(seed: u32) -> Dish {
-  Dish { flour: Flour(), mold: Mold(), ground: Ground(), dice: Dice { state: seed } }
+  Dish { seed, flour: Flour(), mold: Mold(), ground: Ground(), dice: Dice { state: seed } }
 }
 
 pub fn Dish.day(self) -> Int { @pulses / pulses_per_day + 1 }

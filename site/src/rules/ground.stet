@@ -10,6 +10,8 @@ pub const lamp_radius = 9.0
 pub const groove_reach = 0.95
 pub const hours_to_heal = 36
 
+const faintest_drawn = 56
+
 pub data Groove { cut: Segment, hours_left: u8 = hours_to_heal }
 pub Groove is Json
 
@@ -41,6 +43,12 @@ pub fn Ground.mark_trails(edit self, widths: [u16]) {
       @trails[vein] = max(@trails[vein], u8(min(width / 3 + 1, 255)))
     }
   }
+}
+
+// The trails as they're drawn. The faintest are the smear that a fan leaves behind, and would hide
+// the old lace.
+pub fn Ground.trail_widths(self) -> List<u16> {
+  @trails.map(trail => 3 * u16(max(trail, faintest_drawn) - faintest_drawn))
 }
 
 pub fn Ground.pass_hour(edit self) {

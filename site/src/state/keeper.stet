@@ -1,7 +1,8 @@
 // The dish that's on the bench, and everything that changes it.
-import ../rules/dish { Dish }
+import ../rules/dish { Dish, pulses_per_day }
 import ../rules/geometry { Point, Segment }
 import ../rules/mood { mood_of }
+import ./album
 import ./timelapse
 
 // This is long enough for a hungry mold to reach crumbs that are put near it.
@@ -10,7 +11,10 @@ const hours_roused_by_food = 2
 pub var dish = Dish(u32(Random.below(1 << 32)))
 pub live mood = mood_of(@dish)
 
-pub fn pulse() { @dish.pulse() }
+pub fn pulse() {
+  @dish.pulse()
+  if @dish.pulses % pulses_per_day == 0 { album.press(@dish) }
+}
 
 pub fn sift(over: Point, openings: [Bool]) {
   @dish.sift(over, openings)

@@ -1,0 +1,18 @@
+// Paints a page of the album. The lace is mounted on blue paper, as in a lacemaker's sample book.
+import browser
+import ../rules/geometry { Point }
+import ../rules/pressing { Pressing }
+import ./agar { paint_trails }
+import ./pen { Pen, bundled, picture_radius, radial_fade, stroke_ring, thickness }
+import ./slime { paint_tubes }
+import ./weave { Weave }
+
+pub fn paint(pen: Pen, page: Pressing) {
+  pen.fill_style = radial_fade(pen, Point {}, 58.0, [(0.0, "#24406e"), (1.0, "#14264a")])
+  pen.fill_rect(-picture_radius, -picture_radius, 2.0 * picture_radius, 2.0 * picture_radius)
+  pen.stroke_style = "rgb(190 210 245 / 0.25)"
+  stroke_ring(pen, 38.0, 0.12)
+  paint_trails(pen, page.trails.all_widths(), "185 210 255")
+  threads = Weave(page.lace.all_widths()).threads()
+  paint_tubes(pen, bundled(threads, thread => thickness(thread.width) + 0.07), "#efd27c", "#fff3c8")
+}
