@@ -2,8 +2,9 @@
 import browser
 import ../rules/geometry { Point }
 import ../rules/pressing { Pressing }
+import ../rules/tin { Keepsake, filter_radius }
 import ./agar { paint_trails }
-import ./pen { Pen, bundled, picture_radius, radial_fade, stroke_ring, thickness }
+import ./pen { Pen, bundled, fill_circle, picture_radius, radial_fade, stroke_ring, thickness }
 import ./slime { paint_tubes }
 import ./weave { Weave }
 
@@ -15,4 +16,13 @@ pub fn paint(pen: Pen, page: Pressing) {
   paint_trails(pen, page.trails.all_widths(), "185 210 255")
   threads = Weave(page.lace.all_widths()).threads()
   paint_tubes(pen, bundled(threads, thread => thickness(thread.width) + 0.07), "#efd27c", "#fff3c8")
+}
+
+// A dried piece is an orange crust on its round of filter paper.
+pub fn paint_keepsake(pen: Pen, keepsake: Keepsake) {
+  pen.fill_style = radial_fade(pen, Point {}, filter_radius, [(0.0, "#f0d78f"), (1.0, "#f3ead6")])
+  fill_circle(pen, Point {}, filter_radius)
+  pen.translate(-keepsake.center.x, -keepsake.center.y)
+  threads = Weave(keepsake.veins.all_widths()).threads()
+  paint_tubes(pen, bundled(threads, thread => thickness(thread.width) + 0.1), "#a85f10", "#d98f1f")
 }

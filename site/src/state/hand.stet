@@ -1,10 +1,12 @@
 // The keeper's hand over the dish. A mouse, a finger and the arrow keys all move it.
+import widgets/toasts
 import ../rules/dish { pinch_reach, starter_reach }
 import ../rules/geometry { Point, Segment }
 import ../rules/ground { groove_reach, lamp_radius }
 import ../rules/mesh { dish_radius }
 import ../rules/sieve { sieve_radius }
 import ../rules/stencil { slit_reach }
+import ../rules/tin { Refusal, filter_radius }
 import ./keeper
 import ./paper
 
@@ -13,18 +15,22 @@ const shortest_stroke = 0.6
 pub table Tool | label: Str    | reach: F64 {
   cutter       | "Paper knife" | slit_reach
   sieve        | "Sieve"       | sieve_radius
-  jar          | "Jar"         | starter_reach
+  blob         | "Blob"        | starter_reach
   crumbs       | "Crumbs"      | pinch_reach
   lamp         | "Lamp"        | lamp_radius
   knife        | "Knife"       | groove_reach
+  filter       | "Dry"         | filter_radius
 }
 
 var chosen = Tool.crumbs
 
+// The place in the tin of a dried piece that's about to be set down.
+pub var waking: Int? = none
+
 pub live tool: Tool = match paper.stage {
   :cutting => :cutter
   :sifting => :sieve
-  :lifted => if keeper.mood == :absent { :jar } else { @chosen }
+  :lifted => if keeper.mood == :absent or @waking is not none { :blob } else { @chosen }
 }
 
 pub var place: Point? = none
@@ -39,7 +45,28 @@ fn is_busy_with_another(pointer: Int) -> Bool {
   @pressing is some(held) and held.pointer != pointer
 }
 
-pub fn pick_up(next: Tool) { @chosen = next }
+pub fn pick_up(next: Tool) {
+  @chosen = next
+  @waking = none
+}
+
+pub fn toggle_waking(index: Int) {
+  @waking = if @waking == index { none } else { index }
+}
+
+// Sets down the dried piece that's in hand, or else a blob from the jar.
+pub fn set_down(at: Point) {
+  // A second touch should feed the new mold, and not cut it or dry it again.
+  @chosen = :crumbs
+  index = @waking.take() else return keeper.set_mold(at)
+  keeper.wake(index, at) catch refusal { toasts.show(explanation(refusal)) }
+}
+
+table explanation(refusal: Refusal) -> Str {
+  :tin_is_full   => "The tin is full. Wake one of its pieces to make room."
+  :no_mold_there => "There's no mold there to dry."
+  :off_the_dish  => "That's off the edge of the dish."
+}
 
 pub fn press(at: Point, pointer: Int) {
   if is_busy_with_another(pointer) { return }
@@ -48,7 +75,8 @@ pub fn press(at: Point, pointer: Int) {
   spot = at.within(dish_radius - 1.0)
   match @tool {
     :cutter => paper.start_cut(spot)
-    :jar => keeper.set_mold(spot)
+    :blob => set_down(spot)
+    :filter => keeper.dry(spot) catch refusal { toasts.show(explanation(refusal)) }
     :sieve | :crumbs | :lamp | :knife => draw_along(Segment.dot(at))
   }
 }
@@ -68,7 +96,7 @@ fn draw_along(stroke: Segment) {
     :crumbs => keeper.sprinkle(stroke)
     :lamp => keeper.aim_lamp(stroke.to.within(dish_radius))
     :knife => keeper.cut(stroke)
-    :sieve | :jar => {}
+    :sieve | :blob | :filter => {}
   }
 }
 

@@ -2,14 +2,18 @@
 import ../rules/dish { Dish, pulses_per_day }
 import ../rules/geometry { Point, Segment }
 import ../rules/mood { mood_of }
+import ../rules/tin { Tin }
 import ./album
 import ./timelapse
 
 // This is long enough for a hungry mold to reach crumbs that are put near it.
 const hours_roused_by_food = 2
 
-pub var dish = Dish(u32(Random.below(1 << 32)))
+pub var dish = clean_dish()
+pub var tin = Tin()
 pub live mood = mood_of(@dish)
+
+fn clean_dish() -> Dish { Dish(u32(Random.below(1 << 32))) }
 
 pub fn pulse() {
   @dish.pulse()
@@ -33,3 +37,20 @@ pub fn sprinkle(along: Segment) {
 pub fn cut(along: Segment) { @dish.cut(along) }
 
 pub fn aim_lamp(at: Point?) { @dish.ground.lamp = at }
+
+pub fn dry(at: Point) {
+  day = @dish.day()
+  @tin.dry(edit @dish.mold, at, day)
+}
+
+pub fn wake(index: Int, at: Point) {
+  @tin.wake(index, edit @dish.mold, at)
+  timelapse.rouse(hours_roused_by_food)
+}
+
+pub fn wash() {
+  is_partway_through_day = @dish.pulses % pulses_per_day > 0
+  if is_partway_through_day and @mood != :absent { album.press(@dish) }
+  @dish = clean_dish()
+  timelapse.start_over()
+}

@@ -29,6 +29,11 @@ pub live is_running = @is_in_sight
 
 pub fn set_pace(next: Pace) { @pace = next }
 
+pub fn start_over() {
+  @pace = :steady
+  @awake_until = 0
+}
+
 pub fn rouse(hours: Int) {
   @awake_until = max(@awake_until, keeper.dish.pulses + hours * pulses_per_hour)
 }

@@ -3,10 +3,12 @@ import icons { Icon }
 import ../rules/dish { pulses_per_day }
 import ../rules/geometry { Point }
 import ../rules/mood { Mood }
+import ../state/hand
 import ../state/keeper
 import ../state/paper
 import ../state/timelapse { Pace }
 import ./ledger { Ledger }
+import ./shelf { Shelf }
 import ./toolbox { Toolbox }
 
 pub view DishPanel() {
@@ -18,6 +20,7 @@ pub view DishPanel() {
     <Toolbox/>
   }
   <Ledger/>
+  <Shelf/>
 }
 
 view Vacancy() {
@@ -30,9 +33,11 @@ view Vacancy() {
     <h2>
       if @has_had_mold { "Only trails are left" } else { {headline(:absent)} }
     </h2>
-    <p>{advice(:absent)}</p>
+    <p>
+      {if hand.waking is none { advice(:absent) } else { toolbox.hint(:blob) }}
+    </p>
   </hgroup>
-  <button class="primary" on.click={keeper.set_mold(Point {})}>"Set it in the middle"</button>
+  <button class="primary" on.click={hand.set_down(Point {})}>"Set it in the middle"</button>
   <StencilButton/>
 }
 

@@ -3,7 +3,7 @@ import icons { Icon }
 import ../state/hand { Tool }
 import ../state/keeper
 
-pub const tending_tools: List<Tool> = [:crumbs, :lamp, :knife]
+pub const tending_tools: List<Tool> = [:crumbs, :lamp, :knife, :filter]
 
 pub view Toolbox() {
   <section>
@@ -29,13 +29,16 @@ view ToolIcon(tool: Tool) {
   match tool {
     :crumbs => <Icon name={icons.wheat}/>
     :lamp => <Icon name={icons.lamp_desk}/>
-    else => <Icon name={icons.slice}/>
+    :knife => <Icon name={icons.slice}/>
+    else => <Icon name={icons.wind}/>
   }
 }
 
-table hint(tool: Tool) -> Str {
+pub table hint(tool: Tool) -> Str {
   :crumbs => "Touch the dish for a pinch of crumbs, or drag to lay a line of them."
   :lamp   => "Touch the dish to aim the lamp. The mold won't eat in its light, and creeps away."
   :knife  => "Drag across veins to cut them. A severed piece lives on its own reserves."
+  :filter => "Touch the mold to lift a piece onto filter paper. Dried, it keeps until you wake it."
+  :blob   => "Touch the dish to set the dried piece down. The damp agar will wake it."
   else    => ""
 }

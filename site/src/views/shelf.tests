@@ -1,0 +1,56 @@
+import test_tabs { BrowserTab, css, role, wait }
+import ../helpers { clock, drag, has_flour_near, has_mold_near, number_in, open_growing_doily }
+
+with test_tabs
+
+const first_piece = "Wake piece 1, dried on day 1"
+
+fn dried_count(tab: BrowserTab) -> Int { tab.count(css(".tin button")) }
+
+test "a dried mold outlasts its dish, and wakes where it's put with the same reserves" {
+  tab = open_growing_doily()
+  tab.click("Pause")
+  tab.click("Dry")
+  drag(tab, [(0.0, 0.0)])
+  expect dried_count(tab) == 1 and tab.is_visible("Set the mold")
+  for step in ["Start a clean dish", "Wash the dish", "Put the paper away", first_piece] {
+    tab.click(step)
+  }
+
+  expect number_in(tab, "#served") == 0 and not has_flour_near(tab, 7.0, 0.0)
+  tab.click("Set it in the middle")
+  expect dried_count(tab) == 0
+  expect tab.texts(css("#pieces li")) == ["All in one piece Reserves for 16 days"]
+  wait(3s)
+  expect clock(tab) == "Day 1 · 01:00"
+}
+
+test "a piece can be moved across the dish, or put back in the tin" {
+  tab = open_growing_doily()
+  wait(4s)
+  tab.click("Pause")
+  tab.click("Dry")
+  drag(tab, [(8.0, 0.0)])
+  tab.click(first_piece)
+  tab.click(first_piece)
+  drag(tab, [(-25.0, 20.0)])
+  expect dried_count(tab) == 1 and tab.is_visible("There's no mold there to dry.")
+  tab.click(first_piece)
+
+  // The second touch of a double click mustn't dry the piece again.
+  for _ in 0..2 { drag(tab, [(-25.0, 20.0)]) }
+  wait(3s)
+  expect dried_count(tab) == 0
+  expect has_mold_near(tab, -25.0, 20.0) and not has_mold_near(tab, 8.0, 0.0)
+}
+
+test "washing asks first, and presses the unfinished day" {
+  tab = open_growing_doily()
+  wait(2s)
+  tab.click("Start a clean dish")
+  tab.click("Cancel")
+  expect number_in(tab, "#served") > 0
+  tab.click("Start a clean dish")
+  tab.click("Wash the dish")
+  expect tab.is_visible("Cut a stencil") and tab.is_visible(role(:tab, "Album (1)"))
+}
