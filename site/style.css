@@ -106,6 +106,12 @@ h3, .eyebrow {
 .tile svg { width: 1.35rem; height: 1.35rem }
 .tile canvas { width: 3.25rem; border-radius: 50%; background: var(--ivory) }
 
+.tin { display: grid; grid-template-columns: repeat(6, minmax(0, 1fr)); gap: 0.6rem }
+.tin > * { aspect-ratio: 1; padding: 0; border-radius: 50% }
+.tin > span { border: 1px dashed rgb(241 231 208 / 0.2) }
+.tin > [aria-pressed="true"] { box-shadow: 0 0 0 2px #13100c, 0 0 0 4px var(--yellow) }
+.tin canvas { display: block; width: 100%; border-radius: 50% }
+
 /* The album */
 
 .album {

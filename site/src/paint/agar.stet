@@ -15,7 +15,7 @@ const agar_radius = 38.0
 
 pub fn paint(pen: Pen, dish: Dish) {
   paint_glass(pen)
-  paint_trails(pen, dish.ground.trail_widths(), "190 215 190")
+  paint_trails(pen, dish.ground.trail_widths(), [66.0, 86.0, 76.0])
   pen.save()
   pen.begin_path()
   add_circle(pen, Point {}, agar_radius)
@@ -38,11 +38,11 @@ fn paint_grooves(pen: Pen, grooves: [Groove]) {
 }
 
 fn paint_lamplight(pen: Pen, lamp: Point) {
-  halo = lamp_radius * 1.25
+  halo = lamp_radius * 1.6
   pen.fill_style = radial_fade(pen, lamp, halo, [
-    (0.0, "rgb(205 228 255 / 0.72)"),
-    (0.68, "rgb(150 190 255 / 0.46)"),
-    (0.82, "rgb(120 160 255 / 0.12)"),
+    (0.0, "rgb(190 220 255 / 0.6)"),
+    (0.45, "rgb(160 200 255 / 0.5)"),
+    (0.68, "rgb(120 160 255 / 0.14)"),
     (1.0, "rgb(120 160 255 / 0)"),
   ])
   fill_circle(pen, lamp, halo)
@@ -69,16 +69,18 @@ fn paint_glass(pen: Pen) {
   pen.global_alpha = 1
 }
 
-// `tint` is a color's red, green and blue.
-pub fn paint_trails(pen: Pen, widths: [u16], tint: Str) {
-  pen.line_cap = :butt
+// `tint` is the red, green and blue of the strongest trail. Trails lighten what's under them, since
+// translucent ones would be blotchy where they overlap.
+pub fn paint_trails(pen: Pen, widths: [u16], tint: [F64]) {
+  pen.global_composite_operation = :lighten
   for bundle in bundled(Weave(widths).threads(), thread => thickness(thread.width)) {
-    pen.stroke_style = "rgb({tint} / {min(0.24, bundle.thickness * 0.9)})"
-    pen.line_width = bundle.thickness * 1.5
+    strength = min(1.0, 0.55 + bundle.thickness * 1.7)
+    pen.stroke_style = "rgb({tint.map(part => "{part * strength}").join(" ")})"
+    pen.line_width = bundle.thickness * 1.4
     pen.stroke(bundle.path)
   }
 
-  pen.line_cap = :round
+  pen.global_composite_operation = :source_over
 }
 
 // Every crumb is drawn, and stays in its place until it's eaten.

@@ -13,7 +13,7 @@ pub fn paint(pen: Pen, page: Pressing) {
   pen.fill_rect(-picture_radius, -picture_radius, 2.0 * picture_radius, 2.0 * picture_radius)
   pen.stroke_style = "rgb(190 210 245 / 0.25)"
   stroke_ring(pen, 38.0, 0.12)
-  paint_trails(pen, page.trails.all_widths(), "185 210 255")
+  paint_trails(pen, page.trails.all_widths(), [68.0, 98.0, 150.0])
   threads = Weave(page.lace.all_widths()).threads()
   paint_tubes(pen, bundled(threads, thread => thickness(thread.width) + 0.07), "#efd27c", "#fff3c8")
 }

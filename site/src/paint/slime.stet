@@ -37,7 +37,8 @@ fn paint_sheet(pen: Pen, mold: Mold) {
     opacity = sheet_opacity(site, mold)
     if opacity <= 0.0 { continue }
     pen.global_alpha = opacity
-    swelling = min(1.0, 0.45 + F64(mold.ages[site]) / 6.0)
+    is_feeler = mold.veins_at(site) == 1
+    swelling = if is_feeler { 0.45 } else { min(1.0, 0.45 + F64(mold.ages[site]) / 6.0) }
     fill_circle(pen, mesh.position(site), swelling * (0.62 + 0.3 * noise(-site)))
   }
 

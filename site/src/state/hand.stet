@@ -115,7 +115,7 @@ pub fn withdraw(pointer: Int) {
 }
 
 task keep_sifting {
-  run while @tool == :sieve and @pressing?.tool == :sieve
+  run while paper.stage == :sifting and @pressing?.tool == :sieve
 
   loop {
     if @place is some(place) { paper.shake_sieve(place) }

@@ -19,8 +19,10 @@ pub view DishPanel() {
     <Condition/>
     <Toolbox/>
   }
-  <Ledger/>
   <Shelf/>
+
+  // This comes last, since its height changes by itself and would move any buttons below it.
+  <Ledger/>
 }
 
 view Vacancy() {
