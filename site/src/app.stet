@@ -4,6 +4,7 @@ import widgets/toasts
 import widgets/tooltips
 import ./state/album
 import ./state/paper
+import ./state/saving
 import ./views/album_pages { AlbumPages }
 import ./views/bench { Bench }
 import ./views/dish_panel { DishPanel }
@@ -35,6 +36,7 @@ view Page() {
         }
       </tabs.Panel>
     </main>
+    if saving.is_tended_elsewhere { <Elsewhere/> }
     <dialog.ConfirmDialog/>
     <toasts.ToastList/>
     <tooltips.Tooltips/>
@@ -59,4 +61,12 @@ view Workbench() {
       }
     </div>
   </div>
+}
+
+view Elsewhere() {
+  <dialog.AlertDialog aria-label="The dish is open in another tab" on.close={saving.take_over()}>
+    <h2>"The dish is open in another tab"</h2>
+    <p>"There's only one mold, so it can only be tended in one place at a time."</p>
+    <button class="primary" on.click={saving.take_over()}>"Tend it here"</button>
+  </dialog.AlertDialog>
 }

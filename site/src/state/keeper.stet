@@ -15,6 +15,11 @@ pub live mood = mood_of(@dish)
 
 fn clean_dish() -> Dish { Dish(u32(Random.below(1 << 32))) }
 
+pub fn restore(saved_dish: Dish, saved_tin: Tin) {
+  @dish = saved_dish
+  @tin = saved_tin
+}
+
 pub fn pulse() {
   @dish.pulse()
   if @dish.pulses % pulses_per_day == 0 { album.press(@dish) }

@@ -33,6 +33,14 @@ pub fn lay_down() {
   go_to(:cutting)
 }
 
+// A visit starts with the paper down only if there's nothing on the dish to see.
+pub fn restore(saved: Stencil) {
+  @stencil = saved
+  @history.clear()
+  lay_down()
+  if keeper.dish.flour.served > 0 or keeper.mood != :absent { go_to(:lifted) }
+}
+
 pub fn go_to(next: Stage) {
   abandon_cut()
   sift_evenly.stop()

@@ -64,7 +64,7 @@ view DayClock() {
         <button
           aria-label={pace.label}
           data-tip={pace.label}
-          aria-pressed={timelapse.pace == pace}
+          aria-pressed={timelapse.schedule.pace == pace}
           on.click={timelapse.set_pace(pace)}
         >
           match pace {

@@ -1,0 +1,74 @@
+// Keeps the dish from one visit to the next. Only one tab tends it at a time, since two would each
+// grow their own mold and save over the other's.
+import json { Json }
+import storage
+import widgets/toasts
+import ../rules/dish { Dish }
+import ../rules/stencil { Stencil }
+import ../rules/tin { Tin }
+import ./hand
+import ./keeper
+import ./paper
+import ./timelapse { Schedule }
+
+// The tin is saved with the dish, so that a dried piece is never in both of them, or in neither.
+data Bench { dish: Dish, tin: Tin, stencil: Stencil, schedule: Schedule }
+Bench is Json
+
+data Saved { bench: Bench? = none, seen_at: Moment = Moment.epoch(), tab_id: Int = 0 }
+Saved is Json
+
+// This makes one tab's save differ from another's, which it must for the other to hear of it.
+var tab_id = Random.below(1 << 48)
+pub var is_tended_elsewhere = false
+
+live slot = storage.slot("bench", Saved {}, on.outside_change: @is_tended_elsewhere = true)
+
+// Saving at once is what tells any other tab to stand aside.
+pub fn take_over() {
+  saved = @slot.value
+  if saved.bench is some(bench) {
+    keeper.restore(bench.dish, bench.tin)
+    paper.restore(bench.stencil)
+    timelapse.restore(bench.schedule)
+    hand.pick_up(:crumbs)
+  }
+
+  @is_tended_elsewhere = false
+  save()
+}
+
+fn current_bench() -> Bench {
+  Bench { dish: keeper.dish, tin: keeper.tin, stencil: paper.stencil, schedule: timelapse.schedule }
+}
+
+fn save() {
+  // A tab that the browser had frozen may not have heard of another's save.
+  @slot.read_again()
+  if not @is_tended_elsewhere {
+    @slot.set(Saved { bench: current_bench(), seen_at: Clock.now(), tab_id: @tab_id })
+  }
+}
+
+task keep_saving {
+  if @slot.is_unreadable {
+    toasts.show(
+      "The saved dish couldn't be read, so this is a clean one.",
+      kind: :warning,
+      duration: 0s,
+    )
+  }
+
+  take_over()
+  loop {
+    await sleep(3s)
+    if @slot.value.bench != current_bench() { save() }
+  }
+}
+
+task save_on_leaving {
+  loop {
+    await Window.wait_for(["visibilitychange", "pagehide"])
+    save()
+  }
+}

@@ -1,0 +1,69 @@
+import test_tabs { BrowserTab, css, wait }
+import ../helpers { clock, drag, is_cut_at, number_in, open_growing_doily, open_page }
+
+with test_tabs
+
+fn panel(tab: BrowserTab) -> List<Text> { tab.texts(css(".panel")) }
+
+test "a reload keeps everything, even what was done a moment before" {
+  tab = open_growing_doily()
+  wait(4s)
+  for step in ["Pause", "Dry"] { tab.click(step) }
+  drag(tab, [(8.0, 0.0)])
+  tab.click("Lamp")
+  drag(tab, [(20.0, 0.0)])
+  tab.click("Crumbs")
+  before = panel(tab)
+  tab.reload()
+  wait(3s)
+  expect panel(tab) == before and tab.count(css(".tin button")) == 1
+}
+
+test "a stencil that's half cut is still on the dish after a reload" {
+  tab = open_page()
+  tab.click("Blank")
+  drag(tab, [(0.0, 5.0), (0.0, 20.0)])
+  tab.reload()
+  expect tab.is_visible("Cut a stencil")
+  expect is_cut_at(tab, 0.0, 18.0) and not is_cut_at(tab, 0.0, 34.0)
+}
+
+test "of two tabs, only the one that was last asked tends the dish" {
+  first = open_growing_doily()
+  wait(3s)
+  second = open_page()
+  expect first.is_visible("Tend it here") and not second.is_visible("Tend it here")
+  stopped_at = clock(first)
+  drag(second, [(17.0, 0.0)])
+  wait(6s)
+  second.click("Pause")
+  wait(3s)
+  expect clock(first) == stopped_at and clock(second) != stopped_at
+  first.hide()
+  first.show()
+  first.click("Tend it here")
+  expect panel(first) == panel(second) and second.is_visible("Tend it here")
+}
+
+test "a tab that slept through another's save doesn't save over it" {
+  tab = open_page()
+  newer = tab.stored(:local, "bench") else panic("a page saves as it opens")
+  tab.click("Moth")
+  tab.hide()
+  tab.store(:local, "bench", newer, is_heard: false)
+  tab.show()
+  wait(4s)
+  expect tab.stored(:local, "bench") == newer and tab.is_visible("Tend it here")
+}
+
+test "a saved dish whose crumbs don't add up is set aside" {
+  tab = open_page()
+  saved = tab.stored(:local, "bench") else panic("a page saves as it opens")
+  damaged = saved.replace(`"served":0`, `"served":5`)
+  tab.store(:local, "bench", damaged)
+  tab.reload()
+  expect tab.is_visible("The saved dish couldn't be read, so this is a clean one.")
+  expect tab.stored(:local, "bench.unread") == damaged
+  tab.click("Put the paper away")
+  expect number_in(tab, "#served") == 0
+}
