@@ -30,7 +30,7 @@ pub fn take_over() {
   if saved.bench is some(bench) {
     keeper.restore(bench.dish, bench.tin)
     paper.restore(bench.stencil)
-    timelapse.restore(bench.schedule)
+    timelapse.restore(bench.schedule, saved.seen_at)
     hand.pick_up(:crumbs)
   }
 
@@ -46,7 +46,7 @@ fn save() {
   // A tab that the browser had frozen may not have heard of another's save.
   @slot.read_again()
   if not @is_tended_elsewhere {
-    @slot.set(Saved { bench: current_bench(), seen_at: Clock.now(), tab_id: @tab_id })
+    @slot.set(Saved { bench: current_bench(), seen_at: timelapse.seen_at, tab_id: @tab_id })
   }
 }
 
@@ -62,6 +62,7 @@ task keep_saving {
   take_over()
   loop {
     await sleep(3s)
+    await until timelapse.is_in_sight
     if @slot.value.bench != current_bench() { save() }
   }
 }

@@ -1,9 +1,14 @@
-// The dish's time. While it's watched, a day goes by in a minute.
+// The dish's time. While it's watched, a day goes by in a minute. While nobody is there a day takes
+// a day, and what was missed is played quickly on their return.
 import json { Json }
+import widgets/toasts
 import ../rules/dish { pulses_per_day, pulses_per_hour }
 import ./keeper
 import ./paper
 import ./saving
+
+const unwatched_pulse = 24h / pulses_per_day
+const longest_absence = 7 * pulses_per_day
 
 pub table Pace | label: Str {
   paused       | "Pause"
@@ -17,19 +22,19 @@ pub data Schedule {
   pace: Pace = :steady,
   // A mold that has been roused stays up until this pulse.
   awake_until: Int = 0,
+  missed_pulses: Size = 0,
 }
 
 pub Schedule is Json
 
 pub var schedule = Schedule {}
+pub var seen_at = Clock.now()
+pub var is_in_sight = Window.is_visible()
 
 // A hungry mold dozes, so that it can't starve unnoticed.
 pub live is_dozing = keeper.mood == :hungry and keeper.dish.pulses >= @schedule.awake_until
 
-var is_in_sight = Window.is_visible()
-
-pub live is_running = @is_in_sight
-  and @schedule.pace != :paused
+live is_time_passing = @schedule.pace != :paused
   and not saving.is_tended_elsewhere
   and paper.stage == :lifted
   and keeper.mood != :absent
@@ -37,22 +42,73 @@ pub live is_running = @is_in_sight
 
 pub fn set_pace(next: Pace) { @schedule.pace = next }
 
-pub fn start_over() { @schedule = Schedule {} }
-
-pub fn restore(saved: Schedule) { @schedule = saved }
-
 pub fn rouse(hours: Int) {
   @schedule.awake_until = max(@schedule.awake_until, keeper.dish.pulses + hours * pulses_per_hour)
 }
 
-task keep_pulsing {
-  run while @is_running
+pub fn start_over() { @schedule = Schedule {} }
+
+pub fn restore(saved: Schedule, last_seen_at: Moment) {
+  @schedule = saved
+  @seen_at = last_seen_at
+  count_absence()
+}
+
+fn count_absence() {
+  now = Clock.now()
+
+  // The device's clock may have been set back.
+  missed = max(0, (now - @seen_at).ms() / unwatched_pulse.ms())
+  if @is_time_passing {
+    @schedule.missed_pulses = min(@schedule.missed_pulses + missed, longest_absence)
+  }
+
+  @seen_at = now
+}
+
+// A gap between these looks is time that was spent hidden, or with the device asleep.
+task watch_for_absences {
+  run while @is_in_sight
 
   loop {
+    count_absence()
+    await sleep(1s)
+  }
+}
+
+task keep_pulsing {
+  loop {
+    await until @is_in_sight and @is_time_passing
+    if @schedule.missed_pulses > 0 { await catch_up() }
     day = if @schedule.pace == :fast { 15s } else { 1m }
     await sleep(day / pulses_per_day)
-    keeper.pulse()
+    if @is_in_sight and @is_time_passing { keeper.pulse() }
   }
+}
+
+fn catch_up() {
+  var played = 0
+  while @is_time_passing and @schedule.missed_pulses > 0 {
+    play_missed_pulse()
+    played += 1
+    if played % 5 == 0 { await sleep(10ms) }
+  }
+
+  hours = played / pulses_per_hour
+  if hours > 0 {
+    toasts.show(
+      "The mold lived {hours.with_noun("hour", "hours")} while you were away.",
+      duration: 10s,
+    )
+  }
+}
+
+fn play_missed_pulse() {
+  if keeper.mood != :hungry { keeper.pulse() }
+  @schedule.missed_pulses -= 1
+
+  // Once hungry it would have dozed through the rest, even if it had been roused.
+  if keeper.mood is :hungry | :absent { @schedule.missed_pulses = 0 }
 }
 
 task follow_visibility {

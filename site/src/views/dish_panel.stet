@@ -80,18 +80,23 @@ view DayClock() {
 
 view Condition() {
   <hgroup class="condition" role="status">
-    <h2>
-      if timelapse.is_dozing { "Hungry, and dozing" } else { {headline(keeper.mood)} }
-    </h2>
-    <p>
-      if timelapse.is_dozing {
+    if timelapse.is_dozing {
+      <h2>"Hungry, and dozing"</h2>
+      <p>
         "Time stands still until you feed it. You can also "
         <button class="link" on.click={timelapse.rouse(24)}>"wake it for a day"</button>
         ", but it may starve."
-      } else {
-        {advice(keeper.mood)}
-      }
-    </p>
+      </p>
+    } else if timelapse.schedule.pace == :paused {
+      <h2>"Paused"</h2>
+      <p>"No time will pass on the dish, even while you're away. You can still tend it."</p>
+    } else if timelapse.schedule.missed_pulses > 0 {
+      <h2>"Catching up"</h2>
+      <p>"This is what the mold did while you were away."</p>
+    } else {
+      <h2>{headline(keeper.mood)}</h2>
+      <p>{advice(keeper.mood)}</p>
+    }
   </hgroup>
   <StencilButton class.primary={keeper.mood is :fasting | :hungry}/>
 }
