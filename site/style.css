@@ -23,8 +23,9 @@
 .app > header { display: flex; align-items: center; gap: 0.5rem; min-height: 4rem }
 
 h1, h2 { margin: 0; font-family: var(--font-heading); font-weight: 400; letter-spacing: 0 }
-h1 { margin-inline-end: auto; font-size: clamp(1.15rem, 4vw, 1.75rem); white-space: nowrap }
+h1 { font-size: clamp(1.15rem, 4vw, 1.75rem); white-space: nowrap }
 h1 em { color: var(--yellow) }
+.tagline { margin: 0.45rem 0 0 0.75rem; font: italic 1rem var(--font-heading); color: var(--faded) }
 h2 { font-size: 1.9rem; line-height: 1.15 }
 
 h3, .eyebrow {
@@ -34,7 +35,7 @@ h3, .eyebrow {
   color: var(--faded);
 }
 
-[role="tablist"] { flex: none; margin: 0; border: 0; box-shadow: none }
+[role="tablist"] { flex: none; margin: 0 0 0 auto; border: 0; box-shadow: none }
 [role="tabpanel"] { margin: 0; padding: 0 }
 .app button.primary { color: #231a02; background: var(--yellow) }
 
@@ -154,7 +155,14 @@ h3, .eyebrow {
 .close-up header { display: flex; justify-content: space-between; align-items: start }
 .close-up canvas { display: block; width: 100% }
 
-@media (max-width: 46rem) {
+/* The care notes */
+
+.care-notes { width: 42rem; max-width: calc(100vw - 1rem) }
+.notes { display: grid; grid-template-columns: repeat(auto-fit, minmax(15rem, 1fr)); gap: 1rem 2rem }
+.notes h3 { margin-bottom: 0.3rem; color: var(--yellow) }
+
+@media (max-width: 54rem) {
+  .tagline { display: none }
   .workbench { grid-template-columns: minmax(0, 1fr) }
   .dish { position: relative; top: 0 }
 }

@@ -1,12 +1,16 @@
+import icons { Icon }
 import widgets/dialog
 import widgets/tabs
 import widgets/toasts
 import widgets/tooltips
 import ./state/album
+import ./state/commands
+import ./state/hand
 import ./state/paper
 import ./state/saving
 import ./views/album_pages { AlbumPages }
 import ./views/bench { Bench }
+import ./views/care_notes { CareNotes }
 import ./views/dish_panel { DishPanel }
 import ./views/stencil_panel { CuttingPanel, SiftingPanel }
 
@@ -14,19 +18,35 @@ type Room = dish | album
 
 view Page() {
   var room = Room.dish
+  var shows_notes = false
 
-  <div class="app dark">
+  fn go_to(next: Room) {
+    // Once the dish has gone from the page, it won't hear a press end.
+    hand.let_go()
+    @room = next
+  }
+
+  <div class="app dark" on.keydown={commands.press(event)}>
     <header>
       <h1>"Slime Mold " <em>"Lace"</em></h1>
+      <p class="tagline">"Feed it through paper stencils, and it grows you lace."</p>
       <tabs.Tabs
         id="rooms"
         aria-label="Views"
         items={Room.all}
         selected={@room}
-        on.select={@room = value}
+        on.select={go_to(value)}
       >
         view label(item) { {label_of(item, album.newest_first.size)} }
       </tabs.Tabs>
+      <button
+        class="ghost icon"
+        aria-label="Care notes"
+        data-tip="Care notes"
+        on.click={@shows_notes = true}
+      >
+        <Icon name={icons.book_open}/>
+      </button>
     </header>
     <main>
       <tabs.Panel id="rooms">
@@ -36,6 +56,7 @@ view Page() {
         }
       </tabs.Panel>
     </main>
+    if @shows_notes { <CareNotes on.close={@shows_notes = false}/> }
     if saving.is_tended_elsewhere { <Elsewhere/> }
     <dialog.ConfirmDialog/>
     <toasts.ToastList/>

@@ -108,7 +108,10 @@ pub fn release(pointer: Int) {
 
 // The hand has gone, perhaps because something interrupted it.
 pub fn withdraw(pointer: Int) {
-  if is_busy_with_another(pointer) { return }
+  if not is_busy_with_another(pointer) { let_go() }
+}
+
+pub fn let_go() {
   @pressing = none
   @place = none
   paper.abandon_cut()

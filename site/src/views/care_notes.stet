@@ -1,0 +1,35 @@
+// How to look after the mold.
+import widgets/dialog
+import widgets/shortcuts
+import ../state/commands
+
+pub view CareNotes(on.close) {
+  <dialog.Dialog class="care-notes" aria-label="Care notes" on.close={on.close()}>
+    <h2 tabindex="-1" autofocus>"Keeping a slime mold"</h2>
+    <div class="notes">
+      <Note title="Feeding">
+        "A stencil's worth of flour lasts a few days, and more slits make finer lace. Let one meal run out before the next, and the old pattern stays behind as a faint trail."
+      </Note>
+      <Note title="Time">
+        "While you watch, a day passes in a minute. While you're away a day takes a day, for up to a week. When the mold gets hungry, it dozes until you're back."
+      </Note>
+      <Note title="Pieces">
+        "Food only travels along veins, so a piece that's cut off has to fend for itself. A cut heals in a day and a half, and pieces that grow into each other become one."
+      </Note>
+      <Note title="Safekeeping">
+        "A dried piece needs nothing, and wakes on this dish or the next. The dish and the album are kept in this browser only."
+      </Note>
+    </div>
+    <h3>"Keys"</h3>
+    <p class="hint">"On the dish, the arrows move your hand and Space presses it down."</p>
+    <shortcuts.Sheet commands={commands.for_tending + commands.for_cutting}/>
+    <button class="primary" on.click={on.close()}>"Close the notes"</button>
+  </dialog.Dialog>
+}
+
+view Note(title: Str, children: view()) {
+  <div>
+    <h3>{title}</h3>
+    <p>children()</p>
+  </div>
+}
