@@ -1,5 +1,8 @@
 // Steps and questions that the page's tests share. Places are in the dish's own units.
-import test_tabs { BrowserTab, TestColor, css, open_tab, wait }
+import json
+import test_tabs { BrowserTab, TestColor, css, open_blank_tab, open_tab, wait }
+import ./rules/dish { Dish }
+import ./rules/mesh
 
 pub fn open_page() -> BrowserTab {
   tab = open_tab("/")
@@ -61,12 +64,21 @@ pub fn open_growing_doily() -> BrowserTab {
   tab
 }
 
-// The only flour is a few specks, which cost more to reach than they're worth.
+// Opens the page on a dish that was saved while it was paused.
+pub fn open_saved(dish: Dish) -> BrowserTab {
+  rest = `"tin":{"keepsakes":[]},"stencil":{},"schedule":{"pace":"paused"}`
+  tab = open_blank_tab()
+  tab.store(:local, "bench", `{"bench":{"dish":` + json.encode(dish) + "," + rest + `}}`)
+  tab.visit("/")
+  tab.set_frame_rate(1)
+  tab
+}
+
+// The mold is one speck with food for 15 hours, on the line of the doily's inner ring.
 pub fn open_lean_dish() -> BrowserTab {
-  tab = open_page()
-  tab.click("Blank")
-  drag(tab, [(0.0, 18.0)])
-  sift_and_set_mold(tab)
+  var dish = Dish(1)
+  dish.mold.settle(mesh.site_count / 2 + 7, 300)
+  tab = open_saved(dish)
   tab.click("Four days a minute")
   tab
 }

@@ -8,12 +8,14 @@ import ./veins { youth }
 
 // Food can be smelled from this many sites away, which is right across the dish.
 const scent_range = 100
+const near_scent = scent_range - 8
 
 const food_to_grow = 24
+const food_per_step_of_fan = 24
 
 // Near a meal the mold fans out freely. Elsewhere it only does so if it has plenty to spare.
 fn food_to_explore(scent: u16) -> u32 {
-  if scent >= scent_range - 8 { 130 } else { 900 }
+  if scent >= near_scent { 130 } else { 900 }
 }
 
 pub fn spread(edit mold: Mold, ground: Ground, survey: Survey, edit dice: Dice) {
@@ -23,22 +25,33 @@ pub fn spread(edit mold: Mold, ground: Ground, survey: Survey, edit dice: Dice) 
   }
 
   scent = smell(mold, survey)
-  for site in restless_sites(mold, edit dice) {
+  for site in restless_sites(mold, scent, edit dice) {
     if best_way(site, dice.below(6), mold, ground, survey, scent) is some(way) {
       mold.bud(site, way)
     }
   }
 }
 
-// The sites that try to grow in this pulse. The young edge tries far more often than old veins do.
-fn restless_sites(mold: Mold, edit dice: Dice) -> List<Site> {
+// The sites that try to grow in this pulse.
+fn restless_sites(mold: Mold, scent: [u16], edit dice: Dice) -> List<Site> {
   var sites = List<Site>()
   for site in 0..site_count {
     if mold.reserves[site] < food_to_grow { continue }
-    if dice.one_in(if mold.ages[site] < youth { 5 } else { 40 }) { sites.push(site) }
+    if dice.one_in(pulses_between_tries(site, mold, scent[site])) { sites.push(site) }
   }
 
   sites
+}
+
+// The young edge tries far more often than old veins do. If the mold can't afford a broad fan all
+// the way to the food, then little but its tips go on, as thin feelers.
+fn pulses_between_tries(site: Site, mold: Mold, scent: u16) -> u32 {
+  steps_to_food = scent_range - u32(min(scent, scent_range))
+  if 0 < scent < near_scent and mold.reserves[site] < steps_to_food * food_per_step_of_fan {
+    return if mold.veins_at(site) <= 1 { 4 } else { 120 }
+  }
+
+  if mold.ages[site] < youth { 5 } else { 40 }
 }
 
 // How much food each site offers. That's most where there are crumbs that the mold hasn't reached,

@@ -2,6 +2,7 @@ import ./geometry { Point, Segment }
 import ./mesh { site_count }
 import ./patterns { Pattern }
 import ./sieve
+import ./stencil { Cut, Stencil }
 
 test "a meal goes from searching to feeding, and it's hungry days later, well before it starves" {
   set_time_limit(120s)
@@ -32,4 +33,19 @@ test "crumbs under the lamp don't keep it from being hungry" {
   expect mood_of(dish) == :searching
   dish.ground.lamp = Point { x: 20.0 }
   expect mood_of(dish) == :hungry
+}
+
+test "a blob in the middle reaches a ring of flour at the rim without going hungry" {
+  set_time_limit(120s)
+  ring = Cut { fold: :in_eight, points: [Point { y: -33.0 }, Point { x: 12.6, y: -30.5 }] }
+  openings = Stencil { cuts: [ring] }.openings()
+  var dish = Dish(u32(each(1..5)))
+  for place in sieve.tour() { dish.sift(place, openings) }
+  dish.set_mold(Point {})
+  for _ in 0..16 * pulses_per_hour {
+    dish.pulse()
+    expect mood_of(dish) != :hungry
+  }
+
+  expect dish.flour.eaten > 500
 }

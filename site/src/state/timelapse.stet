@@ -77,11 +77,17 @@ task watch_for_absences {
 }
 
 task keep_pulsing {
+  var due = Clock.monotonic()
   loop {
     await until @is_in_sight and @is_time_passing
     if @schedule.missed_pulses > 0 { await catch_up() }
     day = if @schedule.pace == :fast { 15s } else { 1m }
-    await sleep(day / pulses_per_day)
+
+    // Each pulse is timed from when the last was due, so that working it out doesn't slow the day.
+    now = Clock.monotonic()
+    due += day / pulses_per_day
+    if due <= now { due = now + day / pulses_per_day }
+    await sleep(due - now)
     if @is_in_sight and @is_time_passing { keeper.pulse() }
   }
 }

@@ -35,9 +35,8 @@ test "a hungry mold dozes until it's fed" {
   set_time_limit(120s)
   tab = open_lean_dish()
   expect becomes_true(60s, () => tab.is_visible("Hungry, and dozing"))
-  dozed_at = clock(tab)
   wait(10s)
-  expect clock(tab) == dozed_at
+  expect clock(tab) == "Day 1 · 03:00"
   for step in ["Feed through a stencil", "Doily", "Fetch the sieve", "Sift it all for me"] {
     tab.click(step)
   }
@@ -48,11 +47,12 @@ test "a hungry mold dozes until it's fed" {
 test "a hungry mold that's kept awake starves, and another can take its place" {
   set_time_limit(120s)
   tab = open_lean_dish()
-  for _ in 0..40 {
-    if tab.is_visible("wake it for a day") { tab.click("wake it for a day") }
-    if not tab.is_visible("Only trails are left") { wait(5s) }
-  }
-
+  wait(3s)
+  tab.click("wake it for a day")
+  wait(7s)
+  expect tab.is_visible("Going hungry") and clock(tab) == "Day 1 · 14:00"
+  wait(1s)
+  expect tab.is_visible("Only trails are left")
   tab.click("Set it in the middle")
   expect not tab.is_visible("Only trails are left") and tab.is_visible("Pause")
 }
