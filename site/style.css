@@ -37,6 +37,7 @@ h3, .eyebrow {
 
 [role="tablist"] { flex: none; margin: 0 0 0 auto; border: 0; box-shadow: none }
 [role="tabpanel"] { margin: 0; padding: 0 }
+dialog > h2 { margin-bottom: 1rem; outline: none }
 .app button.primary { color: #231a02; background: var(--yellow) }
 
 /* The dish */

@@ -7,9 +7,9 @@ const smallest_eyelet = 6
 pub table Grade | label: Str      | fewest_eyelets: Int {
   threads       | "Loose threads" | 0
   netting       | "Netting"       | 10
-  lace          | "Lace"          | 75
-  fine          | "Fine lace"     | 200
-  heirloom      | "Heirloom lace" | 350
+  lace          | "Lace"          | 50
+  fine          | "Fine lace"     | 150
+  heirloom      | "Heirloom lace" | 250
 }
 
 pub fn grade_for(eyelets: Size) -> Grade {

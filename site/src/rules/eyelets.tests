@@ -24,5 +24,5 @@ test "a bar across an eyelet makes two, and a stub doesn't" {
   expect count_eyelets(walked(ring + [1, 1, 1])) == 1
 }
 
-expect [0, 9, 10, 75, 900].map(count => grade_for(count).label)
+expect [0, 9, 10, 50, 900].map(count => grade_for(count).label)
   == ["Loose threads", "Loose threads", "Netting", "Lace", "Heirloom lace"]

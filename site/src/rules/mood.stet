@@ -11,6 +11,8 @@ pub fn mood_of(dish: Dish) -> Mood {
 
   // Crumbs are no help to a piece that will starve before it can eat them.
   if hours_of_food < 12 or largest.hours_in_reserve() < 2 { return :hungry }
-  if in_shade == 0 { return :fasting }
+
+  // The last few crumbs of a meal last for days, and feed next to nothing.
+  if 4 * in_shade < largest.sites { return :fasting }
   if 2 * largest.crumbs < in_shade { :searching } else { :feeding }
 }

@@ -4,7 +4,7 @@ import ./patterns { Pattern }
 import ./sieve
 import ./stencil { Cut, Stencil }
 
-test "a meal goes from searching to feeding, and it's hungry days later, well before it starves" {
+test "the mold searches, feeds and fasts, and is hungry well before it starves" {
   set_time_limit(120s)
   var dish = Dish(1)
   openings =
@@ -13,13 +13,15 @@ test "a meal goes from searching to feeding, and it's hungry days later, well be
   expect mood_of(dish) == :absent
   dish.set_mold(Point {})
   expect mood_of(dish) == :searching
+  var has_fasted = false
   while mood_of(dish) != :hungry {
+    if dish.flour.on_dish() > 50 and mood_of(dish) == :fasting { has_fasted = true }
     dish.pulse()
     expect dish.day() < 15
     if dish.pulses == 12 * pulses_per_hour { expect mood_of(dish) == :feeding }
   }
 
-  expect dish.day() >= 3
+  expect dish.day() >= 3 and has_fasted
   expect census.pieces(dish).map(piece => piece.hours_in_reserve() >= 2) == [true]
 }
 

@@ -3,12 +3,14 @@ import widgets/dialog
 import widgets/shortcuts
 import ../state/commands
 
+const all_commands = commands.for_tending + commands.for_cutting
+
 pub view CareNotes(on.close) {
   <dialog.Dialog class="care-notes" aria-label="Care notes" on.close={on.close()}>
     <h2 tabindex="-1" autofocus>"Keeping a slime mold"</h2>
     <div class="notes">
       <Note title="Feeding">
-        "A stencil's worth of flour lasts a few days, and more slits make finer lace. Let one meal run out before the next, and the old pattern stays behind as a faint trail."
+        "A stencil's worth of flour lasts a few days, and the lace is finest about half a day after a meal. Let one meal run out before the next, and the old pattern stays behind as a faint trail."
       </Note>
       <Note title="Time">
         "While you watch, a day passes in a minute. While you're away a day takes a day, for up to a week. When the mold gets hungry, it dozes until you're back."
@@ -22,7 +24,7 @@ pub view CareNotes(on.close) {
     </div>
     <h3>"Keys"</h3>
     <p class="hint">"On the dish, the arrows move your hand and Space presses it down."</p>
-    <shortcuts.Sheet commands={commands.for_tending + commands.for_cutting}/>
+    <shortcuts.Sheet commands={all_commands}/>
     <button class="primary" on.click={on.close()}>"Close the notes"</button>
   </dialog.Dialog>
 }

@@ -113,6 +113,6 @@ table advice(mood: Mood) -> Str {
   :absent    => "Touch the dish to set down a blob from the jar. It does best close to the flour."
   :searching => "It fans out toward the smell of oats, and takes fresh ground before its old trails."
   :feeding   => "Busy veins thicken, and idle ones are given up. At midnight, its lace goes in the album."
-  :fasting   => "There's nothing left that it can eat. A new stencil would give it a new pattern."
+  :fasting   => "There's little left that it can eat. A new stencil would give it a new pattern."
   :hungry    => "Its reserves are nearly gone. Give it plenty of flour, close to its veins."
 }

@@ -20,5 +20,5 @@ test "the crumbs always add up, as the mold eats them and its lace grows" {
     expect number_in(tab, "#uneaten") + number_in(tab, "#eaten") == served
   }
 
-  expect tab.has_text(css("#grade"), "Fine lace, ")
+  expect tab.has_text(css("#grade"), "Heirloom lace, ")
 }
