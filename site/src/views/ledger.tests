@@ -1,5 +1,7 @@
 import test_tabs { css, wait }
-import ../helpers { number_in, open_growing_doily }
+import ../helpers { number_in, open_growing_doily, open_saved }
+import ../rules/dish { Dish }
+import ../rules/mesh { Site, neighbor, site_count }
 
 with test_tabs
 
@@ -21,4 +23,32 @@ test "the crumbs always add up, as the mold eats them and its lace grows" {
   }
 
   expect tab.has_text(css("#grade"), "Heirloom lace, ")
+}
+
+test "the figures match a dish that's been laid out by hand" {
+  var dish = Dish(1), site: Site = site_count / 2
+
+  // There's a ring of six sites with 5 hours' food, and then rows of five sites down to one.
+  for way in 0..6 {
+    dish.mold.settle(site, 100)
+    site = neighbor(site, way)
+  }
+
+  for (length, food) in [(1, 900), (3, 19), (5, 2000), (2, 900), (4, 39)] {
+    site += 6
+    for offset in 0..length { dish.mold.settle(site + offset, u32(food)) }
+  }
+
+  for _ in 0..9 { dish.flour.drop_crumb(site) }
+  for _ in 0..2 { dish.flour.eat_crumb(site) }
+  tab = open_saved(dish)
+  expect tab.texts(css(".figures div")) == ["Crumbs served 9", "On the dish 7", "Eaten 2"]
+  expect tab.texts(css("#grade")) == ["Loose threads, 1 eyelet Netting takes 10"]
+  expect tab.texts(css("#pieces li")) == [
+    "Largest piece Reserves for 5 hours",
+    "Severed piece Reserves for 4 days",
+    "Severed piece Reserves for 1 hour",
+    "Severed piece Starving",
+    "and 2 smaller pieces",
+  ]
 }
