@@ -67,3 +67,14 @@ test "a saved dish whose crumbs don't add up is set aside" {
   tab.click("Put the paper away")
   expect number_in(tab, "#served") == 0
 }
+
+test "if the browser has no room, the mold lives on and is saved once there is" {
+  tab = open_growing_doily()
+  tab.set_storage_full(true)
+  wait(8s)
+  expect clock(tab) == "Day 1 · 03:00" and not tab.is_visible("Tend it here")
+  expect tab.has_text(css("body"), "couldn't be saved")
+  tab.set_storage_full(false)
+  tab.reload()
+  expect clock(tab) == "Day 1 · 03:00"
+}
