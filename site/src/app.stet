@@ -26,7 +26,7 @@ view Page() {
     @room = next
   }
 
-  <div class="app dark" on.keydown={commands.press(event)}>
+  <div class="app dark" on.keydown={if @room == :dish { commands.press(event) }}>
     <header>
       <h1>"Slime Mold " <em>"Lace"</em></h1>
       <p class="tagline">"Feed it through paper stencils, and it grows you lace."</p>

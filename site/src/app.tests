@@ -22,6 +22,14 @@ test "the keys do what the care notes say" {
   expect not is_cut_at(tab, 0.0, 0.0)
 }
 
+test "the keys leave the dish alone while the album is open" {
+  tab = open_growing_doily()
+  tab.click(role(:tab, "Album"))
+  tab.press("s")
+  tab.click(role(:tab, "Dish"))
+  expect tab.is_visible("Reaching for food")
+}
+
 test "a finger that was down when the album opened doesn't keep hold of the dish" {
   tab = open_growing_doily()
   tab.finger_down(css("#surface"), 17.0, 0.0)
