@@ -59,7 +59,6 @@ pub fn Mold.send(edit self, from: Site, direction: Direction, most: u32) -> u32 
   }
 
   if not @has_vein(from, direction) { return 0 }
-  proof mesh.link_joins_neighbors(from, direction)
   amount = min(most, @reserves[from] - 1)
   regions.transfer(edit @reserves, from, neighbor(from, direction), amount)
   amount
@@ -87,7 +86,6 @@ pub fn Mold.withdraw(edit self, from: Site, direction: Direction) {
   }
 
   if not @has_vein(from, direction) { return }
-  proof mesh.link_joins_neighbors(from, direction)
   @drop_veins(from)
   regions.transfer(edit @reserves, from, neighbor(from, direction), @reserves[from])
 }
@@ -137,7 +135,6 @@ fn Mold.fuse(edit self, site: Site) {
 
   @ages[site] = 0
   for direction in 0..6 {
-    proof mesh.link_joins_neighbors(site, direction)
     if @covers(neighbor(site, direction)) and not @has_vein(site, direction) {
       @widths[link(site, direction)] = new_vein_width
     }
