@@ -23,8 +23,8 @@ It's written in Stet, whose pages are experimental, and has only been tried in C
 | Every crumb is on the dish or counted as eaten. | The crumbs served always equal those on the dish plus those eaten. Each one that's eaten becomes food in the living mold that it lay on. | That the page shows those numbers. |
 | Food travels only along connected veins. | When the mold streams, grows or draws back, no food enters or leaves any part of the dish whose edge no vein crosses. A vein only ever joins living mold. | That streaming evens out a piece's food. |
 | A severed piece lives on its own reserves. | In a pulse, a piece that has no crumbs and doesn't rejoin the rest loses exactly its own upkeep, and nothing else comes or goes. Drying a piece and waking it neither make nor lose food. | That the knife severs every vein that it crosses, and that the cut lasts until it heals. |
-| The mold prefers fresh ground when the food is equal. | A spot that's choosing where to grow takes an old trail only if that offers more food than all the fresh ground that's open to it. If any open ground offers more food than it has, it does choose a way. | Working out how much food each place offers, and laying and fading the trails. |
-| Busy veins thicken, and idle ones are abandoned. | In the shade, a vein that's too thin for its flow thickens, and one that isn't needed thins. | That more flow calls for a wider vein, that each vein is given its own flow, and that idle veins and dead ends go in the end. |
+| The mold prefers fresh ground when the food is equal. | A spot that's choosing where to grow takes an old trail only if that offers more food than all the fresh ground that's open to it. If any open ground offers more food than it has, it does choose a way. | Working out how much food each place offers, laying and fading the trails, and that the mold grows the way that was chosen. |
+| Busy veins thicken, and idle ones are abandoned. | In the shade, a vein that's too thin for its flow thickens, and one that isn't needed thins. | That more flow calls for a wider vein, and that idle veins and dead ends go in the end. |
 | The mold dislikes the lamp. | A spot never chooses to grow onto brighter ground. | Where the light falls, and that the mold leaves it. |
 | Flour falls only through the stencil. | The sieve drops nothing where the stencil has no opening. | Finding the openings from the cuts and folds. |
 

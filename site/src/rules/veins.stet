@@ -36,6 +36,15 @@ pub proof fn the_busier_vein_is_never_thinner(width: u16, less: u16, more: u16) 
 }
 
 pub fn adapt(edit mold: Mold, flows: [u32], survey: Survey) {
+  require flows.size == link_count
+
+  // In the shade, each vein changes according to its own flow.
+  claim every vein in 0..link_count {
+    if old mold.widths[vein] > 0 and not is_lit(vein, survey) {
+      mold.widths[vein] == next_width(old mold.widths[vein], width_for(flows[vein]))
+    }
+  }
+
   claim mold.reserves == old mold.reserves
   claim every vein in 0..link_count { old mold.widths[vein] > 0 or mold.widths[vein] == 0 }
 
