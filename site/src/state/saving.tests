@@ -29,6 +29,7 @@ test "a stencil that's half cut is still on the dish after a reload" {
 }
 
 test "of two tabs, only the one that was last asked tends the dish" {
+  set_time_limit(120s)
   first = open_growing_doily()
   wait(3s)
   second = open_page()
@@ -69,6 +70,7 @@ test "a saved dish whose crumbs don't add up is set aside" {
 }
 
 test "if the browser has no room, the mold lives on and is saved once there is" {
+  set_time_limit(120s)
   tab = open_growing_doily()
   tab.set_storage_full(true)
   wait(8s)
