@@ -37,7 +37,7 @@ Time, saving, the album, the controls and all of the drawing are only tested. Th
 - **A crumb counts once it lands on the dish.** Flour that stays on the paper isn't counted, and a spot holds 12 crumbs at most. A clean dish starts a new count.
 - **The food that a place offers** is its crumbs, or else how near it is to crumbs that the mold hasn't reached. Crumbs under the lamp aren't smelled or eaten.
 - **Trails fade,** in about a day for a thread and ten for a thick vein. The faintest are avoided but not drawn.
-- **The knife** scrapes away the mold under it, and leaves a groove for 36 hours.
+- **The knife** scrapes away the mold under it, and leaves a groove until the dish's clock has struck the hour 36 times. A blob or a dried piece that's set on a groove lands beside it, and is refused if there's no room.
 - **The tin holds six dried pieces.** Each wakes as a blob, and not in its old shape.
 - **Lace is graded by its eyelets,** which are the holes that veins close right round, apart from the tiniest.
 - **One tab tends the dish at a time.** The others stop, and offer to take over.

@@ -105,7 +105,7 @@ fn eat(edit mold: Mold, edit flour: Flour, survey: Survey, edit dice: Dice) {
 
 // Sets down a blob of mold from the culture jar.
 pub fn Dish.set_mold(edit self, at: Point) {
-  for site in mesh.sites_around(at, starter_reach) { @mold.settle(site, starter_food_per_site) }
+  for site in @ground.landing_sites(at, starter_reach) { @mold.settle(site, starter_food_per_site) }
 }
 
 pub fn Dish.sift(edit self, over: Point, openings: [Bool]) {

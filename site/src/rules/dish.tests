@@ -1,4 +1,5 @@
 import ./census
+import ./tin { Tin }
 
 fn Dish.pass_hours(edit self, hours: Int) {
   for _ in 0..hours * pulses_per_hour { @pulse() }
@@ -85,6 +86,22 @@ test "pieces that are kept fed join up again once the groove has healed" {
   expect census.pieces(dish).size == 1
 }
 
+test "a piece that's woken on a groove doesn't join the two sides" {
+  var dish = covered_dish(12.0), tin = Tin()
+  tin.dry(edit dish.mold, Point { x: 12.0 }, 1)
+  dish.cut(across_the_dish)
+  expect census.pieces(dish).size == 2
+  tin.wake(0, edit dish.mold, dish.ground, Point {})
+  expect census.pieces(dish).size == 2
+}
+
+test "a blob that's set on a groove lands on either side of it" {
+  var dish = Dish(1)
+  dish.cut(across_the_dish)
+  dish.set_mold(Point {})
+  expect census.pieces(dish).size == 2
+}
+
 type Deed = set_mold | sprinkle | cut | aim_lamp
 data Handling { deed: Deed, from: (i8, i8), to: (i8, i8) }
 
@@ -99,8 +116,9 @@ test "however it's handled, the mold gains food only from crumbs, and loses it o
   dish.set_mold(Point {})
   for handling in handlings {
     stroke = Segment { from: place(handling.from), to: place(handling.to) }
+    before = dish
     match handling.deed {
-      :set_mold => dish.set_mold(stroke.from)
+      :set_mold => dish.set_mold(stroke.from) catch _ { expect dish == before }
       :sprinkle => dish.sprinkle(stroke)
       :cut => dish.cut(stroke)
       :aim_lamp => dish.ground.lamp = stroke.from

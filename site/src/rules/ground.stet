@@ -3,6 +3,7 @@ import json { Json }
 import ./flour { Flour }
 import ./geometry { Point, Segment }
 import ./mesh { Site, link, link_count, site_count }
+import ./refusal { Refusal }
 
 pub const lamp_radius = 9.0
 
@@ -72,7 +73,7 @@ pub fn Ground.survey(self, flour: Flour) -> Survey {
   var survey = Survey {
     food: flour.heaps,
     glare: List.filled(site_count, u8(0)),
-    is_passable: List.filled_by(site_count, site => mesh.is_on_dish(site)),
+    is_passable: @passable_sites(),
   }
 
   if @lamp is some(lamp) {
@@ -83,9 +84,25 @@ pub fn Ground.survey(self, flour: Flour) -> Survey {
     }
   }
 
+  survey
+}
+
+// For each site, whether the mold may be there.
+fn Ground.passable_sites(self) -> List<Bool> {
+  var is_passable = List.filled_by(site_count, site => mesh.is_on_dish(site))
   for groove in @grooves {
-    for site in mesh.sites_along(groove.cut, groove_reach) { survey.is_passable[site] = false }
+    for site in mesh.sites_along(groove.cut, groove_reach) { is_passable[site] = false }
   }
 
-  survey
+  is_passable
+}
+
+// Where a blob lands when it's set down by hand. It keeps out of grooves, or it would bridge them.
+pub fn Ground.landing_sites(self, at: Point, reach: F64) -> List<Site> {
+  in_reach = mesh.sites_around(at, reach)
+  if in_reach.is_empty() { fail Refusal.off_the_dish }
+  is_passable = @passable_sites()
+  sites = in_reach.filter(site => is_passable[site])
+  if sites.is_empty() { fail Refusal.in_a_groove }
+  sites
 }

@@ -1,9 +1,11 @@
 // Pieces of mold that have been dried on filter paper. They keep for ever, and can be woken.
 import json { Json }
 import ./geometry { Point }
+import ./ground { Ground }
 import ./mesh { Site, link, link_count }
 import ./mold { Mold }
 import ./pressing { Print }
+import ./refusal { Refusal }
 
 pub const filter_radius = 5.0
 pub const tin_capacity = 6
@@ -20,8 +22,6 @@ pub data Keepsake {
 }
 
 pub Keepsake is Json
-
-pub type Refusal = tin_is_full | no_mold_there | off_the_dish
 
 pub type Tin { pub readonly keepsakes: List<Keepsake> }
   claim @keepsakes.size <= tin_capacity
@@ -62,14 +62,13 @@ fn veins_of(sites: [Site], mold: Mold) -> Print {
 }
 
 // Takes a piece out of the tin, and sets it on the dish as a blob.
-pub fn Tin.wake(edit self, index: Int, edit mold: Mold, at: Point) {
+pub fn Tin.wake(edit self, index: Int, edit mold: Mold, ground: Ground, at: Point) {
   // It wakes with exactly the food that it was dried with.
   claim @food() + food_of(mold) == old @food() + food_of(old mold)
   claim if fails { identical(mold, old mold) and identical(self, old self) }
   claim if succeeds { @keepsakes.size == old @keepsakes.size - 1 }
 
-  sites = mesh.sites_around(at, waking_reach)
-  if sites.is_empty() { fail Refusal.off_the_dish }
+  sites = ground.landing_sites(at, waking_reach)
   var food_left = @keepsakes.remove(index).food
   for done, site in sites {
     share = u32(Int(food_left) / (sites.size - done))

@@ -7,7 +7,7 @@ test "a piece leaves with its own food, and wakes elsewhere with all of it" {
   tin.dry(edit mold, Point {}, 4)
   expect tin.keepsakes.map(keepsake => (keepsake.day, keepsake.food)) == [(4, 303)]
   expect not mold.covers(middle) and mold.reserves[middle + 8] == 500
-  tin.wake(0, edit mold, Point { y: 20.0 })
+  tin.wake(0, edit mold, Ground(), Point { y: 20.0 })
   expect mesh.sites_around(Point { y: 20.0 }, 2.0).sum(site => Int(mold.reserves[site])) == 303
   expect tin.keepsakes.is_empty()
 }
@@ -22,5 +22,5 @@ test "bare agar can't be dried, and a full tin takes no more" {
 
   mold.settle(middle, 9)
   expect tin.dry(edit mold, Point {}, 1) fails Refusal.tin_is_full
-  expect tin.wake(0, edit mold, Point { x: 50.0 }) fails Refusal.off_the_dish
+  expect tin.wake(0, edit mold, Ground(), Point { x: 50.0 }) fails Refusal.off_the_dish
 }

@@ -4,9 +4,10 @@ import ../rules/dish { pinch_reach, starter_reach }
 import ../rules/geometry { Point, Segment }
 import ../rules/ground { groove_reach, lamp_radius }
 import ../rules/mesh { dish_radius }
+import ../rules/refusal { Refusal }
 import ../rules/sieve { sieve_radius }
 import ../rules/stencil { slit_reach }
-import ../rules/tin { Refusal, filter_radius }
+import ../rules/tin { filter_radius }
 import ./keeper
 import ./paper
 
@@ -58,14 +59,21 @@ pub fn toggle_waking(index: Int) {
 pub fn set_down(at: Point) {
   // A second touch should feed the new mold, and not cut it or dry it again.
   @chosen = :crumbs
-  index = @waking.take() else return keeper.set_mold(at)
-  keeper.wake(index, at) catch refusal { toasts.show(explanation(refusal)) }
+  land_blob(at) catch refusal { toasts.show(explanation(refusal)) }
+}
+
+// A piece that's refused stays in hand, so that the next touch doesn't take one from the jar.
+fn land_blob(at: Point) {
+  index = @waking else return keeper.set_mold(at)
+  keeper.wake(index, at)
+  @waking = none
 }
 
 table explanation(refusal: Refusal) -> Str {
   :tin_is_full   => "The tin is full. Wake one of its pieces to make room."
   :no_mold_there => "There's no mold there to dry."
   :off_the_dish  => "That's off the edge of the dish."
+  :in_a_groove   => "The mold won't settle in the knife's groove. Touch the dish somewhere else."
 }
 
 pub fn press(at: Point, pointer: Int) {

@@ -49,7 +49,7 @@ pub fn dry(at: Point) {
 }
 
 pub fn wake(index: Int, at: Point) {
-  @tin.wake(index, edit @dish.mold, at)
+  @tin.wake(index, edit @dish.mold, @dish.ground, at)
   timelapse.rouse(hours_roused_by_food)
 }
 

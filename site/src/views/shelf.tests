@@ -1,5 +1,9 @@
 import test_tabs { BrowserTab, css, role, wait }
-import ../helpers { clock, drag, has_flour_near, has_mold_near, number_in, open_growing_doily }
+import ../helpers {
+  clock, drag, has_flour_near, has_mold_near, number_in, open_growing_doily, open_saved,
+}
+import ../rules/dish { Dish }
+import ../rules/geometry { Point, Segment }
 
 with test_tabs
 
@@ -53,4 +57,35 @@ test "washing asks first, and presses the unfinished day" {
   tab.click("Start a clean dish")
   tab.click("Wash the dish")
   expect tab.is_visible("Cut a stencil") and tab.is_visible(role(:tab, "Album (1)"))
+}
+
+const groove_refusal = "The mold won't settle in the knife's groove. Touch the dish somewhere else."
+
+fn scraped_down_the_middle() -> Dish {
+  var dish = Dish(1)
+  for x in [-1.5, 0.0, 1.5] {
+    dish.cut(Segment { from: Point { x, y: -9.0 }, to: Point { x, y: 9.0 } })
+  }
+
+  dish
+}
+
+test "a blob from the jar is refused where there's nothing but groove" {
+  tab = open_saved(scraped_down_the_middle())
+  for step in ["Put the paper away", "Set it in the middle"] { tab.click(step) }
+  expect tab.is_visible(groove_refusal) and tab.is_visible("Set the mold")
+  drag(tab, [(20.0, 0.0)])
+  expect tab.texts(css("#pieces span")) == ["All in one piece"]
+}
+
+test "a piece that's refused by a groove stays in hand" {
+  var dish = scraped_down_the_middle()
+  dish.set_mold(Point { x: -20.0 })
+  tab = open_saved(dish)
+  tab.click("Dry")
+  drag(tab, [(-20.0, 0.0)])
+  for step in [first_piece, "Set it in the middle"] { tab.click(step) }
+  expect tab.is_visible(groove_refusal) and dried_count(tab) == 1
+  drag(tab, [(20.0, 0.0)])
+  expect dried_count(tab) == 0 and tab.texts(css("#pieces span")) == ["All in one piece"]
 }
