@@ -58,6 +58,15 @@ pub fn Dish.pulse(edit self) {
     }
   }
 
+  // A heap loses one crumb at most, and only to mold that lies on it in the shade.
+  claim every site in 0..site_count {
+    if @flour.heaps[site] != old @flour.heaps[site] {
+      @flour.heaps[site] == old @flour.heaps[site] - 1
+        and old @mold.covers(site)
+        and not old @ground.is_lit(site)
+    }
+  }
+
   claim @flour.served == old @flour.served and @pulses == old @pulses + 1
 
   spec before = @mold
@@ -86,6 +95,10 @@ fn eat(edit mold: Mold, edit flour: Flour, survey: Survey, edit dice: Dice) {
     crumbs_eaten = old flour.heaps[site] - flour.heaps[site]
     mold.reserves[site] == old mold.reserves[site] + crumbs_eaten * food_per_crumb
       and (crumbs_eaten == 0 or (crumbs_eaten == 1 and old mold.covers(site)))
+  }
+
+  claim every site in 0..site_count {
+    if survey.glare[site] > 0 { flour.heaps[site] == old flour.heaps[site] }
   }
 
   claim mold.widths == old mold.widths and flour.served == old flour.served

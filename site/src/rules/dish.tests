@@ -9,6 +9,10 @@ fn Dish.is_alive_near(self, at: Point, reach: F64) -> Bool {
   mesh.sites_around(at, reach).any(site => @mold.covers(site))
 }
 
+fn Dish.crumbs_near(self, at: Point) -> Int {
+  mesh.sites_around(at, 2.0).sum(site => Int(@flour.heaps[site]))
+}
+
 test "the mold finds two heaps, and after a day keeps little but the way between them" {
   (west, east) = (Point { x: -14.0 }, Point { x: 14.0 })
   var dish = Dish(1)
@@ -41,6 +45,20 @@ fn covered_dish(radius: F64) -> Dish {
   var dish = Dish(1)
   for site in mesh.sites_around(Point {}, radius) { dish.mold.settle(site, 100) }
   dish
+}
+
+test "the mold eats in the shade, and under the lamp only once that's off" {
+  (lit, shaded) = (Point { x: -10.0 }, Point { x: 10.0 })
+  var dish = covered_dish(12.0)
+  for heap in [lit, shaded] { dish.sprinkle(Segment.dot(heap)) }
+  served = dish
+  dish.ground.lamp = lit
+  dish.pass_hours(1)
+  expect dish.crumbs_near(lit) == served.crumbs_near(lit)
+  expect dish.crumbs_near(shaded) < served.crumbs_near(shaded)
+  dish.ground.lamp = none
+  dish.pass_hours(1)
+  expect dish.crumbs_near(lit) < served.crumbs_near(lit)
 }
 
 test "a cut at any angle leaves no vein across it" (degrees: u8) {

@@ -69,7 +69,16 @@ pub data Survey {
   is_passable: List<Bool>,
 } where food.size == site_count and glare.size == site_count and is_passable.size == site_count
 
+pub spec fn Ground.is_lit(self, site: Site) -> Bool {
+  @lamp is some(lamp) and mesh.sites_around(lamp, lamp_radius).has(site)
+}
+
 pub fn Ground.survey(self, flour: Flour) -> Survey {
+  claim every site in 0..site_count { (result.glare[site] > 0) == @is_lit(site) }
+  claim every site in 0..site_count {
+    result.food[site] == if result.glare[site] > 0 { 0 } else { flour.heaps[site] }
+  }
+
   var survey = Survey {
     food: flour.heaps,
     glare: List.filled(site_count, u8(0)),
