@@ -46,15 +46,13 @@ pub fn Dish.day(self) -> Int { @pulses / pulses_per_day + 1 }
 pub fn Dish.hour(self) -> Int { @pulses % pulses_per_day / pulses_per_hour }
 
 pub fn Dish.pulse(edit self) {
-  // A severed piece lives on its own reserves. If it has no crumbs to eat and doesn't rejoin the
-  // rest, it loses one unit for each living site, and nothing else comes in or goes out.
+  // A severed piece lives on its own reserves. Unless it rejoins the rest, it gains the crumbs that
+  // it ate itself and loses one unit for each living site, and nothing else comes in or goes out.
   claim every region: Region {
-    has_no_crumbs = every site in 0..site_count {
-      if region.has(site) { old @flour.heaps[site] == 0 }
-    }
-
-    if has_no_crumbs and old @mold.is_cut_off(region) and @mold.is_cut_off(region) {
-      @mold.food_in(region) == old @mold.food_in(region) - occupied_in(region, old @mold.reserves)
+    if old @mold.is_cut_off(region) and @mold.is_cut_off(region) {
+      meal = (old @flour.crumbs_in(region) - @flour.crumbs_in(region)) * food_per_crumb
+      upkeep = occupied_in(region, old @mold.reserves)
+      @mold.food_in(region) == old @mold.food_in(region) + meal - upkeep
     }
   }
 
@@ -95,6 +93,11 @@ fn eat(edit mold: Mold, edit flour: Flour, survey: Survey, edit dice: Dice) {
     crumbs_eaten = old flour.heaps[site] - flour.heaps[site]
     mold.reserves[site] == old mold.reserves[site] + crumbs_eaten * food_per_crumb
       and (crumbs_eaten == 0 or (crumbs_eaten == 1 and old mold.covers(site)))
+  }
+
+  claim every region: Region {
+    crumbs_eaten = old flour.crumbs_in(region) - flour.crumbs_in(region)
+    mold.food_in(region) == old mold.food_in(region) + crumbs_eaten * food_per_crumb
   }
 
   claim every site in 0..site_count {

@@ -1,6 +1,7 @@
 // The crumbs on the dish, and the count of where they've all gone.
 import json { Json }
 import ./mesh { Site, site_count }
+import ./regions { Region }
 
 pub const fullest_heap = 12
 
@@ -19,6 +20,10 @@ pub fn Flour.on_dish(self) -> Int {
   claim result + @eaten == @served
 
   @heaps.sum(heap => Int(heap))
+}
+
+pub spec fn Flour.crumbs_in(self, region: Region) -> Int {
+  range_list(0, site_count).sum(site => if region.has(site) { Int(@heaps.get(site) else 0) } else { 0 })
 }
 
 // Drops one crumb. A heap that's full takes no more, and then the crumb stays in the sieve.
