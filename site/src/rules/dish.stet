@@ -65,6 +65,19 @@ pub fn Dish.pulse(edit self) {
     }
   }
 
+  // The mold reaches new ground only by growing, and goes by the dish as it was before the pulse.
+  claim any growth.smell returned scent {
+    every site in 0..site_count {
+      if @mold.covers(site) and not old @mold.covers(site) {
+        growth.grew_by_the_rules(site, @mold, old @ground, old @ground.survey(old @flour), scent)
+      }
+    }
+  }
+
+  // It never enters a groove or leaves the dish, and if it's all in the shade, it stays there.
+  claim (old @ground).allows_growth(old @mold, @mold)
+  claim if (old @ground).shades(old @mold) { (old @ground).shades(@mold) }
+
   claim @flour.served == old @flour.served and @pulses == old @pulses + 1
 
   spec before = @mold

@@ -3,6 +3,7 @@ import json { Json }
 import ./flour { Flour }
 import ./geometry { Point, Segment }
 import ./mesh { Site, link, link_count, site_count }
+import ./mold { Mold }
 import ./refusal { Refusal }
 
 pub const lamp_radius = 9.0
@@ -73,7 +74,27 @@ pub spec fn Ground.is_lit(self, site: Site) -> Bool {
   @lamp is some(lamp) and mesh.sites_around(lamp, lamp_radius).has(site)
 }
 
+pub spec fn Ground.shades(self, mold: Mold) -> Bool {
+  every site in 0..site_count { not (mold.covers(site) and @is_lit(site)) }
+}
+
+pub spec fn Ground.is_grooved(self, site: Site) -> Bool {
+  any groove in @grooves { mesh.sites_along(groove.cut, groove_reach).has(site) }
+}
+
+pub spec fn Ground.is_passable(self, site: Site) -> Bool {
+  mesh.is_on_dish(site) and not @is_grooved(site)
+}
+
+// No site that the mold has gained is in a groove, or off the dish.
+pub spec fn Ground.allows_growth(self, before: Mold, after: Mold) -> Bool {
+  every site in 0..site_count {
+    if after.covers(site) and not before.covers(site) { @is_passable(site) }
+  }
+}
+
 pub fn Ground.survey(self, flour: Flour) -> Survey {
+  claim every site in 0..site_count { result.is_passable[site] == @is_passable(site) }
   claim every site in 0..site_count { (result.glare[site] > 0) == @is_lit(site) }
   claim every site in 0..site_count {
     result.food[site] == if result.glare[site] > 0 { 0 } else { flour.heaps[site] }
@@ -98,6 +119,9 @@ pub fn Ground.survey(self, flour: Flour) -> Survey {
 
 // For each site, whether the mold may be there.
 fn Ground.passable_sites(self) -> List<Bool> {
+  claim result.size == site_count
+  claim every site in 0..site_count { result[site] == @is_passable(site) }
+
   var is_passable = List.filled_by(site_count, site => mesh.is_on_dish(site))
   for groove in @grooves {
     for site in mesh.sites_along(groove.cut, groove_reach) { is_passable[site] = false }

@@ -18,7 +18,43 @@ fn food_to_explore(scent: u16) -> u32 {
   if scent >= near_scent { 130 } else { 900 }
 }
 
+// A site that has just been reached is on open agar, at the end of a vein from a neighbor that
+// neither went toward the lamp nor passed over fresh ground. `mold` is the mold once it has grown.
+pub spec fn grew_by_the_rules(site: Site, mold: Mold, ground: Ground, survey: Survey, scent: [u16]) -> Bool {
+  survey.is_passable[site] and any back in 0..6 {
+    from = neighbor(site, back)
+    mold.has_vein(site, back)
+      and (survey.glare[site] == 0 or survey.glare[site] < survey.glare[from])
+      and (ground.is_fresh(site) or every way in 0..6 {
+        next = neighbor(from, way)
+        if is_open(from, next, mold, survey) and ground.is_fresh(next) { scent[next] < scent[site] }
+      })
+  }
+}
+
+spec fn is_all_in_shade(mold: Mold, survey: Survey) -> Bool {
+  every site in 0..site_count { not mold.covers(site) or survey.glare[site] == 0 }
+}
+
 pub fn spread(edit mold: Mold, ground: Ground, survey: Survey, edit dice: Dice) {
+  // It grows wherever a site chose to, and nowhere else.
+  claim every best_way(site) returned choice {
+    if choice is some(way) { mold.has_vein(site, way) }
+  }
+
+  claim every site in 0..site_count {
+    if mold.covers(site) and not old mold.covers(site) {
+      any best_way(from) returned some(way) { neighbor(from, way) == site }
+    }
+  }
+
+  claim every site in 0..site_count {
+    if mold.covers(site) and not old mold.covers(site) {
+      grew_by_the_rules(site, mold, ground, survey, smell(old mold, survey))
+    }
+  }
+
+  claim if is_all_in_shade(old mold, survey) { is_all_in_shade(mold, survey) }
   claim every vein in 0..link_count { mold.widths[vein] >= old mold.widths[vein] }
   claim every region: Region {
     if mold.is_cut_off(region) { mold.food_in(region) == old mold.food_in(region) }
@@ -57,6 +93,15 @@ fn pulses_between_tries(site: Site, mold: Mold, scent: u16) -> u32 {
 // How much food each site offers. That's most where there are crumbs that the mold hasn't reached,
 // and one less for each step away from them. Scent goes round the lamp's light and round grooves.
 fn smell(mold: Mold, survey: Survey) -> List<u16> {
+  claim result.size == site_count
+  claim every site in 0..site_count {
+    if survey.food[site] > 0 and survey.is_passable[site] and not mold.covers(site) {
+      result[site] == scent_range + Int(survey.food[site])
+    } else {
+      result[site] < scent_range
+    }
+  }
+
   var scent = List.filled(site_count, u16(0)), queue = Deque<Site>()
   for site in 0..site_count {
     if survey.food[site] > 0 and survey.is_passable[site] and not mold.covers(site) {

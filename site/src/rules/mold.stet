@@ -41,6 +41,10 @@ pub fn Mold.veins_at(self, site: Site) -> Int {
 
 pub spec fn Mold.food_in(self, region: Region) -> Int { total_in(region, @reserves) }
 
+pub spec fn Mold.lies_within(self, other: Mold) -> Bool {
+  every site in 0..site_count { not @covers(site) or other.covers(site) }
+}
+
 // No vein crosses the edge of the region. A severed piece is such a region.
 pub spec fn Mold.is_cut_off(self, region: Region) -> Bool {
   every vein in 0..link_count {

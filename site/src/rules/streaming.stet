@@ -22,7 +22,7 @@ pub fn stream(edit mold: Mold, pieces: [Routes], survey: Survey) -> List<u32> {
     if mold.is_cut_off(region) { mold.food_in(region) == old mold.food_in(region) }
   }
 
-  claim mold.widths == old mold.widths
+  claim mold.widths == old mold.widths and mold.lies_within(old mold)
 
   var flows = List.filled(link_count, u32(0))
   for shipment in shipments(mold, pieces, survey) {

@@ -63,6 +63,7 @@ fn is_lit(vein: Link, survey: Survey) -> Bool {
 // Draws back the branches that lead to nothing, starting from their tips.
 pub fn retreat(edit mold: Mold, pieces: [Routes], survey: Survey) {
   claim every vein in 0..link_count { mold.widths[vein] <= old mold.widths[vein] }
+  claim mold.lies_within(old mold)
   claim every region: Region {
     if old mold.is_cut_off(region) { mold.food_in(region) == old mold.food_in(region) }
   }
