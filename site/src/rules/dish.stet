@@ -78,6 +78,14 @@ pub fn Dish.pulse(edit self) {
   claim (old @ground).allows_growth(old @mold, @mold)
   claim if (old @ground).shades(old @mold) { (old @ground).shades(@mold) }
 
+  // A groove stays bare, and heals only as the clock strikes the hours.
+  claim if old @ground.has_bare_grooves(@mold) { @ground.has_bare_grooves(@mold) }
+  claim if @pulses % pulses_per_hour == 0 {
+    @ground.has_healed_an_hour(old @ground)
+  } else {
+    identical(@ground.grooves, old @ground.grooves)
+  }
+
   claim @flour.served == old @flour.served and @pulses == old @pulses + 1
 
   spec before = @mold
@@ -134,15 +142,22 @@ fn eat(edit mold: Mold, edit flour: Flour, survey: Survey, edit dice: Dice) {
 
 // Sets down a blob of mold from the culture jar.
 pub fn Dish.set_mold(edit self, at: Point) {
+  claim identical(self, Dish { ..old self, mold: @mold })
+  claim @ground.allows_growth(old @mold, @mold)
+
   for site in @ground.landing_sites(at, starter_reach) { @mold.settle(site, starter_food_per_site) }
 }
 
 pub fn Dish.sift(edit self, over: Point, openings: [Bool]) {
+  claim identical(self, Dish { ..old self, flour: @flour, dice: @dice })
+
   sieve.shake(edit @flour, over, openings, edit @dice)
 }
 
 // Drops crumbs by hand.
 pub fn Dish.sprinkle(edit self, along: Segment) {
+  claim identical(self, Dish { ..old self, flour: @flour }) and @flour.eaten == old @flour.eaten
+
   for site in mesh.sites_along(along, pinch_reach) {
     for _ in 0..6 { @flour.drop_crumb(site) }
   }
@@ -151,6 +166,16 @@ pub fn Dish.sprinkle(edit self, along: Segment) {
 // Scrapes away the mold under a stroke of the knife, and leaves a groove that it can't grow across.
 pub fn Dish.cut(edit self, along: Segment) {
   claim identical(@flour, old @flour)
+  claim identical(
+    @ground.grooves[..],
+    old @ground.grooves + [Groove { cut: along, hours_left: 36 }],
+  )
+  claim every site in 0..site_count {
+    is_scraped = mesh.sites_along(along, groove_reach).has(site)
+    @mold.reserves[site] == if is_scraped { 0 } else { old @mold.reserves[site] }
+  }
+
+  claim if old @ground.has_bare_grooves(@mold) { @ground.has_bare_grooves(@mold) }
 
   for site in mesh.sites_along(along, groove_reach) { _ = @mold.lift(site) }
   @ground.grooves.push(Groove { cut: along })

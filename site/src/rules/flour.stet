@@ -23,7 +23,8 @@ pub fn Flour.on_dish(self) -> Int {
 }
 
 pub spec fn Flour.crumbs_in(self, region: Region) -> Int {
-  range_list(0, site_count).sum(site => if region.has(site) { Int(@heaps.get(site) else 0) } else { 0 })
+  range_list(0, site_count)
+    .sum(site => if region.has(site) { Int(@heaps.get(site) else 0) } else { 0 })
 }
 
 // Drops one crumb. A heap that's full takes no more, and then the crumb stays in the sieve.

@@ -53,7 +53,18 @@ pub fn Ground.trail_widths(self) -> List<u16> {
   @trails.map(trail => 3 * u16(max(trail, faintest_drawn) - faintest_drawn))
 }
 
+// Each groove is an hour nearer to healing than it was, and only those that were due have gone.
+pub spec fn Ground.has_healed_an_hour(self, before: Ground) -> Bool {
+  unhealed = before.grooves.filter(groove => groove.hours_left > 1)
+  @grooves.size == unhealed.size and every index, groove in unhealed {
+    identical(@grooves[index].cut, groove.cut)
+      and @grooves[index].hours_left == groove.hours_left - 1
+  }
+}
+
 pub fn Ground.pass_hour(edit self) {
+  claim @has_healed_an_hour(old self)
+
   for edit trail in @trails {
     if trail > 0 { trail -= 1 }
   }
@@ -84,6 +95,10 @@ pub spec fn Ground.is_grooved(self, site: Site) -> Bool {
 
 pub spec fn Ground.is_passable(self, site: Site) -> Bool {
   mesh.is_on_dish(site) and not @is_grooved(site)
+}
+
+pub spec fn Ground.has_bare_grooves(self, mold: Mold) -> Bool {
+  every site in 0..site_count { not (mold.covers(site) and @is_grooved(site)) }
 }
 
 // No site that the mold has gained is in a groove, or off the dish.
@@ -132,6 +147,12 @@ fn Ground.passable_sites(self) -> List<Bool> {
 
 // Where a blob lands when it's set down by hand. It keeps out of grooves, or it would bridge them.
 pub fn Ground.landing_sites(self, at: Point, reach: F64) -> List<Site> {
+  claim if succeeds {
+    every site in result { @is_passable(site) }
+  }
+
+  claim succeeds == any site in mesh.sites_around(at, reach) { @is_passable(site) }
+
   in_reach = mesh.sites_around(at, reach)
   if in_reach.is_empty() { fail Refusal.off_the_dish }
   is_passable = @passable_sites()

@@ -20,7 +20,13 @@ fn food_to_explore(scent: u16) -> u32 {
 
 // A site that has just been reached is on open agar, at the end of a vein from a neighbor that
 // neither went toward the lamp nor passed over fresh ground. `mold` is the mold once it has grown.
-pub spec fn grew_by_the_rules(site: Site, mold: Mold, ground: Ground, survey: Survey, scent: [u16]) -> Bool {
+pub spec fn grew_by_the_rules(
+  site: Site,
+  mold: Mold,
+  ground: Ground,
+  survey: Survey,
+  scent: [u16],
+) -> Bool {
   survey.is_passable[site] and any back in 0..6 {
     from = neighbor(site, back)
     mold.has_vein(site, back)

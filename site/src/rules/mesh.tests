@@ -1,9 +1,16 @@
+import ./ground { groove_reach }
+
+const longest_link = 1.85
+
+// So a link that crosses a stroke of the knife has an end in its groove.
+expect longest_link < 2.0 * groove_reach
+
 test "every site of the dish has six neighbors close by, so none wraps around" {
   for site in 0..site_count {
     if not is_on_dish(site) { continue }
     expect position(site).length() < dish_radius + 0.5
     for direction in 0..6 {
-      expect 0.1 < position(site).distance_to(position(neighbor(site, direction))) < 1.85
+      expect 0.1 < position(site).distance_to(position(neighbor(site, direction))) < longest_link
     }
   }
 }

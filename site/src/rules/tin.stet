@@ -40,6 +40,7 @@ pub fn Tin.dry(edit self, edit mold: Mold, center: Point, day: Int) {
   claim @food() + food_of(mold) == old @food() + food_of(old mold)
   claim if fails { identical(mold, old mold) and identical(self, old self) }
   claim if succeeds { @keepsakes.size == old @keepsakes.size + 1 }
+  claim mold.lies_within(old mold)
 
   if @keepsakes.size >= tin_capacity { fail Refusal.tin_is_full }
   sites = mesh.sites_around(center, filter_radius)
@@ -67,6 +68,7 @@ pub fn Tin.wake(edit self, index: Int, edit mold: Mold, ground: Ground, at: Poin
   claim @food() + food_of(mold) == old @food() + food_of(old mold)
   claim if fails { identical(mold, old mold) and identical(self, old self) }
   claim if succeeds { @keepsakes.size == old @keepsakes.size - 1 }
+  claim ground.allows_growth(old mold, mold)
 
   sites = ground.landing_sites(at, waking_reach)
   var food_left = @keepsakes.remove(index).food
