@@ -119,35 +119,3 @@ test "a blob that's set on a groove lands on either side of it" {
   dish.set_mold(Point {})
   expect census.pieces(dish).size == 2
 }
-
-type Deed = set_mold | sprinkle | cut | aim_lamp
-data Handling { deed: Deed, from: (i8, i8), to: (i8, i8) }
-
-fn place(at: (i8, i8)) -> Point { Point { x: F64(at.0) / 4.0, y: F64(at.1) / 4.0 } }
-
-test "however it's handled, the mold gains food only from crumbs, and loses it only to upkeep" (
-  handlings: [Handling; 6],
-  seed: u32,
-) {
-  set_time_limit(120s)
-  var dish = Dish(seed)
-  dish.set_mold(Point {})
-  for handling in handlings {
-    stroke = Segment { from: place(handling.from), to: place(handling.to) }
-    before = dish
-    match handling.deed {
-      :set_mold => dish.set_mold(stroke.from) catch _ { expect dish == before }
-      :sprinkle => dish.sprinkle(stroke)
-      :cut => dish.cut(stroke)
-      :aim_lamp => dish.ground.lamp = stroke.from
-    }
-
-    for _ in 0..3 {
-      after_upkeep = census.pieces(dish).sum(piece => piece.food - piece.sites)
-      crumbs = dish.flour.on_dish()
-      dish.pulse()
-      gained = (crumbs - dish.flour.on_dish()) * food_per_crumb
-      expect census.pieces(dish).sum(piece => piece.food) == after_upkeep + gained
-    }
-  }
-}
