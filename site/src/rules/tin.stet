@@ -2,7 +2,7 @@
 import json { Json }
 import ./geometry { Point }
 import ./ground { Ground }
-import ./mesh { Site, link, link_count }
+import ./mesh { Site, link, link_count, site_count }
 import ./mold { Mold }
 import ./pressing { Print }
 import ./refusal { Refusal }
@@ -39,8 +39,20 @@ pub fn Tin.dry(edit self, edit mold: Mold, center: Point, day: Int) {
   // A dried piece takes its own reserves with it, and no others.
   claim @food() + food_of(mold) == old @food() + food_of(old mold)
   claim if fails { identical(mold, old mold) and identical(self, old self) }
+
+  // It's all the mold under the paper and no other, and it goes in after the pieces that were
+  // there.
+  spec under_paper = mesh.sites_around(center, filter_radius)
+  spec has_mold = any site in under_paper { old mold.covers(site) }
+  claim succeeds == (old @keepsakes.size < tin_capacity and has_mold)
+  claim if succeeds {
+    every site in 0..site_count {
+      mold.reserves[site] == if under_paper.has(site) { 0 } else { old mold.reserves[site] }
+    }
+  }
+
   claim if succeeds { @keepsakes.size == old @keepsakes.size + 1 }
-  claim mold.lies_within(old mold)
+  claim every place, other in old @keepsakes { identical(@keepsakes[place], other) }
 
   if @keepsakes.size >= tin_capacity { fail Refusal.tin_is_full }
   sites = mesh.sites_around(center, filter_radius)
@@ -67,8 +79,22 @@ pub fn Tin.wake(edit self, index: Int, edit mold: Mold, ground: Ground, at: Poin
   // It wakes with exactly the food that it was dried with.
   claim @food() + food_of(mold) == old @food() + food_of(old mold)
   claim if fails { identical(mold, old mold) and identical(self, old self) }
-  claim if succeeds { @keepsakes.size == old @keepsakes.size - 1 }
+
+  // The piece that was chosen is the one that wakes, and the others stay as they were, in order.
+  claim if succeeds {
+    food_of(mold) == food_of(old mold) + old @keepsakes[index].food
+  }
+
+  claim if succeeds { identical(@keepsakes[..], old @keepsakes.without(index)) }
+
+  // It wakes just where it's put, if there's any open agar there, and never in a groove.
+  spec in_reach = mesh.sites_around(at, waking_reach)
+  claim succeeds == any site in in_reach { ground.is_passable(site) }
   claim ground.allows_growth(old mold, mold)
+  claim every site in 0..site_count {
+    mold.reserves[site] == old mold.reserves[site]
+      or (in_reach.has(site) and mold.reserves[site] > old mold.reserves[site])
+  }
 
   sites = ground.landing_sites(at, waking_reach)
   var food_left = @keepsakes.remove(index).food

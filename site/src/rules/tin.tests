@@ -24,3 +24,18 @@ test "bare agar can't be dried, and a full tin takes no more" {
   expect tin.dry(edit mold, Point {}, 1) fails Refusal.tin_is_full
   expect tin.wake(0, edit mold, Ground(), Point { x: 50.0 }) fails Refusal.off_the_dish
 }
+
+test "whichever piece is chosen wakes, even one with less food than it has room" {
+  foods: List<u32> = [700, 1, 90]
+  chosen = each(0..3)
+  var tin = Tin(), mold = Mold()
+  for day, food in foods {
+    mold.settle(middle, food)
+    tin.dry(edit mold, Point {}, day)
+  }
+
+  others = tin.keepsakes.filter(keepsake => keepsake.day != chosen)
+  tin.wake(chosen, edit mold, Ground(), Point {})
+  expect mold.reserves.sum(reserve => Int(reserve)) == foods[chosen]
+  expect tin.keepsakes == others
+}

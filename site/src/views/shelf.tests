@@ -2,8 +2,9 @@ import test_tabs { BrowserTab, css, role, wait }
 import ../helpers {
   clock, drag, has_flour_near, has_mold_near, number_in, open_growing_doily, open_saved,
 }
-import ../rules/dish { Dish }
+import ../rules/dish { Dish, pulses_per_day }
 import ../rules/geometry { Point, Segment }
+import ../rules/mesh
 
 with test_tabs
 
@@ -88,4 +89,26 @@ test "a piece that's refused by a groove stays in hand" {
   expect tab.is_visible(groove_refusal) and dried_count(tab) == 1
   drag(tab, [(20.0, 0.0)])
   expect dried_count(tab) == 0 and tab.texts(css("#pieces span")) == ["All in one piece"]
+}
+
+test "of three dried pieces, the one that's chosen last is the one that wakes" {
+  sites_in_a_blob = 11
+  var dish = Dish(1)
+  for (x, days) in [(-20, 4), (0, 9), (20, 6)] {
+    dish.mold.settle(mesh.site_count / 2 + x, u32(days * sites_in_a_blob * pulses_per_day))
+  }
+
+  tab = open_saved(dish)
+  tab.click("Dry")
+  for x in [-20.0, 0.0, 20.0] { drag(tab, [(x, 0.0)]) }
+  for step in [first_piece, "Wake piece 2, dried on day 1", "Set it in the middle"] {
+    tab.click(step)
+  }
+
+  expect tab.texts(css("#pieces small")) == ["Reserves for 9 days"] and dried_count(tab) == 2
+
+  // The third piece has moved up, and joins the one that's there.
+  tab.click("Wake piece 2, dried on day 1")
+  drag(tab, [(0.0, 0.0)])
+  expect tab.texts(css("#pieces small")) == ["Reserves for 15 days"] and dried_count(tab) == 1
 }
