@@ -65,6 +65,13 @@ pub fn Dish.pulse(edit self) {
     }
   }
 
+  // The veins answer to this pulse's own flows.
+  claim before veins.adapt(_, flows) {
+    last streaming.stream returned measured and flows == measured
+  }
+
+  claim veins.adapt.calls.size == 1
+
   // The mold reaches new ground only by growing, and goes by the dish as it was before the pulse.
   claim any growth.smell returned scent {
     every site in 0..site_count {

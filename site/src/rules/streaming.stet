@@ -22,6 +22,13 @@ pub fn stream(edit mold: Mold, pieces: [Routes], survey: Survey) -> List<u32> {
     if mold.is_cut_off(region) { mold.food_in(region) == old mold.food_in(region) }
   }
 
+  // A link counts as idle just when no food was sent through it.
+  claim every Mold.send(_, from, way) returned sent { result[link(from, way)] >= sent }
+  claim every vein in 0..link_count {
+    result[vein] == 0
+      or any Mold.send(_, from, way) returned sent { link(from, way) == vein and sent > 0 }
+  }
+
   claim mold.widths == old mold.widths and mold.lies_within(old mold)
 
   var flows = List.filled(link_count, u32(0))

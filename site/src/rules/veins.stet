@@ -17,13 +17,26 @@ const thinnest_dead_end = 200
 const packed_reserve = 1500
 
 // The width that a vein would settle at, if it always carried this flow.
-fn width_for(flow: u32) -> u16 { u16((14.0 * F64(flow).sqrt()).to_int_clamped(0, widest)) }
+fn width_for(flow: u32) -> u16 {
+  claim (result == 0) == (flow == 0)
+
+  u16((14.0 * F64(flow).sqrt()).to_int_clamped(0, widest))
+}
+
+pub proof fn more_flow_never_calls_for_less(less: u32, more: u32) {
+  require less <= more
+  claim width_for(less) <= width_for(more)
+
+  prove F64(less) <= F64(more)
+  prove F64(less).sqrt() <= F64(more).sqrt()
+  prove 14.0 * F64(less).sqrt() <= 14.0 * F64(more).sqrt()
+}
 
 // A vein thickens faster than it thins, so an occasional surge is enough to keep it open.
 fn next_width(width: u16, needed: u16) -> u16 {
   claim if needed > width { width < result <= needed }
-  claim if needed == 0 and width > 0 { result < width }
-  claim if needed > 0 { result > 0 }
+  claim if needed < width { needed <= result < width }
+  claim if needed == width { result == width }
 
   if needed >= width { return width + (needed - width).ceil_div(8) }
   if needed == 0 and width < thinnest_idle { return 0 }
@@ -43,6 +56,11 @@ pub fn adapt(edit mold: Mold, flows: [u32], survey: Survey) {
     if old mold.widths[vein] > 0 and not is_lit(vein, survey) {
       mold.widths[vein] == next_width(old mold.widths[vein], width_for(flows[vein]))
     }
+  }
+
+  // The lamp can only make it thinner than that.
+  claim every vein in 0..link_count {
+    mold.widths[vein] <= next_width(old mold.widths[vein], width_for(flows[vein]))
   }
 
   claim mold.reserves == old mold.reserves

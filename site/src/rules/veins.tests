@@ -26,3 +26,25 @@ test "a branch is drawn back as far as the last crumb, with all its food" {
   retreat(edit mold, routes.plan(mold, survey, edit dice), survey)
   expect mold.reserves[100..105] == [100, 100, 300, 0, 0]
 }
+
+test "a vein that was busy thins to fit a trickle within half a day, and goes when that stops" {
+  var mold = Mold(), flows = List.filled(link_count, u32(0)), widths = List<u16>()
+  for site in [100, 101] { mold.settle(site, 100) }
+  survey = Ground().survey(Flour())
+  for flow in [2500, 4, 100, 0, 2500] {
+    flows[link(100, 0)] = u32(flow)
+    for _ in 0..240 { adapt(edit mold, flows, survey) }
+    widths.push(mold.widths[link(100, 0)])
+  }
+
+  expect widths == [700, 28, 140, 0, 0]
+}
+
+test "a vein withers if either end is under the lamp, though its flow is the same" {
+  var mold = Mold(), survey = Ground().survey(Flour())
+  for site in 100..104 { mold.settle(site, 100) }
+  for site in 100..103 { mold.resize_vein(link(site, 0), 700) }
+  survey.glare[101] = 1
+  adapt(edit mold, List.filled(link_count, u32(2500)), survey)
+  expect [100, 101, 102].map(site => mold.widths[link(site, 0)]) == [663, 663, 700]
+}
