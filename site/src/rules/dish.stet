@@ -5,7 +5,7 @@ import ./flour { Flour }
 import ./geometry { Point, Segment }
 import ./ground { Groove, Ground, Survey, groove_reach }
 import ./growth
-import ./mesh { site_count }
+import ./mesh { link_count, site_count }
 import ./mold { Mold }
 import ./regions { Region, occupied_in }
 import ./routes
@@ -84,6 +84,16 @@ pub fn Dish.pulse(edit self) {
   // It never enters a groove or leaves the dish, and if it's all in the shade, it stays there.
   claim (old @ground).allows_growth(old @mold, @mold)
   claim if (old @ground).shades(old @mold) { (old @ground).shades(@mold) }
+
+  // Every vein leaves a trail, nothing else does, and a trail fades by one step each hour.
+  claim every vein in 0..link_count {
+    fading = if @pulses % pulses_per_hour == 0 { 1 } else { 0 }
+    if @mold.widths[vein] == 0 {
+      @ground.trails[vein] == max(0, old @ground.trails[vein] - fading)
+    } else {
+      @ground.trails[vein] >= max(1, old @ground.trails[vein]) - fading
+    }
+  }
 
   // A groove stays bare, and heals only as the clock strikes the hours.
   claim if old @ground.has_bare_grooves(@mold) { @ground.has_bare_grooves(@mold) }

@@ -40,6 +40,16 @@ pub fn Ground.is_fresh(self, site: Site) -> Bool {
 
 // A thread's trail lasts for hours, and a thick vein's for ten days.
 pub fn Ground.mark_trails(edit self, widths: [u16]) {
+  require widths.size == link_count
+  claim identical(self, Ground { ..old self, trails: @trails })
+  claim every vein in 0..link_count {
+    if widths[vein] == 0 {
+      @trails[vein] == old @trails[vein]
+    } else {
+      @trails[vein] >= max(1, old @trails[vein])
+    }
+  }
+
   for vein, width in widths {
     if width > 0 {
       @trails[vein] = max(@trails[vein], u8(min(width / 3 + 1, 255)))
@@ -64,6 +74,7 @@ pub spec fn Ground.has_healed_an_hour(self, before: Ground) -> Bool {
 
 pub fn Ground.pass_hour(edit self) {
   claim @has_healed_an_hour(old self)
+  claim every vein in 0..link_count { @trails[vein] == max(0, old @trails[vein] - 1) }
 
   for edit trail in @trails {
     if trail > 0 { trail -= 1 }

@@ -1,5 +1,6 @@
 import ./flour { Flour }
-import ./geometry { Point }
+import ./geometry { Point, Segment }
+import ./ground { Groove }
 
 const center: Site = site_count / 2
 
@@ -48,4 +49,42 @@ test "under the lamp it grows outward, even away from food" (seed: u32) {
   ground.lamp = Point { x: 4.0 }
   way = first_bud(ground, with_crumbs([0]), seed)
   expect mesh.position(neighbor(center, way)).x < mesh.position(center).x
+}
+
+// Works outward from the crumbs, one whole ring at a time.
+fn scent_by_rings(mold: Mold, survey: Survey) -> List<u16> {
+  var scent = List.filled_by(site_count, site => {
+    is_meal = survey.food[site] > 0 and survey.is_passable[site] and not mold.covers(site)
+    if is_meal { 100 + u16(survey.food[site]) } else { u16(0) }
+  })
+
+  for steps in 1..100 {
+    inner = scent
+    for site in 0..site_count {
+      if inner[site] > 0 or not survey.is_passable[site] or survey.glare[site] > 0 { continue }
+      for way in 0..6 {
+        next = neighbor(site, way)
+        if inner[next] > 0 and not mold.covers(next) { scent[site] = u16(100 - steps) }
+      }
+    }
+  }
+
+  scent
+}
+
+test "scent fades with each step round the light, the grooves and the mold" (spots: [(i8, i8); 7]) {
+  set_time_limit(120s)
+  places = spots.map(((x, y)) => Point { x: F64(x) / 4.0, y: F64(y) / 4.0 })
+  var mold = Mold(), flour = Flour(), ground = Ground()
+  for place in places[..3] {
+    for site in mesh.sites_around(place, 2.0) { flour.drop_crumb(site) }
+  }
+
+  for site in mesh.sites_around(places[3], 3.0) { mold.settle(site, 100) }
+  ground.grooves.push(Groove { cut: Segment { from: places[4], to: places[5] } })
+
+  // Drawn places crowd round the middle, where the lamp would hide all the crumbs.
+  ground.lamp = places[6].plus(Point { x: 10.0 })
+  survey = ground.survey(flour)
+  expect smell(mold, survey) == scent_by_rings(mold, survey)
 }
