@@ -1,5 +1,9 @@
-import test_tabs { css, role, wait }
-import ../helpers { clock, colors_near, number_in, open_grown_doily, open_page }
+import json
+import test_tabs { BrowserTab, becomes_true, css, role, wait }
+import ../helpers { clock, colors_near, number_in, open_grown_doily, open_page, open_saved }
+import ../rules/dish { Dish, pulses_per_day }
+import ../rules/geometry { Point }
+import ../rules/pressing { Pressing }
 
 with test_tabs
 
@@ -54,4 +58,87 @@ test "pages are newest first, can be turned and torn out, and outlast a reload" 
   tab.reload()
   tab.click(role(:tab, "Album (2)"))
   expect tab.texts(css(".album strong")) == ["Day 3", "Day 1"]
+}
+
+const show_earlier = "Show earlier pages"
+
+// Saves a dish's first days, whose lace is a blob at `x`. Days that are caught up on can be pressed
+// in the same instant, so these all are.
+fn store_pages(tab: BrowserTab, seed: u32, days: Int, x: F64, since_epoch: Duration) {
+  var dish = Dish(seed)
+  dish.set_mold(Point { x })
+  for day in 1..=days {
+    dish.pulses = day * pulses_per_day
+    page = Pressing(dish, Moment.epoch() + since_epoch)
+    tab.store_file("album/{page.id}", json.encode(page).bytes)
+  }
+}
+
+fn reopen_album(tab: BrowserTab, pages: Int) {
+  tab.reload()
+  tab.click(role(:tab, "Album ({pages})"))
+}
+
+fn days_shown(tab: BrowserTab) -> List<Text> { tab.texts(css(".album strong")) }
+
+fn days_down(from: Int, to: Int) -> List<Text> {
+  List.filled_by(from - to + 1, index => "Day {from - index}")
+}
+
+test "earlier pages come twenty at a time, and are offered only while there are some" {
+  set_time_limit(180s)
+  (pages, presses) = each((20, 0), (21, 1), (40, 1), (41, 2))
+  tab = open_page()
+  store_pages(tab, 7, pages, 0.0, 1h)
+  reopen_album(tab, pages)
+  for press in 1..=presses {
+    expect days_shown(tab) == days_down(pages, pages - 20 * press + 1)
+    tab.click(show_earlier)
+  }
+
+  expect days_shown(tab) == days_down(pages, 1) and not tab.is_visible(show_earlier)
+}
+
+test "a close-up turns to a page that isn't listed yet, and can tear it out" {
+  tab = open_page()
+  store_pages(tab, 7, 21, 0.0, 1h)
+  reopen_album(tab, 21)
+  tab.click(css(".album li:last-child button"))
+  tab.click("Earlier page")
+  expect tab.texts(css(".close-up h2")) == ["Day 1"] and tab.is_disabled("Earlier page")
+  for step in ["Tear out", "Tear it out"] { tab.click(step) }
+  expect days_shown(tab) == days_down(21, 2) and not tab.is_visible(show_earlier)
+}
+
+fn has_lace_at(tab: BrowserTab, place: Int, x: F64) -> Bool {
+  canvas = ".album li:nth-child({place}) canvas"
+  colors_near(tab, canvas, x, 0.0).any(color => color.r > 150)
+}
+
+test "an album of hundreds of pages from two dishes lists them all in order, and takes more" {
+  set_time_limit(300s)
+  var dish = Dish(1)
+  dish.set_mold(Point {})
+  dish.pulses = pulses_per_day - 1
+  tab = open_saved(dish)
+  store_pages(tab, 9, 190, -20.0, 1h)
+  store_pages(tab, 8, 115, 20.0, 2h)
+  reopen_album(tab, 305)
+  expect tab.count(css(".album canvas")) == 20
+  for _ in 0..15 { tab.click(show_earlier) }
+  expect days_shown(tab) == days_down(115, 1) + days_down(190, 1)
+  expect not tab.is_visible(show_earlier)
+  expect has_lace_at(tab, 115, 20.0) and not has_lace_at(tab, 115, -20.0)
+  expect has_lace_at(tab, 305, -20.0) and not has_lace_at(tab, 305, 20.0)
+
+  // Each dish has a first day, and only one of them goes.
+  tab.click(css(".album li:nth-child(115) button"))
+  for step in ["Tear out", "Tear it out"] { tab.click(step) }
+  expect days_shown(tab) == days_down(115, 2) + days_down(190, 1)
+
+  tab.click(role(:tab, "Dish"))
+  tab.click("A day a minute")
+  wait(1s)
+  reopen_album(tab, 305)
+  expect days_shown(tab) == days_down(1, 1) + days_down(115, 97)
 }
