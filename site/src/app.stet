@@ -3,9 +3,15 @@ import widgets/dialog
 import widgets/tabs
 import widgets/toasts
 import widgets/tooltips
+import ./rules/dish { Dish }
+import ./rules/flour { Flour }
+import ./rules/ground { Ground }
+import ./rules/mold { Mold }
+import ./rules/tin { Tin }
 import ./state/album
 import ./state/commands
 import ./state/hand
+import ./state/keeper
 import ./state/paper
 import ./state/saving
 import ./views/album_pages { AlbumPages }
@@ -13,6 +19,18 @@ import ./views/bench { Bench }
 import ./views/care_notes { CareNotes }
 import ./views/dish_panel { DishPanel }
 import ./views/stencil_panel { CuttingPanel, SiftingPanel }
+
+// The rules are proved of the functions that are let off here, so no handler may go round them.
+claim never uses Mold.settle except [Dish.set_mold, Tin.wake]
+claim never uses Mold.lift except [Dish.cut, Tin.dry]
+claim never uses Mold.bud except [Dish.pulse]
+claim never uses Mold.nourish except [Dish.pulse]
+claim never uses Flour.eat_crumb except [Dish.pulse]
+claim never uses Ground.pass_hour except [Dish.pulse]
+
+// Neither of these can be undone.
+claim before keeper.wash() { dialog.confirm returned true }
+claim before album.tear_out(_) { dialog.confirm returned true }
 
 type Room = dish | album
 
