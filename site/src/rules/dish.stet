@@ -110,6 +110,7 @@ pub fn Dish.pulse(edit self) {
   prove every region: Region {
     @mold.food_in(region) == before.food_in(region) - occupied_in(region, before.reserves)
   } by {
+    // What each site pays adds up to the region's upkeep.
     regions.each_site_loses_one(region, before.reserves, @mold.reserves)
   }
 

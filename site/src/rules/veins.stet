@@ -27,8 +27,6 @@ pub proof fn more_flow_never_calls_for_less(less: u32, more: u32) {
   require less <= more
   claim width_for(less) <= width_for(more)
 
-  prove F64(less) <= F64(more)
-  prove F64(less).sqrt() <= F64(more).sqrt()
   prove 14.0 * F64(less).sqrt() <= 14.0 * F64(more).sqrt()
 }
 
