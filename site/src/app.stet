@@ -25,6 +25,7 @@ claim never uses Mold.settle except [Dish.set_mold, Tin.wake]
 claim never uses Mold.lift except [Dish.cut, Tin.dry]
 claim never uses Mold.bud except [Dish.pulse]
 claim never uses Mold.nourish except [Dish.pulse]
+claim never uses Mold.pay_upkeep except [Dish.pulse]
 claim never uses Flour.eat_crumb except [Dish.pulse]
 claim never uses Ground.pass_hour except [Dish.pulse]
 

@@ -168,6 +168,9 @@ pub fn Dish.set_mold(edit self, at: Point) {
 
 pub fn Dish.sift(edit self, over: Point, openings: [Bool]) {
   claim identical(self, Dish { ..old self, flour: @flour, dice: @dice })
+  claim every site in 0..min(site_count, openings.size) {
+    openings[site] or @flour.heaps[site] == old @flour.heaps[site]
+  }
 
   sieve.shake(edit @flour, over, openings, edit @dice)
 }
