@@ -20,15 +20,23 @@ It's written in Stet, whose pages are experimental, and has only been tried in C
 
 | Rule | What's proved | What's only tested |
 |-|-|-|
-| Every crumb is on the dish or counted as eaten. | The crumbs served always equal those on the dish plus those eaten. Each one that's eaten becomes food in the living mold that it lay on. | That the page shows those numbers. |
+| Every crumb is on the dish or counted as eaten. | The crumbs served always equal those on the dish plus those eaten. Each one that's eaten becomes food in the living mold that it lay on. | That the mold does eat, and that the page shows those numbers. |
 | Food travels only along connected veins. | When the mold streams, grows or draws back, no food enters or leaves any part of the dish whose edge no vein crosses. A vein only ever joins living mold. | That streaming evens out a piece's food. |
-| A severed piece lives on its own reserves. | In a pulse, a piece that has no crumbs and doesn't rejoin the rest loses exactly its own upkeep, and nothing else comes or goes. Drying a piece and waking it neither make nor lose food. | That the knife severs every vein that it crosses, and that the cut lasts until it heals. |
-| The mold prefers fresh ground when the food is equal. | A spot that's choosing where to grow takes an old trail only if that offers more food than all the fresh ground that's open to it. If any open ground offers more food than it has, it does choose a way. | Working out how much food each place offers, laying and fading the trails, and that the mold grows the way that was chosen. |
-| Busy veins thicken, and idle ones are abandoned. | In the shade, a vein that's too thin for its flow thickens, and one that isn't needed thins. | That more flow calls for a wider vein, and that idle veins and dead ends go in the end. |
-| The mold dislikes the lamp. | A spot never chooses to grow onto brighter ground. | Where the light falls, and that the mold leaves it. |
-| Flour falls only through the stencil. | The sieve drops nothing where the stencil has no opening. | Finding the openings from the cuts and folds. |
+| A severed piece lives on its own reserves. | In a pulse, a piece that doesn't rejoin the rest gains exactly the crumbs that it ate itself, and loses exactly its own upkeep. | Counting the pieces, and the reserves that are shown for them. |
+| A cut lasts until it heals. | The knife takes all the mold in its groove, and no other. Nothing puts mold into a groove, whether it grows, comes from the jar or is woken. A groove starts with 36 hours to heal, and loses one each time that the hour strikes. | That a groove is too wide for a vein to cross, and that fed pieces join up once it has healed. |
+| The mold prefers fresh ground when the food is equal. | The mold grows wherever a spot chose to, and nowhere else. A spot takes an old trail only if that offers more food than all the fresh ground that's open to it. If any open ground offers more food than it has, a spot that tries to grow does choose a way. Of the heaps that it hasn't reached, in the shade and out of grooves, equal ones offer equal food and larger ones offer more. Only veins lay trails, and those fade by one step an hour. | Which spots try to grow, how much food bare ground offers by its scent, and how strong a trail a vein lays. |
+| Busy veins thicken, and idle ones are abandoned. | In the shade, a vein that's too thin for this pulse's flow thickens, and one that's too wide thins, without overshooting. More flow never calls for a thinner vein, and only a vein that carried nothing isn't needed at all. | How fast they change, adding up the flow in and out, and that dead ends are drawn back. |
+| The mold dislikes the lamp. | It never eats under the lamp, and never grows onto brighter ground. A mold that's all in the shade doesn't grow into the light. The lamp never makes a vein thicker than its flow would in the shade. | That lit veins wither, and that the mold leaves the light. |
+| A dried piece keeps. | Drying takes all the mold under the filter paper and no other, with its food. The piece that's chosen is the one that wakes, where it's put and with all its food. The other pieces stay as they were, in order. Drying is refused only if the tin is full or there's no mold there, and waking only if there's no open agar there. A refusal changes nothing. | That the shelf's buttons choose the right piece. |
+| Flour falls only through the stencil. | The sieve drops nothing where the stencil has no opening. | Finding the openings from the cuts and folds, and that flour does fall through them. |
+| Washing and tearing out ask first. | No dish is washed, and no page is torn out, until a question has been answered with yes. | That it's the right question, and the right page. |
 
-Time, saving, the album, the controls and all of the drawing are only tested. The proofs are about calls that return, and don't rule out a panic.
+Where the proofs stop:
+
+- They take as given which sites lie under the lamp, the knife, a blob or the filter paper. Finding those is tested against a search of the whole dish.
+- Each is about one pulse, or one thing that the keeper does. The compiler checks that no handler adds, lifts or feeds mold, eats a crumb or heals a groove by calling round them, but a handler can still replace a part of the dish, as washing and loading do. Long runs of handling are tested, in site/src/rules/handling.tests.
+- They're about calls that return, and don't rule out a panic. Those about handlers rely on Stet's experimental model of a page.
+- Time, saving, the album, the controls and all of the drawing are only tested. The album is tested with 305 pages.
 
 ## Where the brief was silent
 
@@ -37,9 +45,10 @@ Time, saving, the album, the controls and all of the drawing are only tested. Th
 - **A crumb counts once it lands on the dish.** Flour that stays on the paper isn't counted, and a spot holds 12 crumbs at most. A clean dish starts a new count.
 - **The food that a place offers** is its crumbs, or else how near it is to crumbs that the mold hasn't reached. Crumbs under the lamp aren't smelled or eaten.
 - **Trails fade,** in about a day for a thread and ten for a thick vein. The faintest are avoided but not drawn.
-- **The knife** scrapes away the mold under it, and leaves a groove until the dish's clock has struck the hour 36 times. A blob or a dried piece that's set on a groove lands beside it, and is refused if there's no room.
+- **The knife** scrapes away the mold under it, and leaves a groove until the dish's clock has struck the hour 36 times. A blob or a dried piece that's set on a groove lands beside it, and is refused if there's no room. A refused piece stays in hand.
 - **The tin holds six dried pieces.** Each wakes as a blob, and not in its old shape.
 - **Lace is graded by its eyelets,** which are the holes that veins close right round, apart from the tiniest.
+- **The album has no limit,** and lists 20 pages at a time, newest first. It's all read as the page opens. With 300 pages of full lace, that took under a second, and the page held about 27 MB apart from its pictures.
 - **One tab tends the dish at a time.** The others stop, and offer to take over.
 
 ## How it works
