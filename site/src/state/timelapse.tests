@@ -50,3 +50,24 @@ test "a mold that's left for a year is found dozing, and the year isn't held aga
   always(() => not tab.is_visible("Catching up"), () => wait(4s))
   expect not tab.is_visible("Hungry, and dozing") and tab.is_visible("Pause")
 }
+
+test "a tab that takes the dish back plays the time since the other was closed" {
+  set_time_limit(120s)
+  first = open_growing_doily()
+  first.hide()
+  open_page().close()
+  wait(2h)
+  first.show()
+  first.click("Tend it here")
+  wait(1s)
+  expect clock(first) == "Day 1 · 02:00"
+}
+
+test "a dish that's closed under the paper stays as it was left" {
+  set_time_limit(120s)
+  first = open_growing_doily()
+  first.click("Feed through a stencil")
+  tab = come_back_after(first, 2h)
+  wait(1s)
+  expect clock(tab) == "Day 1 · 00:00"
+}
