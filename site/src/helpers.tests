@@ -1,5 +1,5 @@
 // Steps and questions that the page's tests share. Places are in the dish's own units.
-import json
+import json { Json }
 import test_tabs { BrowserTab, TestColor, css, open_blank_tab, open_tab, wait }
 import ./rules/dish { Dish }
 import ./rules/mesh
@@ -72,6 +72,17 @@ pub fn open_saved(dish: Dish) -> BrowserTab {
   tab.visit("/")
   tab.set_frame_rate(1)
   tab
+}
+
+data SavedBench { dish: Dish }
+SavedBench is Json
+
+data Saved { bench: SavedBench }
+Saved is Json
+
+pub fn saved_dish(tab: BrowserTab) -> Dish {
+  text = tab.stored(:local, "bench") else panic("a page saves as it opens")
+  json.decode<Saved>(text).bench.dish
 }
 
 // The mold is one speck with food for 15 hours, on the line of the doily's inner ring.

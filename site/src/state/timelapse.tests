@@ -1,5 +1,8 @@
 import test_tabs { BrowserTab, becomes_true, role, wait }
-import ../helpers { clock, open_growing_doily, open_lean_dish, open_page }
+import ../helpers { clock, open_growing_doily, open_lean_dish, open_page, open_saved, saved_dish }
+import ../rules/dish { Dish }
+import ../rules/geometry { Point }
+import ../rules/mesh
 
 with test_tabs
 
@@ -70,4 +73,46 @@ test "a dish that's closed under the paper stays as it was left" {
   tab = come_back_after(first, 2h)
   wait(1s)
   expect clock(tab) == "Day 1 · 00:00"
+}
+
+type Left = growing | paused | being_cut | being_sifted | dozing | vacant
+type Absence = hidden | closed | taken_back | moved_to_new_tab
+
+fn open_dish_that_is(left: Left) -> BrowserTab {
+  var dish = Dish(1)
+  match left {
+    :dozing => dish.mold.settle(mesh.site_count / 2, 100)
+    :vacant => {}
+    else => dish.set_mold(Point {})
+  }
+
+  tab = open_saved(dish)
+  if left == :vacant { tab.click("Put the paper away") }
+  if left != :paused { tab.press("p") }
+  if left is :being_cut | :being_sifted {
+    for step in ["Feed through a stencil", "Doily"] { tab.click(step) }
+  }
+
+  if left == :being_sifted { tab.click("Fetch the sieve") }
+  tab
+}
+
+// Returns the tab that tends the dish afterward.
+fn stay_away(tab: BrowserTab, absence: Absence, time: Duration) -> BrowserTab {
+  if absence == :closed { tab.close() } else { tab.hide() }
+  if absence == :taken_back { open_page().close() }
+  wait(time)
+  if absence is :closed | :moved_to_new_tab { return open_page() }
+  tab.show()
+  if absence == :taken_back { tab.click("Tend it here") }
+  tab
+}
+
+test "time away passes just for a dish that was left growing, however the keeper comes back" {
+  set_time_limit(300s)
+  (left, absence) = (Left.all[each(0..Left.all.size)], Absence.all[each(0..Absence.all.size)])
+  tab = stay_away(open_dish_that_is(left), absence, 2h)
+  wait(500ms)
+  tab.hide()
+  expect saved_dish(tab).hour() == if left == :growing { 2 } else { 0 }
 }
