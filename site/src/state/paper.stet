@@ -33,12 +33,13 @@ pub fn lay_down() {
   go_to(:cutting)
 }
 
-// A visit starts with the paper down only if there's nothing on the dish to see.
-pub fn restore(saved: Stencil) {
+// A visit starts with the paper down if it was left down, or if there's nothing on the dish to see.
+pub fn restore(saved: Stencil, was_down: Bool) {
   @stencil = saved
   @history.clear()
   lay_down()
-  if keeper.dish.flour.served > 0 or keeper.mood != :absent { go_to(:lifted) }
+  is_bare = keeper.dish.flour.served == 0 and keeper.mood == :absent
+  if not was_down and not is_bare { go_to(:lifted) }
 }
 
 pub fn go_to(next: Stage) {

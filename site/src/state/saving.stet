@@ -12,7 +12,14 @@ import ./paper
 import ./timelapse { Schedule }
 
 // The tin is saved with the dish, so that a dried piece is never in both of them, or in neither.
-data Bench { dish: Dish, tin: Tin, stencil: Stencil, schedule: Schedule }
+data Bench {
+  dish: Dish,
+  tin: Tin,
+  stencil: Stencil,
+  schedule: Schedule,
+  is_under_paper: Bool = false,
+}
+
 Bench is Json
 
 data Saved { bench: Bench? = none, seen_at: Moment = Moment.epoch(), tab_id: Int = 0 }
@@ -26,20 +33,27 @@ live slot = storage.slot("bench", Saved {}, on.outside_change: @is_tended_elsewh
 
 // Saving at once is what tells any other tab to stand aside.
 pub fn take_over() {
+  // This comes first, since a tab that stands aside counts no time away.
+  @is_tended_elsewhere = false
   saved = @slot.value
   if saved.bench is some(bench) {
     keeper.restore(bench.dish, bench.tin)
-    paper.restore(bench.stencil)
+    paper.restore(bench.stencil, bench.is_under_paper)
     timelapse.restore(bench.schedule, saved.seen_at)
     hand.pick_up(:crumbs)
   }
 
-  @is_tended_elsewhere = false
   save()
 }
 
 fn current_bench() -> Bench {
-  Bench { dish: keeper.dish, tin: keeper.tin, stencil: paper.stencil, schedule: timelapse.schedule }
+  Bench {
+    dish: keeper.dish,
+    tin: keeper.tin,
+    stencil: paper.stencil,
+    schedule: timelapse.schedule,
+    is_under_paper: paper.stage != :lifted,
+  }
 }
 
 fn save() {

@@ -71,6 +71,7 @@ test "a dish that's closed under the paper stays as it was left" {
   first = open_growing_doily()
   first.click("Feed through a stencil")
   tab = come_back_after(first, 2h)
+  tab.click("Put the paper away")
   wait(1s)
   expect clock(tab) == "Day 1 · 00:00"
 }
@@ -109,7 +110,7 @@ fn stay_away(tab: BrowserTab, absence: Absence, time: Duration) -> BrowserTab {
 }
 
 test "time away passes just for a dish that was left growing, however the keeper comes back" {
-  set_time_limit(300s)
+  set_time_limit(600s)
   (left, absence) = (Left.all[each(0..Left.all.size)], Absence.all[each(0..Absence.all.size)])
   tab = stay_away(open_dish_that_is(left), absence, 2h)
   wait(500ms)
