@@ -80,3 +80,10 @@ test "if the browser has no room, the mold lives on and is saved once there is" 
   tab.reload()
   expect clock(tab) == "Day 1 · 03:00"
 }
+
+test "a cut that's made just before another window takes over is kept" {
+  first = open_page()
+  first.click("Blank")
+  drag(first, [(0.0, 5.0), (0.0, 20.0)])
+  expect is_cut_at(open_page(), 0.0, 18.0)
+}
