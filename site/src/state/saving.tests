@@ -87,3 +87,50 @@ test "a cut that's made just before another window takes over is kept" {
   drag(first, [(0.0, 5.0), (0.0, 20.0)])
   expect is_cut_at(open_page(), 0.0, 18.0)
 }
+
+fn saved_bench(tab: BrowserTab) -> Text {
+  saved = tab.stored(:local, "bench") else panic("a page saves as it opens")
+  saved.cut_text(`"seen_at"`).0
+}
+
+// Hiding a tab saves all that it has, which should be no more than the deed has saved already.
+fn expect_saved_at_once(tab: BrowserTab, deed: fn()) {
+  before = saved_bench(tab)
+  deed()
+  at_once = saved_bench(tab)
+  tab.hide()
+  tab.show()
+  expect at_once == saved_bench(tab) and at_once != before
+}
+
+test "all that the keeper does is saved as it's done, by mouse, finger or key" {
+  set_time_limit(180s)
+  tab = open_growing_doily()
+  expect_saved_at_once(tab, () => tab.press("p"))
+  for tool in ["Crumbs", "Lamp", "Knife"] {
+    tab.click(tool)
+    expect_saved_at_once(tab, () => drag(tab, [(12.0, 0.0), (20.0, 0.0)]))
+    tab.press_in(css("#surface"), "up")
+    expect_saved_at_once(tab, () => tab.press("space"))
+    tab.finger_down(css("#surface"), -17.0, 0.0)
+    expect_saved_at_once(tab, () => tab.finger_up())
+  }
+
+  tab.click("Dry")
+  expect_saved_at_once(tab, () => drag(tab, [(0.0, 0.0)]))
+  tab.click(css(".tin button"))
+  for step in ["Set it in the middle", "Feed through a stencil", "Moth", "Undo"] {
+    expect_saved_at_once(tab, () => tab.click(step))
+  }
+
+  expect_saved_at_once(tab, () => drag(tab, [(0.0, 5.0), (0.0, 20.0)]))
+  tab.click("Fetch the sieve")
+  expect_saved_at_once(tab, () => drag(tab, [(0.0, 15.0)]))
+  tab.click("Sift it all for me")
+  expect_saved_at_once(tab, () => {
+    while not tab.is_visible("Paused") { wait(100ms) }
+  })
+
+  tab.click("Start a clean dish")
+  expect_saved_at_once(tab, () => tab.click("Wash the dish"))
+}
