@@ -64,6 +64,10 @@ fn save() {
   }
 }
 
+fn save_changes() {
+  if @slot.value.bench != current_bench() { save() }
+}
+
 task keep_saving {
   if @slot.is_unreadable {
     toasts.show(
@@ -77,7 +81,17 @@ task keep_saving {
   loop {
     await sleep(3s)
     await until timelapse.is_in_sight
-    if @slot.value.bench != current_bench() { save() }
+    save_changes()
+  }
+}
+
+// Another window can take over at any moment. It would grow the lost pulses again, but it couldn't
+// repeat what the keeper had done.
+task save_each_deed {
+  loop {
+    await Window.wait_for(["click", "keyup", "pointerup"])
+    await until not paper.sift_evenly.running
+    save_changes()
   }
 }
 
