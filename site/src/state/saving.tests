@@ -1,5 +1,7 @@
-import test_tabs { BrowserTab, css, wait }
-import ../helpers { clock, drag, is_cut_at, number_in, open_growing_doily, open_page }
+import test_tabs { BrowserTab, css, role, wait }
+import ../helpers { clock, drag, is_cut_at, number_in, open_growing_doily, open_page, open_saved }
+import ../rules/dish { pulses_per_day }
+import ../rules/geometry { Point }
 
 with test_tabs
 
@@ -133,4 +135,28 @@ test "all that the keeper does is saved as it's done, by mouse, finger or key" {
 
   tab.click("Start a clean dish")
   expect_saved_at_once(tab, () => tab.click("Wash the dish"))
+}
+
+fn open_just_before_midnight() -> BrowserTab {
+  var dish = Dish(1)
+  dish.set_mold(Point {})
+  dish.pulses = pulses_per_day - 1
+  open_saved(dish)
+}
+
+fn pass_midnight(tab: BrowserTab) {
+  tab.click("A day a minute")
+  wait(1s)
+  tab.click("Pause")
+}
+
+test "a page that's pressed while the browser has no room is kept once there is" {
+  set_time_limit(120s)
+  tab = open_just_before_midnight()
+  tab.set_storage_full(true)
+  pass_midnight(tab)
+  tab.set_storage_full(false)
+  wait(15s)
+  tab.reload()
+  expect tab.is_visible(role(:tab, "Album (1)"))
 }
