@@ -1,7 +1,7 @@
 import test_tabs { BrowserTab, css, role, wait }
 import ../helpers { clock, drag, is_cut_at, number_in, open_growing_doily, open_page, open_saved }
 import ../rules/dish { pulses_per_day }
-import ../rules/geometry { Point }
+import ../rules/geometry { Point, Segment }
 
 with test_tabs
 
@@ -137,8 +137,10 @@ test "all that the keeper does is saved as it's done, by mouse, finger or key" {
   expect_saved_at_once(tab, () => tab.click("Wash the dish"))
 }
 
+// It has crumbs too, since a visit to a bare dish starts with the paper down.
 fn open_just_before_midnight() -> BrowserTab {
   var dish = Dish(1)
+  dish.sprinkle(Segment.dot(Point {}))
   dish.set_mold(Point {})
   dish.pulses = pulses_per_day - 1
   open_saved(dish)
@@ -159,4 +161,38 @@ test "a page that's pressed while the browser has no room is kept once there is"
   wait(15s)
   tab.reload()
   expect tab.is_visible(role(:tab, "Album (1)"))
+}
+
+type Work = growing | washing | drying | cutting_paper | tearing_out
+
+fn do_work(tab: BrowserTab, work: Work) {
+  match work {
+    :growing => pass_midnight(tab)
+    :washing => for step in ["Start a clean dish", "Wash the dish"] { tab.click(step) }
+    :drying => {
+      tab.click("Dry")
+      drag(tab, [(0.0, 0.0)])
+    }
+    :cutting_paper => for step in ["Feed through a stencil", "Moth"] { tab.click(step) }
+    :tearing_out => {
+      pass_midnight(tab)
+      for step in [role(:tab, "Album (1)"), css(".mount"), "Tear out", "Tear it out"] {
+        tab.click(step)
+      }
+
+      tab.click(role(:tab, "Dish"))
+    }
+  }
+}
+
+test "whatever is done while the browser has no room is saved, unasked, once there is" {
+  set_time_limit(300s)
+  first = open_just_before_midnight()
+  first.set_storage_full(true)
+  do_work(first, Work.all[each(0..Work.all.size)])
+  wait(11s)
+  first.set_storage_full(false)
+  wait(11s)
+  shown = first.texts(css(".app > header, .panel"))
+  expect open_page().texts(css(".app > header, .panel")) == shown
 }
