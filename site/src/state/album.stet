@@ -17,3 +17,14 @@ pub fn press(dish: Dish) {
 }
 
 pub fn tear_out(id: Str) { @pages.remove(id) }
+
+// Changes that couldn't be stored are only tried again along with another, so this makes one.
+task keep_trying_to_save {
+  run while @pages.has_failed
+
+  loop {
+    await sleep(10s)
+    id = @newest_first.first() else continue
+    @pages.set(id, @pages.all[id])
+  }
+}

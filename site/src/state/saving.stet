@@ -65,7 +65,8 @@ fn save() {
 }
 
 fn save_changes() {
-  if @slot.value.bench != current_bench() { save() }
+  // A slot keeps the value that it was given, even if it couldn't store it.
+  if @slot.has_failed or @slot.value.bench != current_bench() { save() }
 }
 
 task keep_saving {
