@@ -1,5 +1,9 @@
-import test_tabs { becomes_true, wait }
-import ../helpers { clock, has_mold_near, open_growing_doily, open_lean_dish }
+import test_tabs { BrowserTab, becomes_true, wait }
+import ../helpers {
+  clock, drag, has_mold_near, number_in, open_growing_doily, open_lean_dish, open_saved,
+}
+import ../rules/dish { Dish }
+import ../rules/mesh { site_count }
 
 with test_tabs
 
@@ -55,4 +59,19 @@ test "a hungry mold that's kept awake starves, and another can take its place" {
   expect tab.is_visible("Only trails are left")
   tab.click("Set it in the middle")
   expect not tab.is_visible("Only trails are left") and tab.is_visible("Pause")
+}
+
+// The mold is two specks, in the middle and to the west, each with food for an hour.
+fn open_starving_dish() -> BrowserTab {
+  var dish = Dish(1)
+  for x in [0, -20] { dish.mold.settle(site_count / 2 + x, 20) }
+  open_saved(dish)
+}
+
+test "a touch on the glass, which drops no crumb, doesn't wake a dozing mold to starve" {
+  tab = open_starving_dish()
+  tab.click("A day a minute")
+  drag(tab, [(38.5, 0.0)])
+  wait(4s)
+  expect number_in(tab, "#served") == 0 and tab.is_visible("Hungry, and dozing")
 }
