@@ -1,9 +1,10 @@
-import test_tabs { BrowserTab, becomes_true, wait }
+import test_tabs { BrowserTab, becomes_true, css, wait }
 import ../helpers {
   clock, drag, has_mold_near, number_in, open_growing_doily, open_lean_dish, open_saved,
 }
 import ../rules/dish { Dish }
 import ../rules/mesh { site_count }
+import ../state/hand { Tool }
 
 with test_tabs
 
@@ -74,4 +75,30 @@ test "a touch on the glass, which drops no crumb, doesn't wake a dozing mold to 
   drag(tab, [(38.5, 0.0)])
   wait(4s)
   expect number_in(tab, "#served") == 0 and tab.is_visible("Hungry, and dozing")
+}
+
+fn take_up(tab: BrowserTab, tool: Tool) {
+  match tool {
+    :cutter => tab.click("Feed through a stencil")
+    :sieve => for step in ["Feed through a stencil", "Moth", "Fetch the sieve"] { tab.click(step) }
+    :blob => {
+      tab.click("Dry")
+      drag(tab, [(-20.0, 0.0)])
+      tab.click(css(".tin button"))
+    }
+    :crumbs | :lamp | :knife | :filter => tab.click(tool.label)
+  }
+}
+
+test "whatever tool is used, a dozing mold stirs just if a crumb has landed" {
+  set_time_limit(300s)
+  (tool, y) = (Tool.all[each(0..Tool.all.size)], each(10.0, 38.5))
+  tab = open_starving_dish()
+  take_up(tab, tool)
+  drag(tab, [(0.0, y)])
+  if tool == :cutter { tab.click("Put the paper away") }
+  if tool == :sieve { tab.click("Lift the paper") }
+  is_fed = number_in(tab, "#served") > 0
+  expect is_fed == (tool is :sieve | :crumbs and y == 10.0)
+  expect tab.is_visible("Hungry, and dozing") == not is_fed
 }
