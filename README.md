@@ -41,7 +41,7 @@ Where the proofs stop:
 ## Where the brief was silent
 
 - **A day is the dish's own.** It takes a minute while you watch, or 15 seconds if you hurry it. While you're away a day takes a day, for up to a week, and you see it replayed when you're back. No time passes while it's paused, under the paper or without a mold. Paper that's left down is still down on the next visit.
-- **A hungry mold dozes,** which stops time until it's fed or woken. It's hungry when its largest piece has reserves for under two hours, or under twelve with all the crumbs that are in the shade. Feeding rouses it for two hours. It can starve while it's roused, and small severed pieces can at any time. If it all dies, there's more in the jar.
+- **A hungry mold dozes,** which stops time until it's fed, or you choose to wake it for a day. It's hungry when its largest piece has reserves for under two hours, or under twelve with all the crumbs that are in the shade. Any crumb that lands on the dish rouses it for two hours. A dried piece that's hungry when it's set down dozes too. A mold can starve while it's roused, and small severed pieces can at any time. If it all dies, there's more in the jar.
 - **A crumb counts once it lands on the dish.** Flour that stays on the paper isn't counted, and a spot holds 12 crumbs at most. A clean dish starts a new count.
 - **The food that a place offers** is its crumbs, or else how near it is to crumbs that the mold hasn't reached. Crumbs under the lamp aren't smelled or eaten.
 - **Trails fade,** in about a day for a thread and ten for a thick vein. The faintest are avoided but not drawn.

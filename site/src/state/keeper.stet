@@ -26,8 +26,14 @@ pub fn pulse() {
 }
 
 pub fn sift(over: Point, openings: [Bool]) {
+  served_before = @dish.flour.served
   @dish.sift(over, openings)
-  timelapse.rouse(hours_roused_by_food)
+  rouse_if_fed(served_before)
+}
+
+// A mold that was roused with nothing to eat could starve.
+fn rouse_if_fed(served_before: Int) {
+  if @dish.flour.served > served_before { timelapse.rouse(hours_roused_by_food) }
 }
 
 pub fn set_mold(at: Point) {
@@ -35,8 +41,9 @@ pub fn set_mold(at: Point) {
 }
 
 pub fn sprinkle(along: Segment) {
+  served_before = @dish.flour.served
   @dish.sprinkle(along)
-  timelapse.rouse(hours_roused_by_food)
+  rouse_if_fed(served_before)
 }
 
 pub fn cut(along: Segment) { @dish.cut(along) }
@@ -48,10 +55,7 @@ pub fn dry(at: Point) {
   @tin.dry(edit @dish.mold, at, day)
 }
 
-pub fn wake(index: Int, at: Point) {
-  @tin.wake(index, edit @dish.mold, @dish.ground, at)
-  timelapse.rouse(hours_roused_by_food)
-}
+pub fn wake(index: Int, at: Point) { @tin.wake(index, edit @dish.mold, @dish.ground, at) }
 
 pub fn wash() {
   is_partway_through_day = @dish.pulses % pulses_per_day > 0
