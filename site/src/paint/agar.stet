@@ -5,7 +5,7 @@ import ../rules/dice { noise }
 import ../rules/dish { Dish }
 import ../rules/geometry { Point }
 import ../rules/ground { Groove, hours_to_heal, lamp_radius }
-import ../rules/mesh
+import ../rules/mesh { Site }
 import ./pen {
   Pen, add_circle, bundled, fill_circle, radial_fade, stroke_line, stroke_ring, thickness,
 }
@@ -88,10 +88,14 @@ fn paint_flour(pen: Pen, heaps: [u8]) {
   pen.fill_style = "#efe4cb"
   for site, heap in heaps {
     for crumb in 0..Int(heap) {
-      key = 100_000 + 3 * (site * 16 + crumb)
-      at = mesh.position(site).plus(Point.polar(0.68 * noise(key).sqrt(), tau * noise(key + 1)))
-      size = 0.1 + 0.16 * noise(key + 2).powi(2)
+      (at, size) = crumb_place_and_size(site, crumb)
       pen.fill_rect(at.x - size / 2.0, at.y - size / 2.0, size, size)
     }
   }
+}
+
+pub fn crumb_place_and_size(site: Site, crumb: Int) -> (Point, F64) {
+  key = 100_000 + 3 * (site * 16 + crumb)
+  at = mesh.position(site).plus(Point.polar(0.68 * noise(key).sqrt(), tau * noise(key + 1)))
+  (at, 0.1 + 0.16 * noise(key + 2).powi(2))
 }

@@ -1,5 +1,6 @@
 import test_tabs { BrowserTab, TestColor, role, wait }
-import ../helpers { color_at, open_saved }
+import ../helpers { color_at, number_in, open_saved }
+import ../paint/agar { crumb_place_and_size }
 import ../rules/dish { Dish, pulses_per_day }
 import ../rules/geometry { Point }
 import ../rules/mesh
@@ -61,4 +62,35 @@ test "a pressed page has the living veins in gold, and the old trail faintly" {
   plate = ".close-up canvas"
   for y in [thick_row, thin_row, starving_row] { expect most_red(tab, plate, y) > 230 }
   expect most_red(tab, plate, abandoned_row) == 68 and most_red(tab, plate, 0.0) < 40
+}
+
+// The mold is ravenous, and each of its sites has one crumb.
+fn open_meal() -> BrowserTab {
+  var dish = Dish(1)
+  for site in mesh.sites_around(Point {}, 2.5) {
+    dish.mold.settle(site, 100)
+    dish.flour.drop_crumb(site)
+  }
+
+  open_saved(dish)
+}
+
+fn crumbs_drawn(tab: BrowserTab) -> Int {
+  wait(2s)
+  var drawn = 0
+  for site in mesh.sites_around(Point {}, 2.5) {
+    (at, _) = crumb_place_and_size(site, 0)
+    if color_at(tab, "#agar", at.x, at.y).r > 70 { drawn += 1 }
+  }
+
+  drawn
+}
+
+test "a paused dish doesn't show crumbs that are counted as eaten" {
+  tab = open_meal()
+  expect crumbs_drawn(tab) == number_in(tab, "#served")
+  tab.click("A day a minute")
+  wait(1s)
+  tab.click("Pause")
+  expect number_in(tab, "#eaten") > 0 and crumbs_drawn(tab) == number_in(tab, "#uneaten")
 }
