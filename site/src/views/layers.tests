@@ -1,5 +1,5 @@
 import test_tabs { BrowserTab, TestColor, role, wait }
-import ../helpers { color_at, number_in, open_saved }
+import ../helpers { color_at, drag, number_in, open_saved, saved_dish }
 import ../paint/agar { crumb_place_and_size }
 import ../rules/dish { Dish, pulses_per_day }
 import ../rules/geometry { Point }
@@ -93,4 +93,15 @@ test "a paused dish doesn't show crumbs that are counted as eaten" {
   wait(1s)
   tab.click("Pause")
   expect number_in(tab, "#eaten") > 0 and crumbs_drawn(tab) == number_in(tab, "#uneaten")
+}
+
+test "however and whenever time stops, the crumbs that are drawn are those on the dish" {
+  set_time_limit(180s)
+  (step, time) = (each("Pause", "Feed through a stencil", "Dry"), each(400ms, 2100ms))
+  tab = open_meal()
+  tab.click("A day a minute")
+  wait(time)
+  tab.click(step)
+  if step == "Dry" { drag(tab, [(0.0, 0.0)]) }
+  expect crumbs_drawn(tab) == saved_dish(tab).flour.on_dish()
 }
