@@ -34,7 +34,7 @@ pub var is_in_sight = Window.is_visible()
 // A hungry mold dozes, so that it can't starve unnoticed.
 pub live is_dozing = keeper.mood == :hungry and keeper.dish.pulses >= @schedule.awake_until
 
-live is_time_passing = @schedule.pace != :paused
+pub live is_time_passing = @schedule.pace != :paused
   and not saving.is_tended_elsewhere
   and paper.stage == :lifted
   and keeper.mood != :absent

@@ -7,6 +7,7 @@ import ../paint/slime
 import ../paint/weave { Weave }
 import ../state/keeper
 import ../state/paper
+import ../state/timelapse
 
 var pixels = pixels_to_fit()
 
@@ -23,8 +24,13 @@ task follow_window {
 }
 
 pub view AgarLayer() {
-  // Crumbs are eaten and trails fade too slowly for every pulse to need a new picture.
-  live stage = keeper.dish.pulses / 10
+  // Crumbs are eaten and trails fade too slowly for every pulse to need a new picture, but one
+  // that's going to stay has to be up to date.
+  live stage = if timelapse.is_time_passing {
+    keeper.dish.pulses / 10 * 10
+  } else {
+    keeper.dish.pulses
+  }
 
   task repaint {
     restart on @pixels,
