@@ -51,3 +51,11 @@ test "a blob in the middle reaches a ring of flour at the rim without going hung
 
   expect dish.flour.eaten > 500
 }
+
+test "a mold that lies only on lit crumbs isn't feeding" {
+  var dish = Dish(1)
+  dish.set_mold(Point {})
+  for x in [0.0, 20.0] { dish.sprinkle(Segment.dot(Point { x })) }
+  dish.ground.lamp = Point {}
+  expect mood_of(dish) == :searching
+}
