@@ -59,3 +59,22 @@ test "a mold that lies only on lit crumbs isn't feeding" {
   dish.ground.lamp = Point {}
   expect mood_of(dish) == :searching
 }
+
+test "the mood is what it would be if the lit crumbs weren't there" (
+  pinches: [u8; 4],
+  lamp_at: u8,
+  food: u8,
+) {
+  var dish = Dish(1)
+  for site in mesh.sites_around(Point {}, 4.0) { dish.mold.settle(site, 2 * u32(food)) }
+  dish.ground.lamp = Point { x: F64(lamp_at % 24) }
+  var in_shade = copy dish
+  dish.sprinkle(Segment.dot(Point { x: -20.0 }))
+  for x in pinches { dish.sprinkle(Segment.dot(Point { x: F64(x % 8) })) }
+  for site, glare in dish.ground.survey(dish.flour).glare {
+    if glare > 0 { continue }
+    for _ in 0..dish.flour.heaps[site] { in_shade.flour.drop_crumb(site) }
+  }
+
+  expect mood_of(dish) == mood_of(in_shade)
+}
