@@ -1,7 +1,9 @@
 // What the keeper is told about the mold: how many pieces it's in, and how long each could last.
 import ./dish { Dish, pulses_per_hour }
+import ./ground { Survey }
 import ./mesh { Site, neighbor, site_count }
 
+// `crumbs` are those under it that it can eat, which leaves out any in the lamp's light.
 pub data Piece { sites: Int = 0, food: Int = 0, crumbs: Int = 0 }
 
 // How long a piece would live at its present size, if it never ate again.
@@ -9,23 +11,24 @@ pub fn Piece.hours_in_reserve(self) -> Int { @food / @sites / pulses_per_hour }
 
 // The separate pieces of mold, largest first.
 pub fn pieces(dish: Dish) -> List<Piece> {
+  survey = dish.ground.survey(dish.flour)
   var is_counted = List.filled(site_count, false), found = List<Piece>()
   for site in 0..site_count {
     if dish.mold.covers(site) and not is_counted[site] {
-      found.push(measure(site, dish, edit is_counted))
+      found.push(measure(site, dish, survey, edit is_counted))
     }
   }
 
   found.sorted_by(piece => -piece.sites)
 }
 
-fn measure(start: Site, dish: Dish, edit is_counted: List<Bool>) -> Piece {
+fn measure(start: Site, dish: Dish, survey: Survey, edit is_counted: List<Bool>) -> Piece {
   var piece = Piece {}, waiting: List<Site> = [start]
   is_counted[start] = true
   while waiting.pop() is some(site) {
     piece.sites += 1
     piece.food += dish.mold.reserves[site]
-    piece.crumbs += dish.flour.heaps[site]
+    piece.crumbs += survey.food[site]
     for direction in 0..6 {
       next = neighbor(site, direction)
       if dish.mold.has_vein(site, direction) and not is_counted[next] {
