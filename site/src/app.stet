@@ -7,7 +7,9 @@ import ./rules/dish { Dish }
 import ./rules/flour { Flour }
 import ./rules/ground { Ground }
 import ./rules/mold { Mold }
+import ./rules/streaming
 import ./rules/tin { Tin }
+import ./rules/veins
 import ./state/album
 import ./state/commands
 import ./state/hand
@@ -26,12 +28,22 @@ claim never uses Mold.lift except [Dish.cut, Tin.dry]
 claim never uses Mold.bud except [Dish.pulse]
 claim never uses Mold.nourish except [Dish.pulse]
 claim never uses Mold.pay_upkeep except [Dish.pulse]
+claim never uses Mold.send except [streaming.stream]
+claim never uses Mold.resize_vein except [veins.adapt]
+claim never uses Mold.withdraw except [veins.retreat]
+claim never uses streaming.stream except [Dish.pulse]
+claim never uses veins.adapt except [Dish.pulse]
+claim never uses veins.retreat except [Dish.pulse]
+claim never uses Flour.drop_crumb except [Dish.sift, Dish.sprinkle]
 claim never uses Flour.eat_crumb except [Dish.pulse]
 claim never uses Ground.pass_hour except [Dish.pulse]
 
 // Neither of these can be undone.
 claim before keeper.wash() { dialog.confirm returned true }
 claim before album.tear_out(_) { dialog.confirm returned true }
+
+// This would replace the dish and the tin without asking.
+claim never uses keeper.restore except [saving.take_over]
 
 type Room = dish | album
 

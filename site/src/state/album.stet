@@ -3,9 +3,12 @@ import storage
 import ../rules/dish { Dish }
 import ../rules/pressing { Pressing }
 
-pub live pages = storage.records<Pressing>("album")
+// This is private, so that no other file can remove a page without going through `tear_out`.
+live records = storage.records<Pressing>("album")
+pub live pages = @records.all
+pub live is_loading = @records.is_loading
 
-pub live newest_first = @pages.all
+pub live newest_first = @pages
   .map((id, page) => (page.pressed_at, page.day, id))
   .sorted()
   .reversed()
@@ -13,18 +16,18 @@ pub live newest_first = @pages.all
 
 pub fn press(dish: Dish) {
   page = Pressing(dish, Clock.now())
-  @pages.set(page.id, page)
+  @records.set(page.id, page)
 }
 
-pub fn tear_out(id: Str) { @pages.remove(id) }
+pub fn tear_out(id: Str) { @records.remove(id) }
 
 // Changes that couldn't be stored are only tried again along with another, so this makes one.
 task keep_trying_to_save {
-  run while @pages.has_failed
+  run while @records.has_failed
 
   loop {
     await sleep(10s)
     id = @newest_first.first() else continue
-    @pages.set(id, @pages.all[id])
+    @records.set(id, @pages[id])
   }
 }

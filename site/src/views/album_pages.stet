@@ -17,7 +17,7 @@ pub view AlbumPages() {
   var shown = pages_at_a_time
   var open_id: Text? = none
 
-  if album.newest_first.is_empty() and not album.pages.is_loading {
+  if album.newest_first.is_empty() and not album.is_loading {
     <div class="blank-album">
       <h2>"Nothing is pressed yet"</h2>
       <p class="hint">
@@ -27,7 +27,7 @@ pub view AlbumPages() {
   }
   <ul class="album" tabindex="-1">
     for id in album.newest_first[..min(@shown, album.newest_first.size)] {
-      page = album.pages.all.get(id) else continue
+      page = album.pages.get(id) else continue
       <li>
         <button class="plain mount" on.click={@open_id = id}>
           <Plate page={page} pixels={480} key={page.pressed_at.ms()}/>
@@ -65,7 +65,7 @@ view Plate(page: Pressing, pixels: Int) {
 view CloseUp(id: Str, on.turn: Text, on.close) {
   fn turn_to(index: Int) { on.turn(album.newest_first.get(index) else return) }
 
-  page = album.pages.all.get(id) else return
+  page = album.pages.get(id) else return
   at = album.newest_first.find(id) else return
   count = album.newest_first.size
 
