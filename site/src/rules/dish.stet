@@ -65,7 +65,11 @@ pub fn Dish.pulse(edit self) {
     }
   }
 
-  // The veins answer to this pulse's own flows.
+  // The veins answer to this pulse's own flows, and to the lamp where it stands.
+  claim before veins.adapt(_, _, sensed) {
+    every site in 0..site_count { (sensed.glare[site] > 0) == old @ground.is_lit(site) }
+  }
+
   claim before veins.adapt(_, flows) {
     last streaming.stream returned measured and flows == measured
   }
@@ -104,6 +108,7 @@ pub fn Dish.pulse(edit self) {
   }
 
   claim @flour.served == old @flour.served and @pulses == old @pulses + 1
+  claim @seed == old @seed and identical(@ground.lamp, old @ground.lamp)
 
   spec before = @mold
   @mold.pay_upkeep()
@@ -161,9 +166,27 @@ fn eat(edit mold: Mold, edit flour: Flour, survey: Survey, edit dice: Dice) {
 // Sets down a blob of mold from the culture jar.
 pub fn Dish.set_mold(edit self, at: Point) {
   claim identical(self, Dish { ..old self, mold: @mold })
-  claim @ground.allows_growth(old @mold, @mold)
+  claim @ground.allows_growth(old @mold, @mold) and @mold.keeps_veins_of(old @mold)
+  claim every site in 0..site_count {
+    if mesh.sites_around(at, starter_reach).has(site) and @ground.is_passable(site) {
+      @mold.reserves[site] > old @mold.reserves[site]
+    } else {
+      @mold.reserves[site] == old @mold.reserves[site]
+    }
+  }
 
-  for site in @ground.landing_sites(at, starter_reach) { @mold.settle(site, starter_food_per_site) }
+  sites = @ground.landing_sites(at, starter_reach)
+  for done, site in sites {
+    invariant every other in 0..site_count {
+      if sites[..done].has(other) {
+        @mold.reserves[other] > old @mold.reserves[other]
+      } else {
+        @mold.reserves[other] == old @mold.reserves[other]
+      }
+    }
+
+    @mold.settle(site, starter_food_per_site)
+  }
 }
 
 pub fn Dish.sift(edit self, over: Point, openings: [Bool]) {
@@ -178,6 +201,11 @@ pub fn Dish.sift(edit self, over: Point, openings: [Bool]) {
 // Drops crumbs by hand.
 pub fn Dish.sprinkle(edit self, along: Segment) {
   claim identical(self, Dish { ..old self, flour: @flour }) and @flour.eaten == old @flour.eaten
+  claim every site in 0..site_count {
+    mesh.sites_along(along, pinch_reach).has(site) or @flour.heaps[site] == old @flour.heaps[site]
+  }
+
+  claim every site in 0..site_count { @flour.heaps[site] >= old @flour.heaps[site] }
 
   for site in mesh.sites_along(along, pinch_reach) {
     for _ in 0..6 { @flour.drop_crumb(site) }
@@ -186,7 +214,9 @@ pub fn Dish.sprinkle(edit self, along: Segment) {
 
 // Scrapes away the mold under a stroke of the knife, and leaves a groove that it can't grow across.
 pub fn Dish.cut(edit self, along: Segment) {
-  claim identical(@flour, old @flour)
+  claim identical(self, Dish { ..old self, mold: @mold, ground: @ground })
+  claim identical(@ground, Ground { ..old @ground, grooves: @ground.grooves })
+  claim @mold.keeps_veins_of(old @mold)
   claim identical(
     @ground.grooves[..],
     old @ground.grooves + [Groove { cut: along, hours_left: 36 }],

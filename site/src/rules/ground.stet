@@ -159,7 +159,9 @@ fn Ground.passable_sites(self) -> List<Bool> {
 // Where a blob lands when it's set down by hand. It keeps out of grooves, or it would bridge them.
 pub fn Ground.landing_sites(self, at: Point, reach: F64) -> List<Site> {
   claim if succeeds {
-    every site in result { @is_passable(site) }
+    every site in 0..site_count {
+      result.has(site) == (mesh.sites_around(at, reach).has(site) and @is_passable(site))
+    }
   }
 
   claim succeeds == any site in mesh.sites_around(at, reach) { @is_passable(site) }

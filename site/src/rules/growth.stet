@@ -61,7 +61,10 @@ pub fn spread(edit mold: Mold, ground: Ground, survey: Survey, edit dice: Dice) 
   }
 
   claim if is_all_in_shade(old mold, survey) { is_all_in_shade(mold, survey) }
-  claim every vein in 0..link_count { mold.widths[vein] >= old mold.widths[vein] }
+  claim every vein in 0..link_count {
+    old mold.widths[vein] == 0 or mold.widths[vein] == old mold.widths[vein]
+  }
+
   claim every region: Region {
     if mold.is_cut_off(region) { mold.food_in(region) == old mold.food_in(region) }
   }

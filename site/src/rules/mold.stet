@@ -45,6 +45,15 @@ pub spec fn Mold.lies_within(self, other: Mold) -> Bool {
   every site in 0..site_count { not @covers(site) or other.covers(site) }
 }
 
+// Each vein is as wide as it was, unless the mold has gone from one of its ends.
+pub spec fn Mold.keeps_veins_of(self, before: Mold) -> Bool {
+  every vein in 0..link_count {
+    if before.widths[vein] > 0 and @covers(near_end(vein)) and @covers(far_end(vein)) {
+      @widths[vein] == before.widths[vein]
+    }
+  }
+}
+
 // No vein crosses the edge of the region. A severed piece is such a region.
 pub spec fn Mold.is_cut_off(self, region: Region) -> Bool {
   every vein in 0..link_count {
@@ -117,6 +126,8 @@ pub fn Mold.pay_upkeep(edit self) {
 
 // Puts mold on a site by hand.
 pub fn Mold.settle(edit self, site: Site, food: u32) {
+  claim every vein in 0..link_count { old @widths[vein] == 0 or @widths[vein] == old @widths[vein] }
+
   if food == 0 { return }
   @reserves[site] += food
   @fuse(site)

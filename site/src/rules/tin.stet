@@ -51,6 +51,7 @@ pub fn Tin.dry(edit self, edit mold: Mold, center: Point, day: Int) {
     }
   }
 
+  claim mold.keeps_veins_of(old mold)
   claim if succeeds { @keepsakes.size == old @keepsakes.size + 1 }
   claim every place, other in old @keepsakes { identical(@keepsakes[place], other) }
 
@@ -90,7 +91,7 @@ pub fn Tin.wake(edit self, index: Int, edit mold: Mold, ground: Ground, at: Poin
   // It wakes just where it's put, if there's any open agar there, and never in a groove.
   spec in_reach = mesh.sites_around(at, waking_reach)
   claim succeeds == any site in in_reach { ground.is_passable(site) }
-  claim ground.allows_growth(old mold, mold)
+  claim ground.allows_growth(old mold, mold) and mold.keeps_veins_of(old mold)
   claim every site in 0..site_count {
     mold.reserves[site] == old mold.reserves[site]
       or (in_reach.has(site) and mold.reserves[site] > old mold.reserves[site])

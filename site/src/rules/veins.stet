@@ -79,9 +79,14 @@ fn is_lit(vein: Link, survey: Survey) -> Bool {
 // Draws back the branches that lead to nothing, starting from their tips.
 pub fn retreat(edit mold: Mold, pieces: [Routes], survey: Survey) {
   claim every vein in 0..link_count { mold.widths[vein] <= old mold.widths[vein] }
-  claim mold.lies_within(old mold)
+  claim mold.lies_within(old mold) and mold.keeps_veins_of(old mold)
   claim every region: Region {
     if old mold.is_cut_off(region) { mold.food_in(region) == old mold.food_in(region) }
+  }
+
+  // A thick vein is never given up.
+  claim every vein in 0..link_count {
+    if old mold.widths[vein] >= thinnest_dead_end { mold.widths[vein] == old mold.widths[vein] }
   }
 
   for piece in pieces {
