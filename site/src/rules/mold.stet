@@ -135,6 +135,11 @@ pub fn Mold.settle(edit self, site: Site, food: u32) {
 
 // Takes the mold off a site by hand, and returns the food that it held.
 pub fn Mold.lift(edit self, site: Site) -> u32 {
+  claim result == old @reserves[site]
+  claim every other in 0..site_count {
+    @reserves[other] == if other == site { 0 } else { old @reserves[other] }
+  }
+
   @drop_veins(site)
   replace(edit @reserves[site], 0)
 }
