@@ -16,16 +16,24 @@ It's written in Stet, whose pages are experimental, and has only been tried in C
     stet test           # runs the tests, for which the page needs Chromium
     stet release        # writes the site to site/dist
 
+## Questions for the owner
+
+- **Should a mold be able to die just after it's fed?** Feeding rouses it for two hours, even if it has less in reserve. One that has spent itself reaching for distant crumbs can starve before it gets to a whole new stencil. It could doze again at the brink, but it would then need crumbs right on top of it.
+- **Should stencils that are cut by hand be kept?** There's one sheet. Choosing a pattern replaces it, Undo brings it back only until the page is closed, and there's no Redo. They could have a drawer of their own.
+- **Should the album drop the pages that you've scrolled past?** Each listed page keeps its picture. With 305 listed, Chromium took about 1.3 GB more, drawing in software, which a phone is unlikely to survive. It could show 20 at a time in place of adding 20 more.
+- **Should every pinprick let flour through?** About one in a hundred falls between the mesh's sites, and lets none through. It could feed the nearest site, which would put flour just outside the hole.
+- **Should an old save's mold be scraped out of grooves?** A dish that was saved when blobs could land in a groove keeps that bridge, and food crosses it. Scraping it as the dish loads would destroy living mold unasked.
+
 ## The rules that it keeps
 
 | Rule | What's proved | What's only tested |
 |-|-|-|
-| Every crumb is on the dish or counted as eaten. | The crumbs served always equal those on the dish plus those eaten. Each one that's eaten becomes food in the living mold that it lay on. | That the mold does eat, and that the page shows those numbers. |
+| Every crumb is on the dish or counted as eaten. | The crumbs served always equal those on the dish plus those eaten. Each one that's eaten becomes food in the living mold that it lay on. | That the mold does eat, that the page shows those numbers, and that a dish that has stopped draws just the crumbs that it has. |
 | Food travels only along connected veins. | When the mold streams, grows or draws back, no food enters or leaves any part of the dish whose edge no vein crosses. A vein only ever joins living mold. | That streaming evens out a piece's food. |
 | A severed piece lives on its own reserves. | In a pulse, a piece that doesn't rejoin the rest gains exactly the crumbs that it ate itself, and loses exactly its own upkeep. | Counting the pieces, and the reserves that are shown for them. |
-| A cut lasts until it heals. | The knife takes all the mold in its groove, and no other. Nothing puts mold into a groove, whether it grows, comes from the jar or is woken. A groove starts with 36 hours to heal, and loses one each time that the hour strikes. | That a groove is too wide for a vein to cross, and that fed pieces join up once it has healed. |
+| A cut lasts until it heals. | The knife takes all the mold in its groove, and no other, and leaves the other veins as they were. Nothing puts mold into a groove, whether it grows, comes from the jar or is woken. A groove starts with 36 hours to heal, and loses one each time that the hour strikes. | That a groove is too wide for a vein to cross, and that fed pieces join up once it has healed. |
 | The mold prefers fresh ground when the food is equal. | The mold grows wherever a spot chose to, and nowhere else. A spot takes an old trail only if that offers more food than all the fresh ground that's open to it. If any open ground offers more food than it has, a spot that tries to grow does choose a way. Of the heaps that it hasn't reached, in the shade and out of grooves, equal ones offer equal food and larger ones offer more. Only veins lay trails, and those fade by one step an hour. | Which spots try to grow, how much food bare ground offers by its scent, and how strong a trail a vein lays. |
-| Busy veins thicken, and idle ones are abandoned. | In the shade, a vein that's too thin for this pulse's flow thickens, and one that's too wide thins, without overshooting. More flow never calls for a thinner vein, and only a vein that carried nothing isn't needed at all. | How fast they change, adding up the flow in and out, and that dead ends are drawn back. |
+| Busy veins thicken, and idle ones are abandoned. | In the shade, a vein that's too thin for this pulse's flow thickens, and one that's too wide thins, without overshooting. More flow never calls for a thinner vein, and only a vein that carried nothing isn't needed at all. Growing and drawing back change no vein that still has mold at both ends, and a thick vein is never drawn back. | How fast they change, adding up the flow in and out, and that dead ends are drawn back. |
 | The mold dislikes the lamp. | It never eats under the lamp, and never grows onto brighter ground. A mold that's all in the shade doesn't grow into the light. The lamp never makes a vein thicker than its flow would in the shade. | That lit veins wither, and that the mold leaves the light. |
 | A dried piece keeps. | Drying takes all the mold under the filter paper and no other, with its food. The piece that's chosen is the one that wakes, where it's put and with all its food. The other pieces stay as they were, in order. Drying is refused only if the tin is full or there's no mold there, and waking only if there's no open agar there. A refusal changes nothing. | That the shelf's buttons choose the right piece. |
 | Flour falls only through the stencil. | The sieve drops nothing where the stencil has no opening. | Finding the openings from the cuts and folds, and that flour does fall through them. |
@@ -34,7 +42,7 @@ It's written in Stet, whose pages are experimental, and has only been tried in C
 Where the proofs stop:
 
 - They take as given which sites lie under the lamp, the knife, a blob or the filter paper. Finding those is tested against a search of the whole dish.
-- Each is about one pulse, or one thing that the keeper does. The compiler checks that no handler adds, lifts or feeds mold, eats a crumb or heals a groove by calling round them, but a handler can still replace a part of the dish, as washing and loading do. Long runs of handling are tested, in site/src/rules/handling.tests.
+- Each is about one pulse, or one thing that the keeper does. The compiler checks that no handler adds, lifts or feeds mold, moves food, changes a vein, drops or eats a crumb, or heals a groove by calling round them. But code in site/src/state/keeper.stet can still replace the dish or a part of it, as washing and loading do, and code in album.stet can remove a page, with no question asked. Long runs of handling are tested, in site/src/rules/handling.tests.
 - They're about calls that return, and don't rule out a panic. Those about handlers rely on Stet's experimental model of a page.
 - Time, saving, the album, the controls and all of the drawing are only tested. The album is tested with 305 pages.
 
@@ -50,6 +58,7 @@ Where the proofs stop:
 - **Lace is graded by its eyelets,** which are the holes that veins close right round, apart from the tiniest.
 - **The album has no limit,** and lists 20 pages at a time, newest first. It's all read as the page opens. With 300 pages of full lace, that took under a second, and the page held about 27 MB apart from its pictures.
 - **One tab tends the dish at a time.** The others stop, and offer to take over.
+- **The dish is saved** after each click, key or stroke, every three seconds while it changes, and on leaving. If the browser has no room, the page says so and keeps trying, for the album too. A browser that's killed can still lose the dish's last minute.
 
 ## How it works
 
