@@ -1,8 +1,10 @@
 // Steps and questions that the page's tests share. Places are in the dish's own units.
 import json { Json }
 import test_tabs { BrowserTab, TestColor, css, open_blank_tab, open_tab, wait }
-import ./rules/dish { Dish }
+import ./rules/dish { Dish, pulses_per_hour }
+import ./rules/geometry { Point, Segment }
 import ./rules/mesh
+import ./rules/mood { mood_of }
 
 pub fn open_page() -> BrowserTab {
   tab = open_tab("/")
@@ -92,6 +94,17 @@ pub fn open_lean_dish() -> BrowserTab {
   tab = open_saved(dish)
   tab.click("Four days a minute")
   tab
+}
+
+// It has lived on its reserves until it dozed, and then spent itself reaching for a distant pinch.
+pub fn weak_mold(seed: u32) -> Dish {
+  var dish = Dish(seed)
+  dish.set_mold(Point {})
+  while mood_of(dish) != :hungry { dish.pulse() }
+  dish.sprinkle(Segment.dot(Point { x: 33.0 }))
+  for _ in 0..2 * pulses_per_hour { dish.pulse() }
+  while mood_of(dish) is not (:hungry | :absent) { dish.pulse() }
+  dish
 }
 
 // It's 16:00 on the first day, and time is going fast.

@@ -1,6 +1,6 @@
 import test_tabs { BrowserTab, becomes_true, css, wait }
 import ../helpers {
-  clock, drag, has_mold_near, number_in, open_growing_doily, open_lean_dish, open_saved,
+  clock, drag, has_mold_near, number_in, open_growing_doily, open_lean_dish, open_saved, weak_mold,
 }
 import ../rules/dish { Dish }
 import ../rules/mesh { site_count }
@@ -101,4 +101,23 @@ test "whatever tool is used, a dozing mold stirs just if a crumb has landed" {
   is_fed = number_in(tab, "#served") > 0
   expect is_fed == (tool is :sieve | :crumbs and y == 10.0)
   expect tab.is_visible("Hungry, and dozing") == not is_fed
+}
+
+fn open_weak_mold() -> BrowserTab {
+  tab = open_saved(weak_mold(1))
+  tab.click("Four days a minute")
+  expect tab.is_visible("Hungry, and dozing") and clock(tab) == "Day 18 · 06:00"
+  tab
+}
+
+test "a weak mold that's given a whole doily is alive a day later" {
+  set_time_limit(180s)
+  tab = open_weak_mold()
+  for step in ["Feed through a stencil", "Doily", "Fetch the sieve", "Sift it all for me"] {
+    tab.click(step)
+  }
+
+  wait(18s)
+  expect number_in(tab, "#served") == 8247
+  expect not tab.is_visible("Only trails are left") and tab.is_visible("Pause")
 }
