@@ -78,3 +78,15 @@ test "the mood is what it would be if the lit crumbs weren't there" (
 
   expect mood_of(dish) == mood_of(in_shade)
 }
+
+// These figures were recorded from a run, so that any change to how a fed mold weaves is noticed.
+test "a mold weaves a doily the same way each time, right up until it's hungry" {
+  set_time_limit(120s)
+  var dish = Dish(1)
+  openings = Pattern.doily.stencil().openings()
+  for place in sieve.tour() { dish.sift(place, openings) }
+  dish.set_mold(Point {})
+  while mood_of(dish) != :hungry { dish.pulse() }
+  expect (dish.pulses, dish.flour.eaten, dish.dice.state) == (2876, 8223, 984_474_552)
+  expect dish.mold.widths.sum(width => Int(width)) == 156_655
+}

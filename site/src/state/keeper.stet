@@ -6,9 +6,6 @@ import ../rules/tin { Tin }
 import ./album
 import ./timelapse
 
-// This is long enough for a hungry mold to reach crumbs that are put near it.
-const hours_roused_by_food = 2
-
 pub var dish = clean_dish()
 pub var tin = Tin()
 pub live mood = mood_of(@dish)
@@ -33,7 +30,7 @@ pub fn sift(over: Point, openings: [Bool]) {
 
 // A mold that was roused with nothing to eat could starve.
 fn rouse_if_fed(served_before: Int) {
-  if @dish.flour.served > served_before { timelapse.rouse(hours_roused_by_food) }
+  if @dish.flour.served > served_before { timelapse.rouse_for_meal() }
 }
 
 pub fn set_mold(at: Point) {

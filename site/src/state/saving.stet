@@ -4,12 +4,13 @@ import json { Json }
 import storage
 import widgets/toasts
 import ../rules/dish { Dish }
+import ../rules/schedule { Schedule }
 import ../rules/stencil { Stencil }
 import ../rules/tin { Tin }
 import ./hand
 import ./keeper
 import ./paper
-import ./timelapse { Schedule }
+import ./timelapse
 
 // The tin is saved with the dish, so that a dried piece is never in both of them, or in neither.
 data Bench {

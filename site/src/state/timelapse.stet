@@ -1,8 +1,8 @@
 // The dish's time. While it's watched, a day goes by in a minute. While nobody is there a day takes
 // a day, and what was missed is played quickly on their return.
-import json { Json }
 import widgets/toasts
 import ../rules/dish { pulses_per_day, pulses_per_hour }
+import ../rules/schedule { Pace, Schedule }
 import ./keeper
 import ./paper
 import ./saving
@@ -10,29 +10,11 @@ import ./saving
 const unwatched_pulse = 24h / pulses_per_day
 const longest_absence = 7 * pulses_per_day
 
-pub table Pace | label: Str {
-  paused       | "Pause"
-  steady       | "A day a minute"
-  fast         | "Four days a minute"
-}
-
-pub Pace is Json
-
-pub data Schedule {
-  pace: Pace = :steady,
-  // A mold that has been roused stays up until this pulse.
-  awake_until: Int = 0,
-  missed_pulses: Size = 0,
-}
-
-pub Schedule is Json
-
-pub var schedule = Schedule {}
+pub var schedule = Schedule()
 pub var seen_at = Clock.now()
 pub var is_in_sight = Window.is_visible()
 
-// A hungry mold dozes, so that it can't starve unnoticed.
-pub live is_dozing = keeper.mood == :hungry and keeper.dish.pulses >= @schedule.awake_until
+pub live is_dozing = @schedule.is_dozing(keeper.dish, keeper.mood)
 
 pub live is_time_passing = @schedule.pace != :paused
   and not saving.is_tended_elsewhere
@@ -42,11 +24,11 @@ pub live is_time_passing = @schedule.pace != :paused
 
 pub fn set_pace(next: Pace) { @schedule.pace = next }
 
-pub fn rouse(hours: Int) {
-  @schedule.awake_until = max(@schedule.awake_until, keeper.dish.pulses + hours * pulses_per_hour)
-}
+pub fn rouse_for_meal() { @schedule.rouse_for_meal(keeper.dish) }
 
-pub fn start_over() { @schedule = Schedule {} }
+pub fn wake_for_a_day() { @schedule.wake_for_a_day(keeper.dish) }
+
+pub fn start_over() { @schedule = Schedule() }
 
 pub fn restore(saved: Schedule, last_seen_at: Moment) {
   @schedule = saved

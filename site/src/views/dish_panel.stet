@@ -3,10 +3,11 @@ import icons { Icon }
 import ../rules/dish { pulses_per_day }
 import ../rules/geometry { Point }
 import ../rules/mood { Mood }
+import ../rules/schedule { Pace }
 import ../state/hand
 import ../state/keeper
 import ../state/paper
-import ../state/timelapse { Pace }
+import ../state/timelapse
 import ./ledger { Ledger }
 import ./shelf { Shelf }
 import ./toolbox { Toolbox }
@@ -84,7 +85,7 @@ view Condition() {
       <h2>"Hungry, and dozing"</h2>
       <p>
         "Time stands still until you feed it. You can also "
-        <button class="link" on.click={timelapse.rouse(24)}>"wake it for a day"</button>
+        <button class="link" on.click={timelapse.wake_for_a_day()}>"wake it for a day"</button>
         ", but it may starve."
       </p>
     } else if timelapse.schedule.pace == :paused {

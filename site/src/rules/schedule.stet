@@ -1,0 +1,43 @@
+// When the mold is up, and when it rests, which stops the dish's time.
+import json { Json }
+import ./dish { Dish, pulses_per_day, pulses_per_hour }
+import ./mood { Mood }
+
+// This is long enough for a hungry mold to reach crumbs that are put near it.
+const hours_roused_by_food = 2
+
+pub table Pace | label: Str {
+  paused       | "Pause"
+  steady       | "A day a minute"
+  fast         | "Four days a minute"
+}
+
+pub Pace is Json
+
+pub type Schedule {
+  pub pace: Pace = :steady,
+  // A mold that has been fed stays up until this pulse.
+  awake_until: Int = 0,
+  // The keeper has chosen to keep it up until this pulse, even if it starves.
+  may_starve_until: Int = 0,
+  pub missed_pulses: Size = 0,
+}
+
+pub Schedule is Json
+
+pub fn Schedule.new() -> Schedule { Schedule {} }
+
+pub fn Schedule.rouse_for_meal(edit self, dish: Dish) {
+  @awake_until = max(@awake_until, dish.pulses + hours_roused_by_food * pulses_per_hour)
+}
+
+pub fn Schedule.wake_for_a_day(edit self, dish: Dish) {
+  @may_starve_until = dish.pulses + pulses_per_day
+}
+
+fn Schedule.may_starve(self, dish: Dish) -> Bool { dish.pulses < @may_starve_until }
+
+// A hungry mold dozes, so that it can't starve unnoticed.
+pub fn Schedule.is_dozing(self, dish: Dish, mood: Mood) -> Bool {
+  mood == :hungry and dish.pulses >= @awake_until and not @may_starve(dish)
+}
