@@ -7,6 +7,7 @@ import ./rules/dish { Dish }
 import ./rules/flour { Flour }
 import ./rules/ground { Ground }
 import ./rules/mold { Mold }
+import ./rules/schedule { Schedule }
 import ./rules/streaming
 import ./rules/tin { Tin }
 import ./rules/veins
@@ -37,6 +38,10 @@ claim never uses veins.retreat except [Dish.pulse]
 claim never uses Flour.drop_crumb except [Dish.sift, Dish.sprinkle]
 claim never uses Flour.eat_crumb except [Dish.pulse]
 claim never uses Ground.pass_hour except [Dish.pulse]
+
+// Time passes only by the schedule, and only the offer with the warning lets the mold starve.
+claim never uses Dish.pulse except [Schedule.advance]
+claim never uses Schedule.wake_for_a_day except [dish_panel.WakeOffer]
 
 // Neither of these can be undone.
 claim before keeper.wash() { dialog.confirm returned true }

@@ -18,7 +18,7 @@ pub fn restore(saved_dish: Dish, saved_tin: Tin) {
 }
 
 pub fn pulse() {
-  @dish.pulse()
+  if not timelapse.schedule.advance(edit @dish, @mood) { return }
   if @dish.pulses % pulses_per_day == 0 { album.press(@dish) }
 }
 

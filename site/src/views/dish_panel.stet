@@ -83,11 +83,7 @@ view Condition() {
   <hgroup class="condition" role="status">
     if timelapse.is_dozing {
       <h2>"Hungry, and dozing"</h2>
-      <p>
-        "Time stands still until you feed it. You can also "
-        <button class="link" on.click={timelapse.wake_for_a_day()}>"wake it for a day"</button>
-        ", but it may starve."
-      </p>
+      <p>"Time stands still until you feed it. "<WakeOffer/></p>
     } else if timelapse.schedule.pace == :paused {
       <h2>"Paused"</h2>
       <p>"No time will pass on the dish, even while you're away. You can still tend it."</p>
@@ -100,6 +96,12 @@ view Condition() {
     }
   </hgroup>
   <StencilButton class.primary={keeper.mood is :fasting | :hungry}/>
+}
+
+view WakeOffer() {
+  "You can also "
+  <button class="link" on.click={timelapse.wake_for_a_day()}>"wake it for a day"</button>
+  ", but it may starve."
 }
 
 table headline(mood: Mood) -> Str {
