@@ -66,9 +66,9 @@ pub fn open_growing_doily() -> BrowserTab {
   tab
 }
 
-// Opens the page on a dish that was saved while it was paused.
-pub fn open_saved(dish: Dish) -> BrowserTab {
-  rest = `"tin":{"keepsakes":[]},"stencil":{},"schedule":{"pace":"paused"}`
+// Opens the page on a dish that was saved with this schedule.
+pub fn open_saved(dish: Dish, schedule: Str = `{"pace":"paused"}`) -> BrowserTab {
+  rest = `"tin":{"keepsakes":[]},"stencil":{},"schedule":` + schedule
   tab = open_blank_tab()
   tab.store(:local, "bench", `{"bench":{"dish":` + json.encode(dish) + "," + rest + `}}`)
   tab.visit("/")

@@ -5,7 +5,7 @@ import ./flour { Flour }
 import ./geometry { Point, Segment }
 import ./ground { Groove, Ground, Survey, groove_reach }
 import ./growth
-import ./mesh { link_count, site_count }
+import ./mesh { Site, link_count, site_count }
 import ./mold { Mold }
 import ./regions { Region, occupied_in }
 import ./routes
@@ -18,6 +18,7 @@ pub const pulses_per_day = 24 * pulses_per_hour
 
 // One unit of food keeps one site alive for one pulse.
 pub const food_per_crumb = 500
+const starving_below = 2 * pulses_per_hour
 const ravenous_below = 200
 const full_from = 1200
 
@@ -45,6 +46,28 @@ pub fn Dish.day(self) -> Int { @pulses / pulses_per_day + 1 }
 
 pub fn Dish.hour(self) -> Int { @pulses % pulses_per_day / pulses_per_hour }
 
+// Unless it eats, the next pulse's upkeep will take all that the mold has.
+pub fn Dish.is_on_last_pulse(self) -> Bool {
+  claim result == (@mold.is_alive() and every site in 0..site_count { @mold.reserves[site] <= 1 })
+
+  @mold.is_alive() and @mold.reserves.all(reserve => reserve <= 1)
+}
+
+spec fn Dish.can_eat_at(self, site: Site) -> Bool {
+  @mold.covers(site) and @flour.heaps[site] > 0 and not @ground.is_lit(site)
+}
+
+pub fn Dish.has_food_under_mold(self) -> Bool {
+  claim result == any site in 0..site_count { @can_eat_at(site) }
+
+  survey = @ground.survey(@flour)
+  for site in 0..site_count {
+    if @mold.covers(site) and survey.food[site] > 0 { return true }
+  }
+
+  false
+}
+
 pub fn Dish.pulse(edit self) {
   // A severed piece lives on its own reserves. Unless it rejoins the rest, it gains the crumbs that
   // it ate itself and loses one unit for each living site, and nothing else comes in or goes out.
@@ -63,6 +86,12 @@ pub fn Dish.pulse(edit self) {
         and old @mold.covers(site)
         and not old @ground.is_lit(site)
     }
+  }
+
+  // It all dies only if it was on its last pulse with nothing to eat. If there was a crumb, it ate.
+  claim if old @mold.is_alive() and not old @is_on_last_pulse() { @mold.is_alive() }
+  claim if old @is_on_last_pulse() and old @has_food_under_mold() {
+    @mold.is_alive() and @flour.eaten > old @flour.eaten
   }
 
   // The veins answer to this pulse's own flows, and to the lamp where it stands.
@@ -110,17 +139,21 @@ pub fn Dish.pulse(edit self) {
   claim @flour.served == old @flour.served and @pulses == old @pulses + 1
   claim @seed == old @seed and identical(@ground.lamp, old @ground.lamp)
 
+  // It eats first, or a crumb would come too late for a mold that's on its last pulse.
+  survey = @ground.survey(@flour)
+  eat(edit @mold, edit @flour, survey, edit @dice)
   spec before = @mold
   @mold.pay_upkeep()
   prove every region: Region {
-    @mold.food_in(region) == before.food_in(region) - occupied_in(region, before.reserves)
+    @mold.food_in(region) == before.food_in(region) - occupied_in(region, old @mold.reserves)
   } by {
     // What each site pays adds up to the region's upkeep.
+    regions.same_sites_are_occupied(region, old @mold.reserves, before.reserves)
     regions.each_site_loses_one(region, before.reserves, @mold.reserves)
   }
 
-  survey = @ground.survey(@flour)
-  eat(edit @mold, edit @flour, survey, edit @dice)
+  prove if old @mold.is_alive() and not old @is_on_last_pulse() { @mold.is_alive() }
+  prove if old @is_on_last_pulse() and old @has_food_under_mold() { @mold.is_alive() }
   pieces = routes.plan(@mold, survey, edit @dice)
   flows = streaming.stream(edit @mold, pieces, survey)
   veins.adapt(edit @mold, flows, survey)
@@ -148,19 +181,30 @@ fn eat(edit mold: Mold, edit flour: Flour, survey: Survey, edit dice: Dice) {
     if survey.glare[site] > 0 { flour.heaps[site] == old flour.heaps[site] }
   }
 
+  // A mold that's starving all over leaves no meal to chance.
+  claim if every site in 0..site_count { old mold.reserves[site] < starving_below } {
+    every site in 0..site_count {
+      if old mold.covers(site) and old flour.heaps[site] > 0 and survey.glare[site] == 0 {
+        flour.heaps[site] < old flour.heaps[site] and flour.eaten > old flour.eaten
+      }
+    }
+  }
+
   claim mold.widths == old mold.widths and flour.served == old flour.served
 
+  is_starving = mold.reserves.all(reserve => reserve < starving_below)
   for site in 0..site_count {
-    reserve = mold.reserves[site]
-    if flour.heaps[site] == 0 or survey.glare[site] > 0 or not (0 < reserve < full_from) {
-      continue
-    }
-
-    if dice.one_in(if reserve < ravenous_below { 16 } else { 130 }) {
+    if flour.heaps[site] == 0 or survey.glare[site] > 0 or not mold.covers(site) { continue }
+    if is_starving or has_appetite(mold.reserves[site] - 1, edit dice) {
       flour.eat_crumb(site)
       mold.nourish(site, food_per_crumb)
     }
   }
+}
+
+// `spare` is the food that a site has beyond this pulse's upkeep.
+fn has_appetite(spare: u32, edit dice: Dice) -> Bool {
+  0 < spare < full_from and dice.one_in(if spare < ravenous_below { 16 } else { 130 })
 }
 
 // Sets down a blob of mold from the culture jar.

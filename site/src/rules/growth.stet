@@ -60,6 +60,7 @@ pub fn spread(edit mold: Mold, ground: Ground, survey: Survey, edit dice: Dice) 
     }
   }
 
+  claim if old mold.is_alive() { mold.is_alive() }
   claim if is_all_in_shade(old mold, survey) { is_all_in_shade(mold, survey) }
   claim every vein in 0..link_count {
     old mold.widths[vein] == 0 or mold.widths[vein] == old mold.widths[vein]

@@ -39,8 +39,10 @@ pub fn Mold.veins_at(self, site: Site) -> Int {
   [0, 1, 2, 3, 4, 5].count(direction => @has_vein(site, direction))
 }
 
-pub spec fn Mold.is_alive(self) -> Bool {
-  any site in 0..site_count { @covers(site) }
+pub fn Mold.is_alive(self) -> Bool {
+  claim result == any site in 0..site_count { @covers(site) }
+
+  @reserves.any(reserve => reserve > 0)
 }
 
 pub spec fn Mold.food_in(self, region: Region) -> Int { total_in(region, @reserves) }

@@ -60,3 +60,9 @@ pub proof fn each_site_loses_one(region: Region, before: [u32], after: [u32]) {
   require every site in 0..before.size { after[site] == max(0, before[site] - 1) }
   claim total_in(region, after) == total_in(region, before) - occupied_in(region, before)
 }
+
+pub proof fn same_sites_are_occupied(region: Region, before: [u32], after: [u32]) {
+  require before.size == after.size
+  require every site in 0..before.size { (after[site] > 0) == (before[site] > 0) }
+  claim occupied_in(region, after) == occupied_in(region, before)
+}

@@ -48,9 +48,17 @@ pub fn Schedule.wake_for_a_day(edit self, dish: Dish) {
 
 fn Schedule.may_starve(self, dish: Dish) -> Bool { dish.pulses < @may_starve_until }
 
-// A hungry mold dozes, so that it can't starve unnoticed.
-pub fn Schedule.is_dozing(self, dish: Dish, mood: Mood) -> Bool {
-  mood == :hungry and dish.pulses >= @awake_until and not @may_starve(dish)
+pub type Rest = dozing | too_weak
+
+// A hungry mold dozes, so that it can't starve unnoticed. Feeding keeps it up only until it's down
+// to its last pulse, and from there it goes on just if it has something to eat.
+pub fn Schedule.rest(self, dish: Dish, mood: Mood) -> Rest? {
+  if @may_starve(dish) { return none }
+  if dish.is_on_last_pulse() {
+    return if dish.has_food_under_mold() { none } else { :too_weak }
+  }
+
+  if mood == :hungry and dish.pulses >= @awake_until { :dozing } else { none }
 }
 
 // Moves the dish on by a pulse, or returns false if the mold is resting.
@@ -58,7 +66,15 @@ pub fn Schedule.advance(self, edit dish: Dish, mood: Mood) -> Bool {
   // The last of the mold never starves, unless its keeper chose to wake it for a day.
   claim if old dish.mold.is_alive() and not @may_starve(old dish) { dish.mold.is_alive() }
 
-  if @is_dozing(dish, mood) { return false }
+  // However weak it is, a crumb that's on it in the shade revives it.
+  claim if old dish.is_on_last_pulse() and old dish.has_food_under_mold() {
+    result and dish.flour.eaten > old dish.flour.eaten and dish.mold.is_alive()
+  }
+
+  claim result == (@rest(old dish, mood) is none)
+  claim if result { dish.pulses == old dish.pulses + 1 } else { identical(dish, old dish) }
+
+  if @rest(dish, mood) is not none { return false }
   dish.pulse()
   true
 }

@@ -30,6 +30,7 @@ pub fn stream(edit mold: Mold, pieces: [Routes], survey: Survey) -> List<u32> {
   }
 
   claim mold.widths == old mold.widths and mold.lies_within(old mold)
+  claim if old mold.is_alive() { mold.is_alive() }
 
   var flows = List.filled(link_count, u32(0))
   for shipment in shipments(mold, pieces, survey) {

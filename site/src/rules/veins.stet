@@ -80,6 +80,7 @@ fn is_lit(vein: Link, survey: Survey) -> Bool {
 pub fn retreat(edit mold: Mold, pieces: [Routes], survey: Survey) {
   claim every vein in 0..link_count { mold.widths[vein] <= old mold.widths[vein] }
   claim mold.lies_within(old mold) and mold.keeps_veins_of(old mold)
+  claim if old mold.is_alive() { mold.is_alive() }
   claim every region: Region {
     if old mold.is_cut_off(region) { mold.food_in(region) == old mold.food_in(region) }
   }

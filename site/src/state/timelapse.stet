@@ -14,13 +14,13 @@ pub var schedule = Schedule()
 pub var seen_at = Clock.now()
 pub var is_in_sight = Window.is_visible()
 
-pub live is_dozing = @schedule.is_dozing(keeper.dish, keeper.mood)
+pub live rest = @schedule.rest(keeper.dish, keeper.mood)
 
 pub live is_time_passing = @schedule.pace != :paused
   and not saving.is_tended_elsewhere
   and paper.stage == :lifted
   and keeper.mood != :absent
-  and not @is_dozing
+  and @rest is none
 
 pub fn set_pace(next: Pace) { @schedule.pace = next }
 

@@ -81,7 +81,10 @@ view DayClock() {
 
 view Condition() {
   <hgroup class="condition" role="status">
-    if timelapse.is_dozing {
+    if timelapse.rest == :too_weak {
+      <h2>"Too weak to reach food"</h2>
+      <p>"Time stands still until you put crumbs right on it, in the shade. "<WakeOffer/></p>
+    } else if timelapse.rest == :dozing {
       <h2>"Hungry, and dozing"</h2>
       <p>"Time stands still until you feed it. "<WakeOffer/></p>
     } else if timelapse.schedule.pace == :paused {

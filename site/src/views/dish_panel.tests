@@ -1,8 +1,10 @@
 import test_tabs { BrowserTab, becomes_true, css, wait }
 import ../helpers {
-  clock, drag, has_mold_near, number_in, open_growing_doily, open_lean_dish, open_saved, weak_mold,
+  clock, drag, has_mold_near, number_in, open_growing_doily, open_lean_dish, open_page, open_saved,
+  saved_dish, weak_mold,
 }
 import ../rules/dish { Dish }
+import ../rules/geometry { Point }
 import ../rules/mesh { site_count }
 import ../state/hand { Tool }
 
@@ -120,4 +122,88 @@ test "a weak mold that's given a whole doily is alive a day later" {
   wait(18s)
   expect number_in(tab, "#served") == 8247
   expect not tab.is_visible("Only trails are left") and tab.is_visible("Pause")
+}
+
+const too_weak = "Too weak to reach food"
+
+fn open_too_weak_mold() -> BrowserTab {
+  tab = open_weak_mold()
+  drag(tab, [(33.0, 0.0)])
+  expect becomes_true(2s, () => tab.is_visible(too_weak))
+  tab
+}
+
+// Hiding the tab saves the dish.
+fn places_of_mold(tab: BrowserTab) -> List<Point> {
+  tab.hide()
+  tab.show()
+  mold = saved_dish(tab).mold
+  mesh.sites_around(Point {}, 40.0).filter(site => mold.covers(site)).map(mesh.position)
+}
+
+fn expect_still_too_weak(tab: BrowserTab) {
+  wait(2s)
+  expect tab.is_visible(too_weak) and clock(tab) == "Day 18 · 07:00"
+  expect tab.texts(css(".figures dd")) == ["36", "36", "0"]
+}
+
+test "a mold that's too weak to reach food waits, however long, for crumbs right on it" {
+  set_time_limit(180s)
+  first = open_too_weak_mold()
+  expect first.has_text(css(".condition p"), "put crumbs right on it, in the shade")
+  expect_still_too_weak(first)
+  first.reload()
+  expect_still_too_weak(first)
+  first.close()
+  wait(24h * 7)
+  tab = open_page()
+  expect_still_too_weak(tab)
+
+  for place in places_of_mold(tab) { drag(tab, [(place.x, place.y)]) }
+  wait(15s)
+  expect number_in(tab, "#eaten") > 0 and clock(tab).starts_with("Day 19")
+}
+
+test "crumbs under the lamp revive it only once that's off" {
+  set_time_limit(180s)
+  tab = open_too_weak_mold()
+  for tool in ["Lamp", "Crumbs"] {
+    tab.click(tool)
+    for place in places_of_mold(tab) { drag(tab, [(place.x, place.y)]) }
+  }
+
+  wait(2s)
+  expect tab.is_visible(too_weak) and number_in(tab, "#eaten") == 0
+  tab.click("Switch the lamp off")
+  wait(1s)
+  expect not tab.is_visible(too_weak) and number_in(tab, "#eaten") > 0
+}
+
+test "a mold that's too weak can be woken for a day, and then starves" {
+  set_time_limit(180s)
+  tab = open_too_weak_mold()
+  expect tab.has_text(css(".condition p"), "wake it for a day, but it may starve.")
+  tab.click("wake it for a day")
+  wait(1s)
+  expect tab.is_visible("Only trails are left") and tab.is_visible("Set it in the middle")
+}
+
+test "a reload changes neither the protection nor the choice to wake it, and nor does a meal" {
+  set_time_limit(120s)
+  is_woken = each(false, true)
+  tab = open_starving_dish()
+  if is_woken { tab.click("wake it for a day") }
+  drag(tab, [(33.0, 0.0)])
+  tab.reload()
+  tab.click("Four days a minute")
+  wait(2s)
+  expect tab.is_visible(if is_woken { "Only trails are left" } else { too_weak })
+}
+
+test "a rousing in an old save counts as feeding" {
+  var dish = Dish(1)
+  dish.mold.settle(site_count / 2, 100)
+  tab = open_saved(dish, schedule: `{"pace":"fast","awake_until":480}`)
+  wait(5s)
+  expect tab.is_visible(too_weak) and clock(tab) == "Day 1 · 04:00"
 }
