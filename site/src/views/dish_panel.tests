@@ -207,3 +207,21 @@ test "a rousing in an old save counts as feeding" {
   wait(5s)
   expect tab.is_visible(too_weak) and clock(tab) == "Day 1 · 04:00"
 }
+
+test "the day that one mold was woken for doesn't let the next one starve" {
+  set_time_limit(120s)
+  (is_fed, ending) = (each(false, true), each("Four days a minute", "Knife", "Dry"))
+  tab = open_starving_dish()
+  tab.click("Dry")
+  drag(tab, [(-20.0, 0.0)])
+  for step in ["wake it for a day", ending] { tab.click(step) }
+  if ending != "Four days a minute" { drag(tab, [(0.0, 0.0)]) }
+  wait(1s)
+  for step in ["Wake piece 1, dried on day 1", "Set it in the middle", "Four days a minute"] {
+    tab.click(step)
+  }
+
+  if is_fed { drag(tab, [(33.0, 0.0)]) }
+  wait(1s)
+  expect tab.is_visible(if is_fed { too_weak } else { "Hungry, and dozing" })
+}
