@@ -46,6 +46,12 @@ pub fn Schedule.wake_for_a_day(edit self, dish: Dish) {
   @may_starve_until = dish.pulses + pulses_per_day
 }
 
+pub fn Schedule.end_waking_day(edit self) {
+  claim every dish: Dish { not @may_starve(dish) }
+
+  @may_starve_until = 0
+}
+
 fn Schedule.may_starve(self, dish: Dish) -> Bool { dish.pulses < @may_starve_until }
 
 pub type Rest = dozing | too_weak

@@ -10,6 +10,7 @@ import ../rules/stencil { slit_reach }
 import ../rules/tin { filter_radius }
 import ./keeper
 import ./paper
+import ./timelapse
 
 const shortest_stroke = 0.6
 
@@ -59,6 +60,9 @@ pub fn toggle_waking(index: Int) {
 pub fn set_down(at: Point) {
   // A second touch should feed the new mold, and not cut it or dry it again.
   @chosen = :crumbs
+
+  // Any day that the last mold was woken for wasn't chosen for this one.
+  if keeper.mood == :absent { timelapse.end_waking_day() }
   land_blob(at) catch refusal { toasts.show(explanation(refusal)) }
 }
 

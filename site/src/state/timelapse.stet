@@ -28,6 +28,8 @@ pub fn rouse_for_meal() { @schedule.rouse_for_meal(keeper.dish) }
 
 pub fn wake_for_a_day() { @schedule.wake_for_a_day(keeper.dish) }
 
+pub fn end_waking_day() { @schedule.end_waking_day() }
+
 pub fn start_over() { @schedule = Schedule() }
 
 pub fn restore(saved: Schedule, last_seen_at: Moment) {
