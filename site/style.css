@@ -61,6 +61,8 @@ dialog > h2 { margin-bottom: 1rem; outline: none }
 #surface:focus:not(:focus-visible) { outline: none }
 #surface * { pointer-events: none }
 .reach { fill: rgb(255 255 255 / 0.1); stroke: #b9a77c; stroke-width: 0.15 }
+.mold-marks { fill: none; stroke: #ff8a5c; stroke-width: 0.3 }
+.mold-marks .halo { stroke-dasharray: 0.9 0.83 }
 
 /* The panel beside it */
 

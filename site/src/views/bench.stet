@@ -1,8 +1,12 @@
 // The dish, and the pointer and keys that work on it.
 import ../paint/pen { picture_radius }
+import ../rules/dish { pinch_reach }
 import ../rules/geometry { Point }
 import ../rules/mesh { dish_radius }
 import ../state/hand
+import ../state/keeper
+import ../state/paper
+import ../state/timelapse
 import ./layers { AgarLayer, MoldLayer, PaperLayer }
 
 // The keyboard counts as a pointer, with an id that no real one has.
@@ -28,11 +32,25 @@ pub view Bench() {
       on.keyup={if event.key == " " { hand.release(keyboard) }}
       on.blur={hand.withdraw(keyboard)}
     >
+      if timelapse.rest == :too_weak and paper.stage == :lifted { <MoldMarks/> }
       if hand.place is some(place) {
         <circle class="reach" cx={place.x} cy={place.y} r={hand.tool.reach}/>
       }
     </svg>
   </div>
+}
+
+// The last of a mold may be one pale speck. A pinch anywhere in its ring lands on it.
+view MoldMarks() {
+  live sites = mesh.sites_around(Point {}, picture_radius).filter(site => keeper.dish.mold.covers(site))
+
+  <g class="mold-marks">
+    for site in @sites {
+      place = mesh.position(site)
+      <circle class="halo" cx={place.x} cy={place.y} r={3.0 * pinch_reach}/>
+      <circle class="ring" cx={place.x} cy={place.y} r={pinch_reach}/>
+    }
+  </g>
 }
 
 fn point_of(event: PointerEvent) -> Point {

@@ -13,7 +13,7 @@ pub view CareNotes(on.close) {
         "A stencil's worth of flour lasts a few days, and the lace is finest about half a day after a meal. Let one meal run out before the next, and the old pattern stays behind as a faint trail."
       </Note>
       <Note title="Time">
-        "While you watch, a day passes in a minute. While you're away a day takes a day, for up to a week. When the mold gets hungry, it dozes until you're back."
+        "While you watch, a day passes in a minute. While you're away a day takes a day, for up to a week. When the mold gets hungry, it dozes until you're back. If it's too weak to reach a meal, it waits for crumbs right on top of it."
       </Note>
       <Note title="Pieces">
         "Food only travels along veins, so a piece that's cut off has to fend for itself. A cut heals in a day and a half, and pieces that grow into each other become one."

@@ -83,7 +83,10 @@ view Condition() {
   <hgroup class="condition" role="status">
     if timelapse.rest == :too_weak {
       <h2>"Too weak to reach food"</h2>
-      <p>"Time stands still until you put crumbs right on it, in the shade. "<WakeOffer/></p>
+      <p>
+        "Time stands still until you put crumbs right on it, in the shade. It's ringed on the dish. "
+        <WakeOffer/>
+      </p>
     } else if timelapse.rest == :dozing {
       <h2>"Hungry, and dozing"</h2>
       <p>"Time stands still until you feed it. "<WakeOffer/></p>
@@ -98,7 +101,7 @@ view Condition() {
       <p>{advice(keeper.mood)}</p>
     }
   </hgroup>
-  <StencilButton class.primary={keeper.mood is :fasting | :hungry}/>
+  <StencilButton class.primary={keeper.mood is :fasting | :hungry and timelapse.rest != :too_weak}/>
 }
 
 view WakeOffer() {

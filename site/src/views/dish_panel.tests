@@ -225,3 +225,21 @@ test "the day that one mold was woken for doesn't let the next one starve" {
   wait(1s)
   expect tab.is_visible(if is_fed { too_weak } else { "Hungry, and dozing" })
 }
+
+test "each speck of a mold that's too weak is ringed, and a pinch in a ring revives that one" {
+  var dish = Dish(1)
+  for offset in [-20, 880] { dish.mold.settle(site_count / 2 + offset, 5) }
+  tab = open_saved(dish)
+  tab.click("A day a minute")
+  expect tab.count(css(".ring")) == 0
+  drag(tab, [(0.0, 0.0)])
+  wait(1s)
+  expect tab.is_visible(too_weak) and tab.count(css(".ring")) == 2
+  (ring, surface) = (tab.bounding_box(css(".ring:last-child")), tab.bounding_box(css("#surface")))
+  x = (ring.x + ring.width / 2.0 - surface.x) * 80.0 / surface.width - 40.0
+  y = (ring.y + ring.height / 2.0 - surface.y) * 80.0 / surface.width - 40.0
+  drag(tab, [(x, y)])
+  wait(2s)
+  expect number_in(tab, "#eaten") > 0 and tab.count(css(".ring")) == 0
+  expect has_mold_near(tab, x, y) and tab.texts(css("#pieces span")) == ["All in one piece"]
+}
