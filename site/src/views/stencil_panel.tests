@@ -1,4 +1,4 @@
-import test_tabs { css, wait }
+import test_tabs { BrowserTab, css, wait }
 import ../helpers { color_at, drag, has_flour_near, is_cut_at, number_in, open_page, point_at }
 
 with test_tabs
@@ -94,4 +94,25 @@ test "after sifting, the paper is lifted and the mold goes where the dish is tou
   color = color_at(tab, "#mold", 15.0, -10.0)
   expect color.a > 100 and color.r > 200 and color.b < 120
   expect color_at(tab, "#mold", 0.0, 0.0).a == 0
+}
+
+fn kept_count(tab: BrowserTab) -> Int { tab.count(css(".drawer li")) }
+
+fn open_with_slit_kept() -> BrowserTab {
+  tab = open_page()
+  for step in ["Blank", "Flat"] { tab.click(step) }
+  drag(tab, [(-2.0, 0.0), (2.0, 0.0)])
+  expect not tab.is_visible("Your stencils")
+  for step in ["Daisy", "Moth"] { tab.click(step) }
+  tab.reload()
+  tab
+}
+
+test "a stencil that was cut by hand outlasts choosing a pattern, and a reload" {
+  tab = open_with_slit_kept()
+  expect tab.is_visible("Your stencils") and kept_count(tab) == 1
+  tab.click("Your stencil 1")
+  expect is_cut_at(tab, 1.0, 0.0) and not is_cut_at(tab, 0.0, -12.0)
+  tab.click("Doily")
+  expect kept_count(tab) == 1
 }
