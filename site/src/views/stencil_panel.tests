@@ -116,3 +116,81 @@ test "a stencil that was cut by hand outlasts choosing a pattern, and a reload" 
   tab.click("Doily")
   expect kept_count(tab) == 1
 }
+
+// The model's sheet is a pattern's name, and the places where it has been pricked since.
+data Sheet { pattern: Text, pricks: List<F64> = [] }
+data Desk { sheet: Sheet, earlier: List<Sheet> = [], drawer: List<Sheet> = [] }
+
+type Deed = blank | daisy | choose_kept | throw_away | undo | reload | wash
+data Turn { pricks_first: Bool, deed: Deed, pick: u8 }
+
+// No pattern has a slit near these.
+const prick_places = [-2.0, 2.0]
+
+fn Desk.lay(edit self, take next: Sheet) {
+  if next != @sheet { @earlier.push(replace(edit @sheet, next)) }
+}
+
+fn Desk.choose(edit self, tab: BrowserTab, label: Str, take next: Sheet) {
+  tab.click(label)
+  if not @sheet.pricks.is_empty() and not @drawer.has(@sheet) { @drawer.insert(0, @sheet) }
+  @lay(next)
+}
+
+fn Desk.play(edit self, tab: BrowserTab, turn: Turn) {
+  if turn.pricks_first {
+    x = prick_places[turn.pick % 2]
+    tab.click("Flat")
+    drag(tab, [(x, 0.0)])
+    @lay(Sheet { ..@sheet, pricks: @sheet.pricks + [x] })
+  }
+
+  if turn.deed is :choose_kept | :throw_away and @drawer.is_empty() { return }
+  place = Int(turn.pick) % max(1, @drawer.size)
+  match turn.deed {
+    :blank => @choose(tab, "Blank", Sheet { pattern: "Blank" })
+    :daisy => @choose(tab, "Daisy", Sheet { pattern: "Daisy" })
+    :choose_kept => @choose(tab, "Your stencil {place + 1}", @drawer[place])
+    :throw_away => {
+      for step in ["Throw away stencil {place + 1}", "Throw it away"] { tab.click(step) }
+      _ = @drawer.remove(place)
+    }
+    :undo => if @earlier.pop() is some(sheet) {
+      tab.click("Undo")
+      @sheet = sheet
+    }
+    :reload => {
+      tab.reload()
+      @earlier.clear()
+    }
+    :wash => for step in ["Put the paper away", "Start a clean dish", "Wash the dish"] {
+      tab.click(step)
+    }
+  }
+}
+
+// Only the daisy has a slit at the first of these places, and only the doily at the second.
+fn Sheet.is_drawn_by(self, has_slit: fn(F64, F64) -> Bool) -> Bool {
+  has_slit(34.0, 0.0) == (@pattern == "Daisy")
+    and has_slit(0.0, -25.0) == (@pattern == "Doily")
+    and prick_places.all(x => has_slit(x, 0.0) == @pricks.has(x))
+}
+
+test "whatever is cut, chosen, undone or thrown away, the paper and drawer match a plain list" (
+  turns: [Turn; 10],
+) {
+  set_time_limit(300s)
+  tab = open_page()
+  var desk = Desk { sheet: Sheet { pattern: "Doily" } }
+  for turn in turns {
+    desk.play(tab, turn)
+    expect kept_count(tab) == desk.drawer.size
+    expect tab.is_disabled("Undo") == desk.earlier.is_empty()
+  }
+
+  expect desk.sheet.is_drawn_by((x, y) => is_cut_at(tab, x, y))
+  for place, sheet in desk.drawer {
+    picture = ".drawer li:nth-child({place + 1}) canvas"
+    expect sheet.is_drawn_by((x, y) => color_at(tab, picture, x, y).a > 100)
+  }
+}
