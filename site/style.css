@@ -110,6 +110,22 @@ dialog > h2 { margin-bottom: 1rem; outline: none }
 .tile svg { width: 1.35rem; height: 1.35rem }
 .tile canvas { width: 3.25rem; border-radius: 50%; background: var(--ivory) }
 
+/* Part of a second row shows, as a sign that there's more. */
+.drawer {
+  display: grid;
+  grid-template-columns: repeat(auto-fill, minmax(4rem, 1fr));
+  gap: 0.35rem;
+  max-height: 9.5rem;
+  margin: -4px;
+  padding: 4px;
+  overflow-y: auto;
+  list-style: none;
+  outline: none;
+}
+
+.drawer li { display: grid; margin: 0 }
+.drawer .icon { justify-self: center; color: var(--faded) }
+
 .tin { display: grid; grid-template-columns: repeat(6, minmax(0, 1fr)); gap: 0.6rem }
 .tin > * { aspect-ratio: 1; padding: 0; border-radius: 50% }
 .tin > span { border: 1px dashed rgb(241 231 208 / 0.2) }

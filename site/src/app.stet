@@ -13,6 +13,7 @@ import ./rules/tin { Tin }
 import ./rules/veins
 import ./state/album
 import ./state/commands
+import ./state/drawer
 import ./state/hand
 import ./state/keeper
 import ./state/paper
@@ -43,9 +44,13 @@ claim never uses Ground.pass_hour except [Dish.pulse]
 claim never uses Dish.pulse except [Schedule.advance]
 claim never uses Schedule.wake_for_a_day except [dish_panel.WakeOffer]
 
-// Neither of these can be undone.
+// None of these can be undone.
 claim before keeper.wash() { dialog.confirm returned true }
 claim before album.tear_out(_) { dialog.confirm returned true }
+claim before drawer.throw_away(_) { dialog.confirm returned true }
+
+// Cutting and Undo never change the drawer.
+claim never uses drawer.keep except [paper.start_from]
 
 // This would replace the dish and the tin without asking.
 claim never uses keeper.restore except [saving.take_over]

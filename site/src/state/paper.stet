@@ -4,6 +4,7 @@ import ../rules/geometry { Point }
 import ../rules/patterns { Pattern }
 import ../rules/sieve
 import ../rules/stencil { Cut, Fold, Stencil }
+import ./drawer
 import ./keeper
 
 pub type Stage = cutting | sifting | lifted
@@ -48,7 +49,10 @@ pub fn go_to(next: Stage) {
   @stage = next
 }
 
-pub fn start_from(pattern: Pattern) { @history.change(edit @stencil, it => it = pattern.stencil()) }
+pub fn start_from(chosen: Stencil) {
+  drawer.keep(@stencil)
+  @history.change(edit @stencil, it => it = copy chosen)
+}
 
 pub fn refold(way: Fold) { @fold = way }
 

@@ -1,10 +1,12 @@
 // The controls for cutting a stencil and sifting through it.
 import browser
 import icons { Icon }
+import widgets/dialog
 import ../paint/pen { fresh_pen }
 import ../paint/sheet
 import ../rules/patterns { Pattern }
-import ../rules/stencil { Fold }
+import ../rules/stencil { Fold, Stencil }
+import ../state/drawer
 import ../state/paper
 
 pub view CuttingPanel() {
@@ -21,6 +23,7 @@ pub view CuttingPanel() {
       for pattern in Pattern.all { <PatternButton pattern={pattern}/> }
     </div>
   </section>
+  if not drawer.newest_first.is_empty() { <Drawer/> }
   <section>
     <h3>"Fold, to repeat each cut"</h3>
     <div class="row">
@@ -78,14 +81,59 @@ view PatternButton(pattern: Pattern) {
   <button
     class="plain tile"
     aria-pressed={paper.stencil == @stencil}
-    on.click={paper.start_from(pattern)}
+    on.click={paper.start_from(@stencil)}
   >
-    <canvas
-      width="112"
-      height="112"
-      aria-hidden="true"
-      on.mount={sheet.stroke_cuts(fresh_pen(element) else return, @stencil.cuts, "#22302b", 2.6)}
-    ></canvas>
+    <Thumbnail stencil={@stencil}/>
     {pattern.label}
   </button>
+}
+
+view Drawer() {
+  <section>
+    <h3>"Your stencils"</h3>
+    <ul class="drawer" tabindex="-1">
+      for index, kept in drawer.newest_first {
+        <li>
+          <button
+            class="plain tile"
+            aria-label="Your stencil {index + 1}"
+            aria-pressed={paper.stencil == kept.stencil}
+            on.click={paper.start_from(kept.stencil)}
+          >
+            <Thumbnail stencil={kept.stencil}/>
+          </button>
+          <button
+            class="ghost icon"
+            aria-label="Throw away stencil {index + 1}"
+            data-tip="Throw away"
+            on.click={throw_away(kept.id)}
+          >
+            <Icon name={icons.trash_2}/>
+          </button>
+        </li>
+      }
+    </ul>
+  </section>
+}
+
+action throw_away(id: Text) {
+  skip if running
+
+  if await dialog.confirm(
+    "Throw away this stencil?",
+    detail: "It will be gone from the drawer for good.",
+    accept: "Throw it away",
+    is_destructive: true,
+  ) {
+    drawer.throw_away(id)
+  }
+}
+
+view Thumbnail(stencil: Stencil) {
+  <canvas
+    width="112"
+    height="112"
+    aria-hidden="true"
+    on.mount={sheet.stroke_cuts(fresh_pen(element) else return, stencil.cuts, "#22302b", 2.6)}
+  ></canvas>
 }

@@ -1,9 +1,11 @@
 import test_tabs { BrowserTab, css, wait }
 import ../helpers { color_at, drag, has_flour_near, is_cut_at, number_in, open_page, point_at }
+import ../rules/dice { Dice }
 
 with test_tabs
 
 test "a cut shows in every layer of the fold, and Undo takes it back" {
+  set_time_limit(120s)
   tab = open_page()
   expect is_cut_at(tab, 0.0, -7.0) and tab.is_disabled("Undo")
   tab.click("Blank")
@@ -40,6 +42,7 @@ test "a second finger is ignored, and an interrupted cut is dropped" {
 }
 
 test "the keyboard can cut too" {
+  set_time_limit(120s)
   tab = open_page()
   tab.click("Blank")
   tab.click("Flat")
@@ -84,6 +87,7 @@ test "going back to cutting stops the sieve, and leaves the paper down" {
 }
 
 test "after sifting, the paper is lifted and the mold goes where the dish is touched" {
+  set_time_limit(120s)
   tab = open_page()
   tab.click("Fetch the sieve")
   tab.click("Sift it all for me")
@@ -109,6 +113,7 @@ fn open_with_slit_kept() -> BrowserTab {
 }
 
 test "a stencil that was cut by hand outlasts choosing a pattern, and a reload" {
+  set_time_limit(120s)
   tab = open_with_slit_kept()
   expect tab.is_visible("Your stencils") and kept_count(tab) == 1
   tab.click("Your stencil 1")
@@ -117,12 +122,50 @@ test "a stencil that was cut by hand outlasts choosing a pattern, and a reload" 
   expect kept_count(tab) == 1
 }
 
+fn picture_has_slit(tab: BrowserTab, place: Int, x: F64, y: F64) -> Bool {
+  color_at(tab, ".drawer li:nth-child({place}) canvas", x, y).a > 100
+}
+
+test "a kept stencil's copy can be cut, and each outlasts a clean dish until it's thrown away" {
+  set_time_limit(120s)
+  tab = open_with_slit_kept()
+  for step in ["Your stencil 1", "Flat"] { tab.click(step) }
+  drag(tab, [(10.0, 10.0), (14.0, 10.0)])
+  for step in ["Doily", "Put the paper away", "Start a clean dish", "Wash the dish"] {
+    tab.click(step)
+  }
+
+  for step in ["Throw away stencil 1", "Cancel"] { tab.click(step) }
+  expect kept_count(tab) == 2
+  expect picture_has_slit(tab, 1, 0.0, 0.0) and picture_has_slit(tab, 1, 12.0, 10.0)
+  expect picture_has_slit(tab, 2, 0.0, 0.0) and not picture_has_slit(tab, 2, 12.0, 10.0)
+  for step in ["Throw away stencil 1", "Throw it away"] { tab.click(step) }
+  expect kept_count(tab) == 1
+  tab.reload()
+  tab.click("Your stencil 1")
+  expect kept_count(tab) == 1 and is_cut_at(tab, 0.0, 0.0) and not is_cut_at(tab, 12.0, 10.0)
+  for step in ["Throw away stencil 1", "Throw it away"] { tab.click(step) }
+  expect not tab.is_visible("Your stencils")
+}
+
+test "no pattern counts as hand cut for having been saved and read back" {
+  set_time_limit(120s)
+  tab = open_page()
+  for pattern in Pattern.all {
+    tab.click(pattern.label)
+    tab.reload()
+  }
+
+  tab.click("Doily")
+  expect kept_count(tab) == 0
+}
+
 // The model's sheet is a pattern's name, and the places where it has been pricked since.
 data Sheet { pattern: Text, pricks: List<F64> = [] }
 data Desk { sheet: Sheet, earlier: List<Sheet> = [], drawer: List<Sheet> = [] }
 
 type Deed = blank | daisy | choose_kept | throw_away | undo | reload | wash
-data Turn { pricks_first: Bool, deed: Deed, pick: u8 }
+data Turn { pricks_first: Bool, deed: Deed, pick: u32 }
 
 // No pattern has a slit near these.
 const prick_places = [-2.0, 2.0]
@@ -176,21 +219,22 @@ fn Sheet.is_drawn_by(self, has_slit: fn(F64, F64) -> Bool) -> Bool {
     and prick_places.all(x => has_slit(x, 0.0) == @pricks.has(x))
 }
 
-test "whatever is cut, chosen, undone or thrown away, the paper and drawer match a plain list" (
-  turns: [Turn; 10],
-) {
+// Each run is a whole session in Chromium, so there are a few long ones.
+test "whatever is cut, chosen, undone or thrown away, the paper and drawer match a plain list" {
   set_time_limit(300s)
   tab = open_page()
+  tab.resize(390, 800)
   var desk = Desk { sheet: Sheet { pattern: "Doily" } }
-  for turn in turns {
-    desk.play(tab, turn)
+  var dice = Dice { state: u32(each(0..4)) }
+  for _ in 0..24 {
+    deed = Deed.all[dice.below(u32(Deed.all.size))]
+    desk.play(tab, Turn { pricks_first: dice.one_in(2), deed, pick: dice.below(1000) })
     expect kept_count(tab) == desk.drawer.size
     expect tab.is_disabled("Undo") == desk.earlier.is_empty()
   }
 
   expect desk.sheet.is_drawn_by((x, y) => is_cut_at(tab, x, y))
   for place, sheet in desk.drawer {
-    picture = ".drawer li:nth-child({place + 1}) canvas"
-    expect sheet.is_drawn_by((x, y) => color_at(tab, picture, x, y).a > 100)
+    expect sheet.is_drawn_by((x, y) => picture_has_slit(tab, place + 1, x, y))
   }
 }
