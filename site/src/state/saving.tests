@@ -1,4 +1,4 @@
-import test_tabs { BrowserTab, css, role, wait }
+import test_tabs { BrowserTab, css, open_blank_tab, role, wait }
 import ../helpers { clock, drag, is_cut_at, number_in, open_growing_doily, open_page, open_saved }
 import ../rules/dish { pulses_per_day }
 import ../rules/geometry { Point, Segment }
@@ -195,4 +195,40 @@ test "whatever is done while the browser has no room is saved, unasked, once the
   wait(11s)
   shown = first.texts(css(".app > header, .panel"))
   expect open_page().texts(css(".app > header, .panel")) == shown
+}
+
+fn put_a_cut_in_the_drawer(tab: BrowserTab) {
+  for step in ["Blank", "Flat"] { tab.click(step) }
+  drag(tab, [(-2.0, 0.0), (2.0, 0.0)])
+  tab.click("Daisy")
+}
+
+fn expect_just_that_cut_in_the_drawer(tab: BrowserTab) {
+  tab.click("Your stencil 1")
+  expect is_cut_at(tab, 0.0, 0.0) and tab.count(css(".drawer li")) == 1
+}
+
+test "a stencil that's put in the drawer while the browser has no room is kept once there is" {
+  set_time_limit(120s)
+  tab = open_page()
+  tab.set_storage_full(true)
+  put_a_cut_in_the_drawer(tab)
+  wait(11s)
+  tab.set_storage_full(false)
+  wait(15s)
+  expect_just_that_cut_in_the_drawer(open_page())
+}
+
+// A page can be closed between the two saves. The other browser has the bench's alone.
+test "a stencil is kept just once, whether or not the drawer was saved along with the bench" {
+  set_time_limit(120s)
+  first = open_page()
+  put_a_cut_in_the_drawer(first)
+  bench = first.stored(:local, "bench") else panic("a page saves as it opens")
+  first.close()
+  tab = if each(true, false) { open_blank_tab() } else { open_blank_tab(browser: "other") }
+  tab.store(:local, "bench", bench)
+  tab.visit("/")
+  tab.set_frame_rate(1)
+  expect_just_that_cut_in_the_drawer(tab)
 }
