@@ -51,6 +51,7 @@ claim before drawer.throw_away(_) { dialog.confirm returned true }
 
 // Cutting and Undo never change the drawer.
 claim never uses drawer.keep except [paper.start_from]
+claim never uses drawer.restore except [saving.take_over]
 
 // This would replace the dish and the tin without asking.
 claim never uses keeper.restore except [saving.take_over]

@@ -15,12 +15,45 @@ live records = storage.records<Kept>("drawer")
 
 pub live newest_first = @records.all.values().sorted_by(kept => -kept.number)
 
-// Takes a sheet that's leaving the dish, unless one like it can be chosen already.
+// The records take a moment to read and to write. Until they have a sheet, it's saved with the bench,
+// along with the one that replaced it. It has its id already, so that two tabs file it as one.
+pub var unfiled = Map<Text, Stencil>()
+
+// Takes a sheet that's leaving the dish, unless it's just a pattern, of which Blank is one.
 pub fn keep(sheet: Stencil) {
-  if Pattern.all.any(pattern => pattern.stencil() == sheet) { return }
-  if @newest_first.any(kept => kept.stencil == sheet) { return }
-  kept = Kept { id: page.uuid(), number: (@newest_first.first()?.number else 0) + 1, stencil: sheet }
-  @records.set(kept.id, kept)
+  if not Pattern.all.any(pattern => pattern.stencil() == sheet) { @unfiled[page.uuid()] = sheet }
 }
 
-pub fn throw_away(id: Str) { @records.remove(id) }
+pub fn restore(saved_unfiled: Map<Text, Stencil>) { @unfiled = saved_unfiled }
+
+pub fn throw_away(kept: Kept) {
+  @unfiled.retain((_, sheet) => sheet != kept.stencil)
+  @records.remove(kept.id)
+}
+
+fn holds(sheet: Stencil) -> Bool { @newest_first.any(kept => kept.stencil == sheet) }
+
+task file_sheets {
+  run while not @records.is_loading
+  restart on @unfiled
+
+  for id, sheet in @unfiled {
+    if holds(sheet) { continue }
+    number = (@newest_first.first()?.number else 0) + 1
+    @records.set(id, Kept { id, number, stencil: sheet })
+  }
+
+  await until @records.is_saved
+  @unfiled.retain((_, sheet) => not holds(sheet))
+}
+
+// Changes that couldn't be stored are only tried again along with another, so this makes one.
+task keep_trying_to_save {
+  run while @records.has_failed
+
+  loop {
+    await sleep(10s)
+    kept = @newest_first.first() else continue
+    @records.set(kept.id, kept)
+  }
+}

@@ -7,6 +7,7 @@ import ../rules/dish { Dish }
 import ../rules/schedule { Schedule }
 import ../rules/stencil { Stencil }
 import ../rules/tin { Tin }
+import ./drawer
 import ./hand
 import ./keeper
 import ./paper
@@ -19,6 +20,7 @@ data Bench {
   stencil: Stencil,
   schedule: Schedule,
   is_under_paper: Bool = false,
+  unfiled_stencils: Map<Text, Stencil> = Map(),
 }
 
 Bench is Json
@@ -40,6 +42,7 @@ pub fn take_over() {
   if saved.bench is some(bench) {
     keeper.restore(bench.dish, bench.tin)
     paper.restore(bench.stencil, bench.is_under_paper)
+    drawer.restore(bench.unfiled_stencils)
     timelapse.restore(bench.schedule, saved.seen_at)
     hand.pick_up(:crumbs)
   }
@@ -54,6 +57,7 @@ fn current_bench() -> Bench {
     stencil: paper.stencil,
     schedule: timelapse.schedule,
     is_under_paper: paper.stage != :lifted,
+    unfiled_stencils: drawer.unfiled,
   }
 }
 

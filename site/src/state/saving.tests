@@ -232,3 +232,38 @@ test "a stencil is kept just once, whether or not the drawer was saved along wit
   tab.set_frame_rate(1)
   expect_just_that_cut_in_the_drawer(tab)
 }
+
+test "a stencil that's thrown away before the drawer could be saved doesn't come back" {
+  set_time_limit(120s)
+  tab = open_page()
+  tab.set_storage_full(true)
+  put_a_cut_in_the_drawer(tab)
+  for step in ["Undo", "Moth", "Throw away stencil 1", "Throw it away"] { tab.click(step) }
+  tab.set_storage_full(false)
+  tab.reload()
+  expect not tab.is_visible("Your stencils")
+}
+
+test "the last stencil stays out of the drawer, though it was thrown away with no room" {
+  set_time_limit(120s)
+  tab = open_page()
+  put_a_cut_in_the_drawer(tab)
+  tab.set_storage_full(true)
+  for step in ["Throw away stencil 1", "Throw it away"] { tab.click(step) }
+  tab.set_storage_full(false)
+  wait(15s)
+  expect not open_page().is_visible("Your stencils")
+}
+
+test "two tabs that take turns fill one drawer" {
+  set_time_limit(120s)
+  first = open_page()
+  put_a_cut_in_the_drawer(first)
+  second = open_page()
+  drag(second, [(0.0, 20.0)])
+  put_a_cut_in_the_drawer(second)
+  first.click("Tend it here")
+  for step in ["Throw away stencil 1", "Throw it away"] { first.click(step) }
+  second.click("Tend it here")
+  expect_just_that_cut_in_the_drawer(second)
+}

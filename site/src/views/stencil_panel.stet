@@ -6,7 +6,7 @@ import ../paint/pen { fresh_pen }
 import ../paint/sheet
 import ../rules/patterns { Pattern }
 import ../rules/stencil { Fold, Stencil }
-import ../state/drawer
+import ../state/drawer { Kept }
 import ../state/paper
 
 pub view CuttingPanel() {
@@ -106,7 +106,7 @@ view Drawer() {
             class="ghost icon"
             aria-label="Throw away stencil {index + 1}"
             data-tip="Throw away"
-            on.click={throw_away(kept.id)}
+            on.click={throw_away(kept)}
           >
             <Icon name={icons.trash_2}/>
           </button>
@@ -116,7 +116,7 @@ view Drawer() {
   </section>
 }
 
-action throw_away(id: Text) {
+action throw_away(kept: Kept) {
   skip if running
 
   if await dialog.confirm(
@@ -125,7 +125,7 @@ action throw_away(id: Text) {
     accept: "Throw it away",
     is_destructive: true,
   ) {
-    drawer.throw_away(id)
+    drawer.throw_away(kept)
   }
 }
 
