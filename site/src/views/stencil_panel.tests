@@ -1,6 +1,9 @@
+import json
 import test_tabs { BrowserTab, css, wait }
 import ../helpers { color_at, drag, has_flour_near, is_cut_at, number_in, open_page, point_at }
 import ../rules/dice { Dice }
+import ../rules/geometry { Point }
+import ../rules/stencil { Cut }
 
 with test_tabs
 
@@ -158,6 +161,37 @@ test "no pattern counts as hand cut for having been saved and read back" {
 
   tab.click("Doily")
   expect kept_count(tab) == 0
+}
+
+// Each is a pinprick, from the oldest at (-30, 0) to the newest at (30, 0).
+fn open_crowded_drawer() -> BrowserTab {
+  tab = open_page()
+  for number in 0..=120 {
+    stencil = Stencil { cuts: [Cut(:flat, Point { x: F64(number) / 2.0 - 30.0 })] }
+    tab.store_file("drawer/{number}", json.encode(Kept { id: "{number}", number, stencil }).bytes)
+  }
+
+  tab.reload()
+  tab
+}
+
+test "a crowded drawer scrolls, keeps the sieve near, and works by finger and by key" {
+  set_time_limit(180s)
+  tab = open_crowded_drawer()
+  tab.resize(each(1280, 340), 800)
+  expect kept_count(tab) == 121 and not tab.overflows_horizontally(css(".drawer"))
+  expect tab.bounding_box("Fetch the sieve").y - tab.bounding_box(css(".drawer")).y < 300.0
+
+  tab.tap("Your stencil 121")
+  expect is_cut_at(tab, -30.0, 0.0)
+  tab.press_in("Blank", "tab")
+  tab.press("enter")
+  expect is_cut_at(tab, 30.0, 0.0) and not is_cut_at(tab, -30.0, 0.0)
+
+  for key in ["tab", "enter"] { tab.press(key) }
+  tab.press_in("Throw it away", "enter")
+  for step in ["Throw away stencil 120", "Throw it away"] { tab.tap(step) }
+  expect kept_count(tab) == 119
 }
 
 // The model's sheet is a pattern's name, and the places where it has been pricked since.
