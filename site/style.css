@@ -108,7 +108,7 @@ dialog > h2 { margin-bottom: 1rem; outline: none }
 .tile:hover { background: rgb(255 255 255 / 0.05) }
 .tile[aria-pressed="true"] { border-color: var(--yellow); color: var(--yellow); background: rgb(245 205 52 / 0.08) }
 .tile svg { width: 1.35rem; height: 1.35rem }
-.tile canvas { width: 3.25rem; border-radius: 50%; background: var(--ivory) }
+.tile canvas, .unpictured { width: 3.25rem; aspect-ratio: 1; border-radius: 50%; background: var(--ivory) }
 
 /* Part of a second row shows, as a sign that there's more. */
 .drawer {

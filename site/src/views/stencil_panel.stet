@@ -88,10 +88,21 @@ view PatternButton(pattern: Pattern) {
   </button>
 }
 
+// Pictures take a lot of memory, so those that are this far from the ones in sight are left blank.
+const pictured_within = 50
+
 view Drawer() {
+  var share_scrolled = 0.0
+  live index_in_sight =
+    (@share_scrolled * F64(drawer.newest_first.size)).to_int_clamped(0, drawer.newest_first.size)
+
   <section>
     <h3>"Your stencils"</h3>
-    <ul class="drawer" tabindex="-1">
+    <ul
+      class="drawer"
+      tabindex="-1"
+      on.scroll={@share_scrolled = event.top / max(1.0, event.top + event.distance_to_bottom)}
+    >
       for index, kept in drawer.newest_first {
         <li>
           <button
@@ -100,7 +111,11 @@ view Drawer() {
             aria-pressed={paper.stencil == kept.stencil}
             on.click={paper.start_from(kept.stencil)}
           >
-            <Thumbnail stencil={kept.stencil}/>
+            if (index - @index_in_sight).abs() < pictured_within {
+              <Thumbnail stencil={kept.stencil}/>
+            } else {
+              <span class="unpictured"></span>
+            }
           </button>
           <button
             class="ghost icon"

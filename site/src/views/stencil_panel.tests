@@ -182,8 +182,10 @@ test "a crowded drawer scrolls, keeps the sieve near, and works by finger and by
   expect kept_count(tab) == 121 and not tab.overflows_horizontally(css(".drawer"))
   expect tab.bounding_box("Fetch the sieve").y - tab.bounding_box(css(".drawer")).y < 300.0
 
+  expect tab.count(css(".drawer canvas")) == 50 and picture_has_slit(tab, 1, 30.0, 0.0)
   tab.tap("Your stencil 121")
   expect is_cut_at(tab, -30.0, 0.0)
+  expect tab.count(css(".drawer canvas")) < 60 and picture_has_slit(tab, 121, -30.0, 0.0)
   tab.press_in("Blank", "tab")
   tab.press("enter")
   expect is_cut_at(tab, 30.0, 0.0) and not is_cut_at(tab, -30.0, 0.0)
