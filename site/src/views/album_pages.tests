@@ -142,3 +142,12 @@ test "an album of hundreds of pages from two dishes lists them all in order, and
   reopen_album(tab, 305)
   expect days_shown(tab) == days_down(1, 1) + days_down(115, 97)
 }
+
+test "going back through the album doesn't add to the pictures that are listed" {
+  set_time_limit(120s)
+  tab = open_page()
+  store_pages(tab, 7, 41, 0.0, 1h)
+  reopen_album(tab, 41)
+  tab.click(css("button", showing: "arlier pages"))
+  expect tab.count(css(".album canvas")) == 20
+}
