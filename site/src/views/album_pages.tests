@@ -151,3 +151,41 @@ test "going back through the album doesn't add to the pictures that are listed" 
   tab.click(css("button", showing: "arlier pages"))
   expect tab.count(css(".album canvas")) == 20
 }
+
+// The list is `days` from `start` on, up to twenty of them, and the controls say so.
+fn expect_listed(tab: BrowserTab, days: [Text], start: Int) {
+  end = min(start + 20, days.size)
+  expect days_shown(tab) == days[start..end]
+  expect tab.count(css(".album canvas")) == end - start
+  if days.size <= 20 {
+    expect not tab.is_visible(css(".pager"))
+  } else {
+    expect tab.texts(css(".pager > *"))
+      == ["Later pages", "{start + 1}–{end} of {days.size}", "Earlier pages"]
+    expect tab.is_disabled("Later pages") == (start == 0)
+    expect tab.is_disabled("Earlier pages") == (end == days.size)
+  }
+}
+
+test "in an album of any size, each page is listed once each way, twenty at a time" {
+  set_time_limit(180s)
+  pages = each(1, 20, 21, 40, 41)
+  tab = open_page()
+  store_pages(tab, 7, pages, 0.0, 1h)
+  reopen_album(tab, pages)
+  last_list = (pages - 1) / 20
+  always(
+    () => tab.count(css(".album canvas")) <= 20,
+    () => {
+      for list in 0..=last_list {
+        expect_listed(tab, days_down(pages, 1), 20 * list)
+        if list < last_list { tab.click("Earlier pages") }
+      }
+
+      for list in reverse 0..last_list {
+        tab.click("Later pages")
+        expect_listed(tab, days_down(pages, 1), 20 * list)
+      }
+    },
+  )
+}
