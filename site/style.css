@@ -168,7 +168,8 @@ dialog > h2 { margin-bottom: 1rem; outline: none }
 .caption { font-size: 0.85rem; white-space: normal }
 
 .blank-album { display: grid; gap: 0.75rem; max-width: 22rem; margin: 25dvh auto 0; text-align: center }
-.earlier { display: flex; margin-inline: auto }
+.pager { display: flex; justify-content: center; align-items: center; gap: clamp(0.4rem, 2vw, 1.5rem); text-align: center }
+.pager button { flex: none }
 
 .close-up { width: min(100vw - 1rem, max(22rem, 100dvh - 11rem)); max-width: none; max-height: 100dvh }
 .close-up header { display: flex; justify-content: space-between; align-items: start }

@@ -8,14 +8,29 @@ import widgets/toasts
 import ../paint/pen { fresh_pen }
 import ../paint/plate
 import ../rules/eyelets { grade_for }
+import ../rules/listing { listing_with, pages_at_a_time }
 import ../rules/pressing { Pressing }
 import ../state/album
 
-const pages_at_a_time = 20
-
 pub view AlbumPages() {
-  var shown = pages_at_a_time
+  var start = 0
   var open_id: Text? = none
+  live count = album.newest_first.size
+  live listed = listing_with(@start, @count)
+
+  // Once the last list has been torn out, a page that's pressed mustn't bring the reader back to
+  // it.
+  task stay_on_list {
+    restart on @listed.start
+
+    @start = @listed.start
+  }
+
+  fn list_from(page: Int) {
+    @start = page
+    Window.focus("pages")
+    Window.scroll("html", 0, 0)
+  }
 
   if album.newest_first.is_empty() and not album.is_loading {
     <div class="blank-album">
@@ -25,8 +40,8 @@ pub view AlbumPages() {
       </p>
     </div>
   }
-  <ul class="album" tabindex="-1">
-    for id in album.newest_first[..min(@shown, album.newest_first.size)] {
+  <ul id="pages" class="album" tabindex="-1">
+    for id in album.newest_first[@listed.start..@listed.end] {
       page = album.pages.get(id) else continue
       <li>
         <button class="plain mount" on.click={@open_id = id}>
@@ -40,8 +55,16 @@ pub view AlbumPages() {
       </li>
     }
   </ul>
-  if album.newest_first.size > @shown {
-    <button class="earlier" on.click={@shown += pages_at_a_time}>"Show earlier pages"</button>
+  if @count > pages_at_a_time {
+    <div class="pager">
+      <button disabled={@listed.start == 0} on.click={list_from(@listed.start - pages_at_a_time)}>
+        "Later pages"
+      </button>
+      <span role="status">"{@listed.start + 1}–{@listed.end} of {@count}"</span>
+      <button disabled={@listed.end == @count} on.click={list_from(@listed.end)}>
+        "Earlier pages"
+      </button>
+    </div>
   }
   if @open_id is some(id) {
     <CloseUp id={id} on.turn={@open_id = value} on.close={@open_id = none}/>

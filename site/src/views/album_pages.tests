@@ -60,8 +60,6 @@ test "pages are newest first, can be turned and torn out, and outlast a reload" 
   expect tab.texts(css(".album strong")) == ["Day 3", "Day 1"]
 }
 
-const show_earlier = "Show earlier pages"
-
 // Saves a dish's first days, whose lace is a blob at `x`. Days that are caught up on can be pressed
 // in the same instant, so these all are.
 fn store_pages(tab: BrowserTab, seed: u32, days: Int, x: F64, since_epoch: Duration) {
@@ -85,20 +83,6 @@ fn days_down(from: Int, to: Int) -> List<Text> {
   List.filled_by(from - to + 1, index => "Day {from - index}")
 }
 
-test "earlier pages come twenty at a time, and are offered only while there are some" {
-  set_time_limit(180s)
-  (pages, presses) = each((20, 0), (21, 1), (40, 1), (41, 2))
-  tab = open_page()
-  store_pages(tab, 7, pages, 0.0, 1h)
-  reopen_album(tab, pages)
-  for press in 1..=presses {
-    expect days_shown(tab) == days_down(pages, pages - 20 * press + 1)
-    tab.click(show_earlier)
-  }
-
-  expect days_shown(tab) == days_down(pages, 1) and not tab.is_visible(show_earlier)
-}
-
 test "a close-up turns to a page that isn't listed yet, and can tear it out" {
   tab = open_page()
   store_pages(tab, 7, 21, 0.0, 1h)
@@ -107,7 +91,7 @@ test "a close-up turns to a page that isn't listed yet, and can tear it out" {
   tab.click("Earlier page")
   expect tab.texts(css(".close-up h2")) == ["Day 1"] and tab.is_disabled("Earlier page")
   for step in ["Tear out", "Tear it out"] { tab.click(step) }
-  expect days_shown(tab) == days_down(21, 2) and not tab.is_visible(show_earlier)
+  expect_listed(tab, days_down(21, 2), 0)
 }
 
 fn has_lace_at(tab: BrowserTab, place: Int, x: F64) -> Bool {
@@ -124,17 +108,22 @@ test "an album of hundreds of pages from two dishes lists them all in order, and
   store_pages(tab, 9, 190, -20.0, 1h)
   store_pages(tab, 8, 115, 20.0, 2h)
   reopen_album(tab, 305)
-  expect tab.count(css(".album canvas")) == 20
-  for _ in 0..15 { tab.click(show_earlier) }
-  expect days_shown(tab) == days_down(115, 1) + days_down(190, 1)
-  expect not tab.is_visible(show_earlier)
-  expect has_lace_at(tab, 115, 20.0) and not has_lace_at(tab, 115, -20.0)
-  expect has_lace_at(tab, 305, -20.0) and not has_lace_at(tab, 305, 20.0)
+  days = days_down(115, 1) + days_down(190, 1)
+  expect_listed(tab, days, 0)
+  for press in 1..=15 {
+    tab.click("Earlier pages")
+    expect_listed(tab, days, 20 * press)
+  }
+
+  expect tab.is_visible("301–305 of 305")
+  expect has_lace_at(tab, 5, -20.0) and not has_lace_at(tab, 5, 20.0)
+  for _ in 0..10 { tab.click("Later pages") }
+  expect has_lace_at(tab, 15, 20.0) and not has_lace_at(tab, 15, -20.0)
 
   // Each dish has a first day, and only one of them goes.
-  tab.click(css(".album li:nth-child(115) button"))
+  tab.click(css(".album li:nth-child(15) button"))
   for step in ["Tear out", "Tear it out"] { tab.click(step) }
-  expect days_shown(tab) == days_down(115, 2) + days_down(190, 1)
+  expect_listed(tab, days_down(115, 2) + days_down(190, 1), 100)
 
   tab.click(role(:tab, "Dish"))
   tab.click("A day a minute")
@@ -148,7 +137,7 @@ test "going back through the album doesn't add to the pictures that are listed" 
   tab = open_page()
   store_pages(tab, 7, 41, 0.0, 1h)
   reopen_album(tab, 41)
-  tab.click(css("button", showing: "arlier pages"))
+  tab.click("Earlier pages")
   expect tab.count(css(".album canvas")) == 20
 }
 
@@ -188,4 +177,35 @@ test "in an album of any size, each page is listed once each way, twenty at a ti
       }
     },
   )
+}
+
+test "tearing out the last list shows the one before, which stays when a page is added" {
+  set_time_limit(120s)
+  pages = each(21, 41)
+  tab = open_page()
+  store_pages(tab, 7, pages, 0.0, 1h)
+  reopen_album(tab, pages)
+  for _ in 0..pages / 20 { tab.click("Earlier pages") }
+  expect tab.is_visible("{pages}–{pages} of {pages}")
+  for step in [css(".mount"), "Tear out", "Tear it out"] { tab.click(step) }
+  expect_listed(tab, days_down(pages, 2), pages - 21)
+  store_pages(tab, 8, 1, 0.0, 2h)
+  expect_listed(tab, days_down(1, 1) + days_down(pages, 2), pages - 21)
+}
+
+test "each list is shown from its top, where the keyboard goes on from, and fits a phone" {
+  set_time_limit(120s)
+  tab = open_page()
+  tab.resize(340, 700)
+  store_pages(tab, 7, 40, 0.0, 1h)
+  reopen_album(tab, 40)
+  top = tab.bounding_box(css(".album")).y
+  for step in ["Earlier pages", "Later pages"] {
+    tab.hover(step)
+    expect tab.bounding_box(css(".album")).y < 0.0 and not tab.overflows_horizontally(css(".pager"))
+    tab.press_in(step, "enter")
+    expect tab.bounding_box(css(".album")).y == top
+    tab.press("tab")
+    expect tab.is_focused(css(".album li:first-child button"))
+  }
 }
