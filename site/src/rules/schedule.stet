@@ -77,6 +77,8 @@ pub fn Schedule.advance(self, edit dish: Dish, mood: Mood) -> Bool {
     result and dish.flour.eaten > old dish.flour.eaten and dish.mold.is_alive()
   }
 
+  // Nothing but hunger stops time, and not even that once it has been woken.
+  claim result or (not @may_starve(dish) and (mood == :hungry or dish.is_on_last_pulse()))
   claim result == (@rest(old dish, mood) is none)
   claim if result { dish.pulses == old dish.pulses + 1 } else { identical(dish, old dish) }
 

@@ -15,8 +15,8 @@ live records = storage.records<Kept>("drawer")
 
 pub live newest_first = @records.all.values().sorted_by(kept => -kept.number)
 
-// The records take a moment to read and to write. Until they have a sheet, it's saved with the bench,
-// along with the one that replaced it. It has its id already, so that two tabs file it as one.
+// The records take a moment to read and to write. Until they've stored a sheet, it's saved with the
+// bench, beside the one that replaced it. It has its id already, so that two tabs file it as one.
 pub var unfiled = Map<Text, Stencil>()
 
 // Takes a sheet that's leaving the dish, unless it's just a pattern, of which Blank is one.

@@ -18,8 +18,7 @@ pub view AlbumPages() {
   live count = album.newest_first.size
   live listed = listing_with(@start, @count)
 
-  // Once the last list has been torn out, a page that's pressed mustn't bring the reader back to
-  // it.
+  // Once the last list has been torn out, a new page mustn't take the reader back to it.
   task stay_on_list {
     restart on @listed.start
 

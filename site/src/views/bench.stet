@@ -42,7 +42,8 @@ pub view Bench() {
 
 // The last of a mold may be one pale speck. A pinch anywhere in its ring lands on it.
 view MoldMarks() {
-  live sites = mesh.sites_around(Point {}, picture_radius).filter(site => keeper.dish.mold.covers(site))
+  live sites =
+    mesh.sites_around(Point {}, picture_radius).filter(site => keeper.dish.mold.covers(site))
 
   <g class="mold-marks">
     for site in @sites {
