@@ -2,12 +2,12 @@
 
 A pet slime mold, in a web page. Feed it through paper stencils, and its pulsing veins grow into lace.
 
-1. **Cut a stencil.** Draw on the paper, or start from a pattern. Folding it repeats each cut.
+1. **Cut a stencil.** Draw on the paper, or start from a pattern. Folding it repeats each cut, and a drawer keeps the ones that you've cut.
 2. **Sift** oat flour through it, and **set the mold** on the dish.
 3. **Tend it.** Add crumbs, shine a lamp that it dislikes, cut it with a knife, or dry a piece to wake another day.
 4. **Open the album.** Each midnight's lace is pressed there, over the faint trails of earlier meals, and can be saved as a picture.
 
-It works with a mouse, a finger or the keyboard, and the page's care notes list the keys. The dish and the album are kept in the browser.
+It works with a mouse, a finger or the keyboard, and the page's care notes list the keys. The dish, the drawer and the album are kept in the browser.
 
 It's written in Stet, whose pages are experimental, and has only been tried in Chromium.
 
@@ -16,19 +16,12 @@ It's written in Stet, whose pages are experimental, and has only been tried in C
     stet test           # runs the tests, for which the page needs Chromium
     stet release        # writes the site to site/dist
 
-## Questions for the owner
-
-- **Should a mold be able to die just after it's fed?** Feeding rouses it for two hours, even if it has less in reserve. One that has spent itself reaching for distant crumbs can starve before it gets to a whole new stencil. It could doze again at the brink, but it would then need crumbs right on top of it.
-- **Should stencils that are cut by hand be kept?** There's one sheet. Choosing a pattern replaces it, Undo brings it back only until the page is closed, and there's no Redo. They could have a drawer of their own.
-- **Should the album drop the pages that you've scrolled past?** Each listed page keeps its picture. With 305 listed, Chromium took about 1.3 GB more, drawing in software, which a phone is unlikely to survive. It could show 20 at a time in place of adding 20 more.
-- **Should every pinprick let flour through?** About one in a hundred falls between the mesh's sites, and lets none through. It could feed the nearest site, which would put flour just outside the hole.
-- **Should an old save's mold be scraped out of grooves?** A dish that was saved when blobs could land in a groove keeps that bridge, and food crosses it. Scraping it as the dish loads would destroy living mold unasked.
-
 ## The rules that it keeps
 
 | Rule | What's proved | What's only tested |
 |-|-|-|
 | Every crumb is on the dish or counted as eaten. | The crumbs served always equal those on the dish plus those eaten. Each one that's eaten becomes food in the living mold that it lay on. | That the mold does eat, that the page shows those numbers, and that a dish that has stopped draws just the crumbs that it has. |
+| The last of the mold never starves unless you woke it for a day. | No pulse kills all the mold, outside the 24 hours after "wake it for a day". Only that button starts such a day, and feeding neither starts nor ends one. A mold that's on its last pulse, with a crumb on it in the shade, eats and lives, and isn't held. | That it's stopped no sooner than it has to be, the heading and the rings, that the clock goes on once it has eaten, that the choice outlasts a reload but not the mold, and that a fed mold's weaving matches a recorded run. |
 | Food travels only along connected veins. | When the mold streams, grows or draws back, no food enters or leaves any part of the dish whose edge no vein crosses. A vein only ever joins living mold. | That streaming evens out a piece's food. |
 | A severed piece lives on its own reserves. | In a pulse, a piece that doesn't rejoin the rest gains exactly the crumbs that it ate itself, and loses exactly its own upkeep. | Counting the pieces, and the reserves that are shown for them. |
 | A cut lasts until it heals. | The knife takes all the mold in its groove, and no other, and leaves the other veins as they were. Nothing puts mold into a groove, whether it grows, comes from the jar or is woken. A groove starts with 36 hours to heal, and loses one each time that the hour strikes. | That a groove is too wide for a vein to cross, and that fed pieces join up once it has healed. |
@@ -37,34 +30,40 @@ It's written in Stet, whose pages are experimental, and has only been tried in C
 | The mold dislikes the lamp. | It never eats under the lamp, and never grows onto brighter ground. A mold that's all in the shade doesn't grow into the light. The lamp never makes a vein thicker than its flow would in the shade. | That lit veins wither, and that the mold leaves the light. |
 | A dried piece keeps. | Drying takes all the mold under the filter paper and no other, with its food. The piece that's chosen is the one that wakes, where it's put and with all its food. The other pieces stay as they were, in order. Drying is refused only if the tin is full or there's no mold there, and waking only if there's no open agar there. A refusal changes nothing. | That the shelf's buttons choose the right piece. |
 | Flour falls only through the stencil. | The sieve drops nothing where the stencil has no opening. | Finding the openings from the cuts and folds, and that flour does fall through them. |
-| Washing and tearing out ask first. | No dish is washed, and no page is torn out, until a question has been answered with yes. | That it's the right question, and the right page. |
+| Choosing another stencil never loses one that you cut. | Only choosing puts a sheet in the drawer, so cutting and Undo don't. | That the sheet does go in, just once, that it stays as it is, and that it's saved. |
+| Every album page can be reached, with 20 listed at most. | Each page falls in a list, no list has more than 20, and only an empty album has an empty one. | That the page draws just that list, and that the buttons reach each list. |
+| Washing, tearing out and throwing away ask first. | No dish is washed, no page is torn out and no stencil is thrown away until a question has been answered with yes. | That it's the right question, and the right page or stencil. |
 
 Where the proofs stop:
 
 - They take as given which sites lie under the lamp, the knife, a blob or the filter paper. Finding those is tested against a search of the whole dish.
-- Each is about one pulse, or one thing that the keeper does. The compiler checks that no handler adds, lifts or feeds mold, moves food, changes a vein, drops or eats a crumb, or heals a groove by calling round them. But code in site/src/state/keeper.stet can still replace the dish or a part of it, as washing and loading do, and code in album.stet can remove a page, with no question asked. Long runs of handling are tested, in site/src/rules/handling.tests.
+- Each is about one pulse, or one thing that the keeper does. The compiler checks that no handler adds, lifts or feeds mold, moves food, changes a vein, drops or eats a crumb, or heals a groove by calling round them. But code in site/src/state/keeper.stet can still replace the dish or a part of it, as washing and loading do, and code in album.stet and drawer.stet can remove a page or a stencil, with no question asked. A saved schedule is taken as it's read. Long runs of handling are tested, in site/src/rules/handling.tests.
 - They're about calls that return, and don't rule out a panic. Those about handlers rely on Stet's experimental model of a page.
-- Time, saving, the album, the controls and all of the drawing are only tested. The album is tested with 305 pages.
+- The pace of time, time away, saving, the controls and all of the drawing are only tested. The album is tested with 305 pages, and the drawer with 121 stencils.
 
 ## Where the brief was silent
 
 - **A day is the dish's own.** It takes a minute while you watch, or 15 seconds if you hurry it. While you're away a day takes a day, for up to a week, and you see it replayed when you're back. No time passes while it's paused, under the paper or without a mold. Paper that's left down is still down on the next visit.
-- **A hungry mold dozes,** which stops time until it's fed, or you choose to wake it for a day. It's hungry when its largest piece has reserves for under two hours, or under twelve with all the crumbs that are in the shade. Any crumb that lands on the dish rouses it for two hours. A dried piece that's hungry when it's set down dozes too. A mold can starve while it's roused, and small severed pieces can at any time. If it all dies, there's more in the jar.
+- **A hungry mold dozes,** which stops time until it's fed, or you choose to wake it for a day. It's hungry when its largest piece has reserves for under two hours, or under twelve with all the crumbs that are in the shade. Any crumb that lands on the dish rouses it for two hours. A dried piece that's hungry when it's set down dozes too. A severed piece can starve at any time, while other mold lives.
+- **A mold that's too weak to reach food** stops time, just before the pulse that would kill the last of it. That's often a single speck by then, so it's ringed on the dish. A crumb on it in the shade revives it. A mold with under two hours' food in every spot always eats the shaded crumbs that it lies on, while any other eats now and then.
+- **A mold that's woken for a day** may starve in those 24 hours, fed or not. That day doesn't pass on to a mold that's set on the empty dish, and a rousing in an old save counts as feeding. If it all dies, there's more in the jar.
+- **The drawer has no limit,** and lists its stencils newest first. Choosing a pattern or a kept stencil puts the old sheet in, unless it's blank, an unchanged pattern or there already. Two sheets are the same if they have the same strokes, in the same order and folds. Only the 100 or so pictures nearest to those in sight are painted.
+- **A pinprick may pass no flour,** since flour never falls outside a hole, and about one in a hundred lies between the mesh's sites.
 - **A crumb counts once it lands on the dish.** Flour that stays on the paper isn't counted, and a spot holds 12 crumbs at most. A clean dish starts a new count.
 - **The food that a place offers** is its crumbs, or else how near it is to crumbs that the mold hasn't reached. Crumbs under the lamp aren't smelled or eaten.
 - **Trails fade,** in about a day for a thread and ten for a thick vein. The faintest are avoided but not drawn.
-- **The knife** scrapes away the mold under it, and leaves a groove until the dish's clock has struck the hour 36 times. A blob or a dried piece that's set on a groove lands beside it, and is refused if there's no room. A refused piece stays in hand.
+- **The knife** scrapes away the mold under it, and leaves a groove until the dish's clock has struck the hour 36 times, which takes 35 to 36 hours. A blob or a dried piece that's set on a groove lands beside it, and is refused if there's no room. A refused piece stays in hand. Mold that lies in a groove in an old save stays there.
 - **The tin holds six dried pieces.** Each wakes as a blob, and not in its old shape.
 - **Lace is graded by its eyelets,** which are the holes that veins close right round, apart from the tiniest.
-- **The album has no limit,** and lists 20 pages at a time, newest first. It's all read as the page opens. With 300 pages of full lace, that took under a second, and the page held about 27 MB apart from its pictures.
+- **The album has no limit,** and lists 20 pages at a time, newest first. It's all read as the page opens. With 300 pages of full lace, that took under a second, and the page held about 27 MB apart from its pictures. Going through all of 305, Chromium took about 150 MB more, and 300 MB at most, drawing in software.
 - **One tab tends the dish at a time.** The others stop, and offer to take over.
-- **The dish is saved** after each click, key or stroke, every three seconds while it changes, and on leaving. If the browser has no room, the page says so and keeps trying, for the album too. A browser that's killed can still lose the dish's last minute.
+- **The dish is saved** after each click, key or stroke, every three seconds while it changes, and on leaving. If the browser has no room, the page says so and keeps trying, for the album and the drawer too. A browser that's killed can still lose the dish's last minute.
 
 ## How it works
 
 The mold lives on a mesh of about 4,700 sites. In each pulse, every piece squeezes food toward a moving heart by its easiest veins, and back out again. A few veins clench each time, so detours carry flow too, and that keeps the loops that make it lace.
 
-- site/src/rules has the mold, the flour and the stencils, with no vars or views. Start at `Dish.pulse` in dish.stet.
+- site/src/rules has the mold, its schedule, the flour and the stencils, with no vars or views. Start at `Dish.pulse` in dish.stet.
 - site/src/state has the vars, the passing of time and saving.
 - site/src/paint draws on the canvases, and site/src/views has the markup.
 

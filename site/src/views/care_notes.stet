@@ -19,7 +19,7 @@ pub view CareNotes(on.close) {
         "Food only travels along veins, so a piece that's cut off has to fend for itself. A cut heals in a day and a half, and pieces that grow into each other become one."
       </Note>
       <Note title="Safekeeping">
-        "A dried piece needs nothing, and wakes on this dish or the next. The dish and the album are kept in this browser only."
+        "A dried piece needs nothing, and wakes on this dish or the next. The dish, your stencils and the album are kept in this browser only."
       </Note>
     </div>
     <h3>"Keys"</h3>
