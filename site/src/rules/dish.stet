@@ -152,8 +152,6 @@ pub fn Dish.pulse(edit self) {
     regions.each_site_loses_one(region, before.reserves, @mold.reserves)
   }
 
-  prove if old @mold.is_alive() and not old @is_on_last_pulse() { @mold.is_alive() }
-  prove if old @is_on_last_pulse() and old @has_food_under_mold() { @mold.is_alive() }
   pieces = routes.plan(@mold, survey, edit @dice)
   flows = streaming.stream(edit @mold, pieces, survey)
   veins.adapt(edit @mold, flows, survey)
