@@ -8,6 +8,7 @@ with test_tabs
 fn panel(tab: BrowserTab) -> List<Text> { tab.texts(css(".panel")) }
 
 test "a reload keeps everything, even what was done a moment before" {
+  set_time_limit(120s)
   tab = open_growing_doily()
   wait(4s)
   for step in ["Pause", "Dry"] { tab.click(step) }

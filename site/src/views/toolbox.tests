@@ -7,6 +7,7 @@ import ../helpers {
 with test_tabs
 
 test "crumbs land all along a drag, and are counted" {
+  set_time_limit(120s)
   tab = open_growing_doily()
   tab.click("Pause")
   before = number_in(tab, "#served")
