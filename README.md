@@ -6,8 +6,9 @@ A pet slime mold, in a web page. Feed it through paper stencils, and its pulsing
 2. **Sift** oat flour through it, and **set the mold** on the dish.
 3. **Tend it.** Add crumbs, shine a lamp that it dislikes, cut it with a knife, or dry a piece to wake another day.
 4. **Open the album.** Each midnight's lace is pressed there, over the faint trails of earlier meals, and can be saved as a picture.
+5. **Lift your lace.** Veins that last leave silk, which builds up over several meals. Lift it off, name it, and it's kept under "Finished".
 
-It works with a mouse, a finger or the keyboard, and the page's care notes list the keys. The dish, the drawer and the album are kept in the browser.
+It works with a mouse, a finger or the keyboard, and the page's care notes list the keys. The dish, the drawer, the album and finished lace are kept in the browser.
 
 It's written in Stet, whose pages are experimental, and has only been tried in Chromium.
 
@@ -40,6 +41,14 @@ Where the proofs stop:
 - Each is about one pulse, or one thing that the keeper does. The compiler checks that no handler adds, lifts or feeds mold, moves food, changes a vein, drops or eats a crumb, or heals a groove by calling round them. But code in site/src/state/keeper.stet can still replace the dish or a part of it, as washing and loading do, and code in album.stet and drawer.stet can remove a page or a stencil, with no question asked. A saved schedule is taken as it's read. Long runs of handling are tested, in site/src/rules/handling.tests.
 - They're about calls that return, and don't rule out a panic. Those about handlers rely on Stet's experimental model of a page.
 - The pace of time, time away, saving, the controls and all of the drawing are only tested. The album is tested with 305 pages, and the drawer with 121 stencils.
+
+## Silk and finished lace
+
+- **Silk.** At each midnight, watched or replayed, a vein that was also there at the midnight before leaves a strand as wide as itself. A strand keeps its greatest width, and never fades. It leaves the dish only by the knife, which takes each strand that has an end in its groove, by lifting or by washing. Silk and lifting never change how the mold lives. An old save opens with no silk and no midnights counted.
+- **Your lace** is the connected network of silk with the most strands, or of equals the one that reaches highest up the dish. It's graded as album pages are.
+- **Lifting** takes 10 eyelets. No time passes while it asks for a name. It takes just that network, and every vein then needs two new midnights. Washing warns of lace that could be lifted.
+- **A name** is trimmed, and cut to 40 characters as a reader counts them. A blank one is "Untitled lace".
+- **Finished lace** has no limit, outlasts clean dishes, and is listed 20 at a time, newest first. Lace that's lifted is either on the dish or finished, and never both or neither. Once it's finished, only its name can change.
 
 ## Where the brief was silent
 
