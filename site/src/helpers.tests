@@ -1,10 +1,12 @@
 // Steps and questions that the page's tests share. Places are in the dish's own units.
 import json { Json }
 import test_tabs { BrowserTab, TestColor, css, open_blank_tab, open_tab, wait }
-import ./rules/dish { Dish, pulses_per_hour }
+import ./rules/dish { Dish, pulses_per_day, pulses_per_hour }
 import ./rules/geometry { Point, Segment }
 import ./rules/mesh
 import ./rules/mood { mood_of }
+import ./rules/patterns { Pattern }
+import ./rules/sieve
 
 pub fn open_page() -> BrowserTab {
   tab = open_tab("/")
@@ -114,3 +116,25 @@ pub fn open_grown_doily() -> BrowserTab {
   wait(10300ms)
   tab
 }
+
+// This does what "Sift it all for me" does.
+pub fn sift_all(edit dish: Dish, pattern: Pattern) {
+  openings = pattern.stencil().openings()
+  for place in sieve.tour() { dish.sift(place, openings) }
+}
+
+pub fn pass_midnights(edit dish: Dish, count: Int) {
+  end = (dish.pulses / pulses_per_day + count) * pulses_per_day
+  while dish.pulses < end { dish.pulse() }
+}
+
+// A doily at its second midnight, when it has just left its first silk.
+pub fn silken_doily() -> Dish {
+  var dish = Dish(3)
+  sift_all(edit dish, :doily)
+  dish.set_mold(Point {})
+  pass_midnights(edit dish, 2)
+  dish
+}
+
+pub fn strand_count(widths: [u16]) -> Int { widths.count(width => width > 0) }

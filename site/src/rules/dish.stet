@@ -10,6 +10,7 @@ import ./mold { Mold }
 import ./regions { Region, occupied_in }
 import ./routes
 import ./sieve
+import ./silk { Silk }
 import ./streaming
 import ./veins
 
@@ -34,6 +35,7 @@ pub data Dish {
   ground: Ground,
   dice: Dice,
   pulses: Size = 0,
+  silk: Silk = Silk(),
 }
 
 pub Dish is Json
@@ -160,6 +162,7 @@ pub fn Dish.pulse(edit self) {
   @ground.mark_trails(@mold.widths)
   @pulses += 1
   if @pulses % pulses_per_hour == 0 { @ground.pass_hour() }
+  if @pulses % pulses_per_day == 0 { @silk.pass_midnight(@mold.widths) }
 }
 
 fn eat(edit mold: Mold, edit flour: Flour, survey: Survey, edit dice: Dice) {
@@ -254,9 +257,10 @@ pub fn Dish.sprinkle(edit self, along: Segment) {
   }
 }
 
-// Scrapes away the mold under a stroke of the knife, and leaves a groove that it can't grow across.
+// Scrapes away the mold and the silk under a stroke of the knife, and leaves a groove that the mold
+// can't grow across.
 pub fn Dish.cut(edit self, along: Segment) {
-  claim identical(self, Dish { ..old self, mold: @mold, ground: @ground })
+  claim identical(self, Dish { ..old self, mold: @mold, ground: @ground, silk: @silk })
   claim identical(@ground, Ground { ..old @ground, grooves: @ground.grooves })
   claim @mold.keeps_veins_of(old @mold)
   claim identical(
@@ -270,6 +274,8 @@ pub fn Dish.cut(edit self, along: Segment) {
 
   claim if old @ground.has_bare_grooves(@mold) { @ground.has_bare_grooves(@mold) }
 
-  for site in mesh.sites_along(along, groove_reach) { _ = @mold.lift(site) }
+  scraped = mesh.sites_along(along, groove_reach)
+  for site in scraped { _ = @mold.lift(site) }
+  @silk.trim(scraped)
   @ground.grooves.push(Groove { cut: along })
 }
