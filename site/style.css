@@ -90,6 +90,7 @@ dialog > h2 { margin-bottom: 1rem; outline: none }
 
 #pieces { display: grid; gap: 0.25rem; margin: 0; padding: 0; list-style: none }
 .line { display: flex; justify-content: space-between; align-items: baseline; gap: 1rem; margin: 0; font-variant-numeric: tabular-nums }
+#lace { flex-wrap: wrap; row-gap: 0 }
 .line small { color: var(--faded) }
 
 .tiles { display: grid; grid-auto-flow: column; grid-auto-columns: minmax(0, 1fr); gap: 0.35rem }

@@ -53,6 +53,12 @@ pub fn has_mold_near(tab: BrowserTab, x: F64, y: F64) -> Bool {
   colors_near(tab, "#mold", x, y).any(color => color.a > 100)
 }
 
+pub fn has_silk_near(tab: BrowserTab, canvas: Str, x: F64, y: F64) -> Bool {
+  colors_near(tab, canvas, x, y).any(color => color.a > 200 and color.b > 180)
+}
+
+pub fn lace_line(tab: BrowserTab) -> Text { tab.texts(css("#lace")).join("") }
+
 pub fn clock(tab: BrowserTab) -> Text { tab.texts(css("[role=timer]")).join("") }
 
 fn sift_and_set_mold(tab: BrowserTab) {

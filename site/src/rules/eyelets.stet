@@ -16,6 +16,10 @@ pub fn grade_for(eyelets: Size) -> Grade {
   Grade.all.last_where(grade => eyelets >= grade.fewest_eyelets) else panic("one grade needs none")
 }
 
+pub fn graded(eyelets: Size) -> Text {
+  "{grade_for(eyelets).label}, {eyelets.with_noun("eyelet", "eyelets")}"
+}
+
 // Two of the mesh's triangles hang from each site, one to its lower right and one straight below.
 data Triangle { site: Site, is_below: Bool }
 

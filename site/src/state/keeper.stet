@@ -1,7 +1,9 @@
 // The dish that's on the bench, and everything that changes it.
 import ../rules/dish { Dish, pulses_per_day }
+import ../rules/eyelets { count_eyelets }
 import ../rules/geometry { Point, Segment }
 import ../rules/mood { mood_of }
+import ../rules/networks { largest_network }
 import ../rules/tin { Tin }
 import ./album
 import ./timelapse
@@ -9,6 +11,12 @@ import ./timelapse
 pub var dish = clean_dish()
 pub var tin = Tin()
 pub live mood = mood_of(@dish)
+
+// This seldom changes, so what follows from it isn't worked out again at each pulse.
+pub live strands = @dish.silk.widths
+pub live has_silk = @strands.any(width => width > 0)
+pub live lace = largest_network(@strands)
+pub live lace_eyelets = count_eyelets(@lace)
 
 fn clean_dish() -> Dish { Dish(u32(Random.below(1 << 32))) }
 

@@ -39,7 +39,7 @@ pub fn restore(saved: Stencil, was_down: Bool) {
   @stencil = saved
   @history.clear()
   lay_down()
-  is_bare = keeper.dish.flour.served == 0 and keeper.mood == :absent
+  is_bare = keeper.dish.flour.served == 0 and keeper.mood == :absent and not keeper.has_silk
   if not was_down and not is_bare { go_to(:lifted) }
 }
 

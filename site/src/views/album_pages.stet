@@ -7,7 +7,7 @@ import widgets/dialog
 import widgets/toasts
 import ../paint/pen { fresh_pen }
 import ../paint/plate
-import ../rules/eyelets { grade_for }
+import ../rules/eyelets { graded }
 import ../rules/listing { listing_with, pages_at_a_time }
 import ../rules/pressing { Pressing }
 import ../state/album
@@ -49,7 +49,7 @@ pub view AlbumPages() {
             <strong>"Day {page.day} "</strong>
             <small>{locale.moment_date(page.pressed_at)}</small>
           </span>
-          <span class="caption">{caption(page)}</span>
+          <span class="caption">{graded(page.eyelets)}</span>
         </button>
       </li>
     }
@@ -68,10 +68,6 @@ pub view AlbumPages() {
   if @open_id is some(id) {
     <CloseUp id={id} on.turn={@open_id = value} on.close={@open_id = none}/>
   }
-}
-
-fn caption(page: Pressing) -> Text {
-  "{grade_for(page.eyelets).label}, {page.eyelets.with_noun("eyelet", "eyelets")}"
 }
 
 view Plate(page: Pressing, pixels: Int) {
@@ -95,7 +91,7 @@ view CloseUp(id: Str, on.turn: Text, on.close) {
     <header>
       <hgroup>
         <h2>"Day {page.day}"</h2>
-        <p>"{caption(page)} · {page.eaten.with_noun("crumb", "crumbs")} eaten so far"</p>
+        <p>"{graded(page.eyelets)} · {page.eaten.with_noun("crumb", "crumbs")} eaten so far"</p>
       </hgroup>
       <button class="ghost icon" aria-label="Close" on.click={on.close()}>
         <Icon name={icons.x}/>

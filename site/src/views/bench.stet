@@ -7,7 +7,7 @@ import ../state/hand
 import ../state/keeper
 import ../state/paper
 import ../state/timelapse
-import ./layers { AgarLayer, MoldLayer, PaperLayer }
+import ./layers { AgarLayer, MoldLayer, PaperLayer, SilkLayer }
 
 // The keyboard counts as a pointer, with an id that no real one has.
 const keyboard = -2
@@ -15,6 +15,7 @@ const keyboard = -2
 pub view Bench() {
   <div class="dish">
     <AgarLayer/>
+    <SilkLayer/>
     <MoldLayer/>
     <PaperLayer/>
     <svg

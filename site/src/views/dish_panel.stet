@@ -11,6 +11,7 @@ import ../state/timelapse
 import ./ledger { Ledger }
 import ./shelf { Shelf }
 import ./toolbox { Toolbox }
+import ./your_lace { YourLace }
 
 pub view DishPanel() {
   if keeper.mood == :absent {
@@ -22,7 +23,8 @@ pub view DishPanel() {
   }
   <Shelf/>
 
-  // This comes last, since its height changes by itself and would move any buttons below it.
+  // These come last, since their heights change by themselves and would move any buttons below.
+  <YourLace/>
   <Ledger/>
 }
 

@@ -4,6 +4,7 @@ import ../paint/agar
 import ../paint/pen { fresh_pen }
 import ../paint/sheet
 import ../paint/slime
+import ../paint/strands
 import ../paint/weave { Weave }
 import ../state/keeper
 import ../state/paper
@@ -45,6 +46,17 @@ pub view AgarLayer() {
   }
 
   <canvas id="agar" width={@pixels} height={@pixels} aria-hidden="true"></canvas>
+}
+
+pub view SilkLayer() {
+  task repaint {
+    restart on @pixels, keeper.strands
+
+    await next_draw()
+    strands.paint(fresh_pen(document.element("canvas#silk")) else return, keeper.strands)
+  }
+
+  <canvas id="silk" width={@pixels} height={@pixels} aria-hidden="true"></canvas>
 }
 
 pub view PaperLayer() {

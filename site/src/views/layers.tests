@@ -105,3 +105,23 @@ test "however and whenever time stops, the crumbs that are drawn are those on th
   if step == "Dry" { drag(tab, [(0.0, 0.0)]) }
   expect crumbs_drawn(tab) == saved_dish(tab).flour.on_dish()
 }
+
+test "silk is ivory, lies under the veins, is as wide as they were, and isn't pressed" {
+  var dish = four_veins(), earlier = Dish(1)
+  lay_vein(edit earlier, 0.0, 1800, 500)
+  lay_vein(edit earlier, thin_row, 400, 500)
+  for _ in 0..2 { dish.silk.pass_midnight(earlier.mold.widths) }
+  tab = open_saved(dish)
+  wait(2s)
+  expect tab.count(test_tabs.css("#agar + #silk + #mold")) == 1
+  thick = cross_section(tab, "#silk", 0.0).filter(color => color.a > 100)
+  thin = cross_section(tab, "#silk", thin_row).count(color => color.a > 100)
+  expect thick.size > 2 * thin and thin > 0
+  expect thick.all(color => color.r >= color.b and color.b > 190)
+  expect most_red(tab, "#silk", thick_row) == 0 and most_red(tab, "#silk", abandoned_row) == 0
+  tab.click("A day a minute")
+  wait(200ms)
+  tab.click(role(:tab, "Album (1)"))
+  expect most_red(tab, ".album canvas", thick_row) > 230
+  expect most_red(tab, ".album canvas", 0.0) < 40
+}

@@ -1,13 +1,12 @@
-// The figures: where the crumbs are, how the lace is coming on, and what each piece has to live on.
+// The figures: where the crumbs are, how the living veins grade, and what each piece lives on.
 import ../rules/census
-import ../rules/eyelets { Grade, count_eyelets, grade_for }
+import ../rules/eyelets { count_eyelets, graded }
 import ../state/keeper
 
 const most_pieces_listed = 4
 
 pub view Ledger() {
   live eyelets = count_eyelets(keeper.dish.mold.widths)
-  live next_grade = Grade.all.first_where(grade => grade.fewest_eyelets > @eyelets)
 
   <section>
     <dl class="figures">
@@ -20,10 +19,10 @@ pub view Ledger() {
       <div><dt>"Eaten"</dt><dd id="eaten">{keeper.dish.flour.eaten.with_commas()}</dd></div>
     </dl>
     if keeper.mood != :absent {
-      <p class="line" id="grade">
-        <span>"{grade_for(@eyelets).label}, {@eyelets.with_noun("eyelet", "eyelets")} "</span>
-        if @next_grade is some(next) { <small>"{next.label} takes {next.fewest_eyelets}"</small> }
-      </p>
+      <div class="line">
+        <div id="grade"><span>{graded(@eyelets)}</span></div>
+        <small>"In the living veins"</small>
+      </div>
       <Pieces/>
     }
   </section>

@@ -13,7 +13,7 @@ test "the crumbs always add up, as the mold eats them and its lace grows" {
 
   // Each site of a new blob holds 8,000 units, and uses 480 a day.
   expect tab.texts(css("#pieces li")) == ["All in one piece Reserves for 16 days"]
-  expect tab.texts(css("#grade")) == ["Loose threads, 0 eyelets Netting takes 10"]
+  expect tab.texts(css("#grade")) == ["Loose threads, 0 eyelets"]
   tab.click("Four days a minute")
   for _ in 0..4 {
     eaten_before = number_in(tab, "#eaten")
@@ -43,7 +43,7 @@ test "the figures match a dish that's been laid out by hand" {
   for _ in 0..2 { dish.flour.eat_crumb(site) }
   tab = open_saved(dish)
   expect tab.texts(css(".figures div")) == ["Crumbs served 9", "On the dish 7", "Eaten 2"]
-  expect tab.texts(css("#grade")) == ["Loose threads, 1 eyelet Netting takes 10"]
+  expect tab.texts(css("#grade")) == ["Loose threads, 1 eyelet"]
   expect tab.texts(css("#pieces li")) == [
     "Largest piece Reserves for 5 hours",
     "Severed piece Reserves for 4 days",
