@@ -144,3 +144,18 @@ pub fn silken_doily() -> Dish {
 }
 
 pub fn strand_count(widths: [u16]) -> Int { widths.count(width => width > 0) }
+
+// It has no mold, and its silk is a row of rings from west to east, each of which is an eyelet.
+pub fn ringed_dish(rings: Int) -> Dish {
+  var dish = Dish(1), veins = List.filled(mesh.link_count, u16(0))
+  for ring in 0..rings {
+    var site: mesh.Site = mesh.site_count / 2 + 2 * ring - rings
+    for way in 0..6 {
+      veins[mesh.link(site, way)] = 600
+      site = mesh.neighbor(site, way)
+    }
+  }
+
+  for _ in 0..2 { dish.silk.pass_midnight(veins) }
+  dish
+}

@@ -31,3 +31,14 @@ pub fn Silk.trim(edit self, sites: [Site]) {
     for direction in 0..6 { @widths[link(site, direction)] = 0 }
   }
 }
+
+// Removes the strands of a network. Every vein starts over, or the lace would be back by midnight.
+pub fn Silk.lift(edit self, network: [u16]) {
+  require network.size == link_count
+
+  for strand, width in network {
+    if width > 0 { @widths[strand] = 0 }
+  }
+
+  @last_veins.fill(0)
+}
