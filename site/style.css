@@ -90,6 +90,7 @@ dialog > h2 { margin-bottom: 1rem; outline: none }
 
 #pieces { display: grid; gap: 0.25rem; margin: 0; padding: 0; list-style: none }
 .line { display: flex; justify-content: space-between; align-items: baseline; gap: 1rem; margin: 0; font-variant-numeric: tabular-nums }
+#your-lace { outline: none }
 #lace { flex-wrap: wrap; row-gap: 0 }
 .line small { color: var(--faded) }
 
@@ -160,9 +161,9 @@ dialog > h2 { margin-bottom: 1rem; outline: none }
   transition: translate 0.2s;
 }
 
-.mount:hover { translate: 0 -4px }
-.album li:nth-child(3n + 1) { rotate: -0.7deg }
-.album li:nth-child(3n) { rotate: 0.6deg }
+.mount:hover, .frame:hover { translate: 0 -4px }
+.album li:nth-child(3n + 1) .mount { rotate: -0.7deg }
+.album li:nth-child(3n) .mount { rotate: 0.6deg }
 .mount canvas { width: 100%; margin-bottom: 0.5rem }
 .mount .line { flex-wrap: wrap; gap: 0 0.5rem }
 .mount strong { font: italic 1.3rem var(--font-heading) }
@@ -176,6 +177,37 @@ dialog > h2 { margin-bottom: 1rem; outline: none }
 .close-up header { display: flex; justify-content: space-between; align-items: start }
 .close-up canvas { display: block; width: 100% }
 
+/* Finished lace */
+
+.frame {
+  --gilt: linear-gradient(135deg, #f6e3a1, #b98d33 22%, #e9cd7f 45%, #8a6420 70%, #dcb965);
+  display: grid;
+  grid-template-columns: minmax(0, 1fr);
+  align-content: start;
+  gap: 0.15rem;
+  width: 100%;
+  height: 100%;
+  padding: 4% 4% 6%;
+  border: clamp(5px, 1vw, 10px) solid;
+  border-image: var(--gilt) 1;
+  border-radius: 0;
+  text-align: center;
+  white-space: normal;
+  color: var(--ivory);
+  background: #1b060d;
+  box-shadow: inset 0 0 0 2px #000, 0 0.8rem 2rem rgb(0 0 0 / 0.6), 0 0 2.5rem rgb(230 180 80 / 0.12);
+  transition: translate 0.2s;
+}
+
+.frame canvas { width: 100%; margin-bottom: 0.5rem }
+.frame strong { font: italic clamp(1.05rem, 2.4vw, 1.4rem)/1.2 var(--font-heading); color: #f0d78f; overflow-wrap: anywhere }
+.frame small { color: var(--faded) }
+
+.naming { width: min(100vw - 1rem, 26rem); max-width: none }
+.naming canvas { display: block; width: min(100%, max(10rem, 100dvh - 24rem)); margin: 0 auto 0.75rem }
+.naming form { margin-top: 0.75rem; gap: 0.35rem }
+.naming form .hint { min-height: 1lh }
+
 /* The care notes */
 
 .care-notes { width: 42rem; max-width: calc(100vw - 1rem) }
@@ -186,4 +218,10 @@ dialog > h2 { margin-bottom: 1rem; outline: none }
   .tagline { display: none }
   .workbench { grid-template-columns: minmax(0, 1fr) }
   .dish { position: relative; top: 0 }
+}
+
+/* The tabs and their counts don't fit beside the title. */
+@media (max-width: 34rem) {
+  .app > header { flex-wrap: wrap; justify-content: space-between; row-gap: 0; padding-block: 0.4rem 0.6rem }
+  [role="tablist"] { order: 1; width: 100%; margin: 0 }
 }

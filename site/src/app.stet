@@ -14,6 +14,7 @@ import ./rules/veins
 import ./state/album
 import ./state/commands
 import ./state/drawer
+import ./state/finished
 import ./state/hand
 import ./state/keeper
 import ./state/paper
@@ -22,6 +23,7 @@ import ./views/album_pages { AlbumPages }
 import ./views/bench { Bench }
 import ./views/care_notes { CareNotes }
 import ./views/dish_panel { DishPanel }
+import ./views/finished_lace { FinishedLace }
 import ./views/stencil_panel { CuttingPanel, SiftingPanel }
 
 // The rules are proved of the functions that are let off here, so no handler may go round them.
@@ -56,7 +58,7 @@ claim never uses drawer.restore except [saving.take_over]
 // This would replace the dish and the tin without asking.
 claim never uses keeper.restore except [saving.take_over]
 
-type Room = dish | album
+type Room = dish | album | finished
 
 view Page() {
   var room = Room.dish
@@ -79,7 +81,9 @@ view Page() {
         selected={@room}
         on.select={go_to(value)}
       >
-        view label(item) { {label_of(item, album.newest_first.size)} }
+        view label(item) {
+          {label_of(item, album.newest_first.size, finished.newest_first.size)}
+        }
       </tabs.Tabs>
       <button
         class="ghost icon"
@@ -95,6 +99,7 @@ view Page() {
         match @room {
           :dish => <Workbench/>
           :album => <AlbumPages/>
+          :finished => <FinishedLace/>
         }
       </tabs.Panel>
     </main>
@@ -106,10 +111,11 @@ view Page() {
   </div>
 }
 
-fn label_of(room: Room, pages: Int) -> Text {
+fn label_of(room: Room, pages: Int, pieces: Int) -> Text {
   match room {
     :dish => "Dish"
     :album => if pages == 0 { "Album" } else { "Album ({pages})" }
+    :finished => if pieces == 0 { "Finished" } else { "Finished ({pieces})" }
   }
 }
 

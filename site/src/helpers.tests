@@ -159,3 +159,9 @@ pub fn ringed_dish(rings: Int) -> Dish {
   for _ in 0..2 { dish.silk.pass_midnight(veins) }
   dish
 }
+
+pub fn lift_as(tab: BrowserTab, name: Str) {
+  tab.click("Lift the lace")
+  tab.type("Name", name)
+  tab.click("Lift it")
+}

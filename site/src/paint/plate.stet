@@ -6,6 +6,7 @@ import ../rules/tin { Keepsake, filter_radius }
 import ./agar { paint_trails }
 import ./pen { Pen, bundled, fill_circle, picture_radius, radial_fade, stroke_ring, thickness }
 import ./slime { paint_tubes }
+import ./strands
 import ./weave { Weave }
 
 pub fn paint(pen: Pen, page: Pressing) {
@@ -16,6 +17,21 @@ pub fn paint(pen: Pen, page: Pressing) {
   paint_trails(pen, page.trails.all_widths(), [68.0, 98.0, 150.0])
   threads = Weave(page.lace.all_widths()).threads()
   paint_tubes(pen, bundled(threads, thread => thickness(thread.width) + 0.07), "#efd27c", "#fff3c8")
+}
+
+// Finished lace is mounted by itself on claret velvet, inside a gilt border.
+pub fn paint_lace(pen: Pen, widths: [u16]) {
+  pen.fill_style = radial_fade(pen, Point { x: -6.0, y: -10.0 }, 62.0, [
+    (0.0, "#6b1630"), (0.6, "#450c1f"), (1.0, "#240510"),
+  ])
+  pen.fill_rect(-picture_radius, -picture_radius, 2.0 * picture_radius, 2.0 * picture_radius)
+  pen.stroke_style = "#c9a24e"
+  for (reach, width) in [(38.8, 0.3), (38.0, 0.1)] {
+    pen.line_width = width
+    pen.stroke_rect(-reach, -reach, 2.0 * reach, 2.0 * reach)
+  }
+
+  strands.paint(pen, widths)
 }
 
 // A dried piece is an orange crust on its round of filter paper.

@@ -2,6 +2,7 @@
 import ../rules/dish { Dish, pulses_per_day }
 import ../rules/eyelets { count_eyelets }
 import ../rules/geometry { Point, Segment }
+import ../rules/lace { Lace, eyelets_to_lift }
 import ../rules/mood { mood_of }
 import ../rules/networks { largest_network }
 import ../rules/tin { Tin }
@@ -17,6 +18,7 @@ pub live strands = @dish.silk.widths
 pub live has_silk = @strands.any(width => width > 0)
 pub live lace = largest_network(@strands)
 pub live lace_eyelets = count_eyelets(@lace)
+pub live can_lift = @lace_eyelets >= eyelets_to_lift
 
 fn clean_dish() -> Dish { Dish(u32(Random.below(1 << 32))) }
 
@@ -61,6 +63,8 @@ pub fn dry(at: Point) {
 }
 
 pub fn wake(index: Int, at: Point) { @tin.wake(index, edit @dish.mold, @dish.ground, at) }
+
+pub fn lift(piece: Lace) { piece.lift_from(edit @dish) }
 
 pub fn wash() {
   is_partway_through_day = @dish.pulses % pulses_per_day > 0

@@ -4,12 +4,15 @@ import json { Json }
 import storage
 import widgets/toasts
 import ../rules/dish { Dish }
+import ../rules/lace { Lace }
 import ../rules/schedule { Schedule }
 import ../rules/stencil { Stencil }
 import ../rules/tin { Tin }
 import ./drawer
+import ./finished
 import ./hand
 import ./keeper
+import ./lifting
 import ./paper
 import ./timelapse
 
@@ -21,6 +24,9 @@ data Bench {
   schedule: Schedule,
   is_under_paper: Bool = false,
   unfiled_stencils: Map<Text, Stencil> = Map(),
+  unfiled_lace: Map<Text, Lace> = Map(),
+  last_lace_lifted: Int = 0,
+  is_asking_to_lift: Bool = false,
 }
 
 Bench is Json
@@ -38,12 +44,17 @@ live slot = storage.slot("bench", Saved {}, on.outside_change: @is_tended_elsewh
 pub fn take_over() {
   // This comes first, since a tab that stands aside counts no time away.
   @is_tended_elsewhere = false
+  lifting.stop_asking()
   saved = @slot.value
   if saved.bench is some(bench) {
     keeper.restore(bench.dish, bench.tin)
+    finished.restore(bench.unfiled_lace, bench.last_lace_lifted)
     paper.restore(bench.stencil, bench.is_under_paper)
     drawer.restore(bench.unfiled_stencils)
-    timelapse.restore(bench.schedule, saved.seen_at)
+
+    // No time has passed if the tab that saved this was still asking its question.
+    seen_at = if bench.is_asking_to_lift { Clock.now() } else { saved.seen_at }
+    timelapse.restore(bench.schedule, seen_at)
     hand.pick_up(:crumbs)
   }
 
@@ -58,15 +69,19 @@ fn current_bench() -> Bench {
     schedule: timelapse.schedule,
     is_under_paper: paper.stage != :lifted,
     unfiled_stencils: drawer.unfiled,
+    unfiled_lace: finished.unfiled,
+    last_lace_lifted: finished.last_lifted,
+    is_asking_to_lift: lifting.is_asking,
   }
 }
 
-fn save() {
+// Returns whether the bench was stored.
+pub fn save() -> ignorable Bool {
   // A tab that the browser had frozen may not have heard of another's save.
   @slot.read_again()
-  if not @is_tended_elsewhere {
-    @slot.set(Saved { bench: current_bench(), seen_at: timelapse.seen_at, tab_id: @tab_id })
-  }
+  if @is_tended_elsewhere { return false }
+  @slot.set(Saved { bench: current_bench(), seen_at: timelapse.seen_at, tab_id: @tab_id })
+  not @slot.has_failed
 }
 
 fn save_changes() {

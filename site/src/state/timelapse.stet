@@ -4,6 +4,7 @@ import widgets/toasts
 import ../rules/dish { pulses_per_day, pulses_per_hour }
 import ../rules/schedule { Pace, Schedule }
 import ./keeper
+import ./lifting
 import ./paper
 import ./saving
 
@@ -19,6 +20,7 @@ pub live rest = @schedule.rest(keeper.dish, keeper.mood)
 pub live is_time_passing = @schedule.pace != :paused
   and not saving.is_tended_elsewhere
   and paper.stage == :lifted
+  and not lifting.is_asking
   and keeper.mood != :absent
   and @rest is none
 
@@ -38,7 +40,7 @@ pub fn restore(saved: Schedule, last_seen_at: Moment) {
   count_absence()
 }
 
-fn count_absence() {
+pub fn count_absence() {
   now = Clock.now()
 
   // The device's clock may have been set back.

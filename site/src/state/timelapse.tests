@@ -1,5 +1,7 @@
 import test_tabs { BrowserTab, becomes_true, role, wait }
-import ../helpers { clock, open_growing_doily, open_lean_dish, open_page, open_saved, saved_dish }
+import ../helpers {
+  clock, open_growing_doily, open_lean_dish, open_page, open_saved, ringed_dish, saved_dish,
+}
 import ../rules/dish { Dish }
 import ../rules/geometry { Point }
 import ../rules/mesh
@@ -116,4 +118,38 @@ test "time away passes just for a dish that was left growing, however the keeper
   wait(500ms)
   tab.hide()
   expect saved_dish(tab).hour() == if left == :growing { 2 } else { 0 }
+}
+
+fn open_asking_to_lift() -> BrowserTab {
+  var dish = ringed_dish(10)
+  dish.set_mold(Point {})
+  tab = open_saved(dish)
+  for step in ["A day a minute", "Lift the lace"] { tab.click(step) }
+  tab
+}
+
+test "no time passes while a hidden tab asks for the lace's name, even if another takes over" {
+  set_time_limit(120s)
+  var tab = open_asking_to_lift()
+  tab.hide()
+  wait(2h)
+  if each(true, false) {
+    tab.show()
+    tab.click("Cancel")
+  } else {
+    tab = open_page()
+  }
+
+  wait(3s)
+  expect clock(tab) == "Day 1 · 01:00"
+}
+
+test "closing the page ends the question, and time away counts from then" {
+  set_time_limit(120s)
+  first = open_asking_to_lift()
+  first.hide()
+  wait(5h)
+  tab = come_back_after(first, 2h)
+  wait(1s)
+  expect clock(tab) == "Day 1 · 02:00" and tab.is_enabled("Lift the lace")
 }

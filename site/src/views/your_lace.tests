@@ -1,7 +1,7 @@
 import test_tabs { BrowserTab, becomes_true, css, role, wait }
 import ../helpers {
-  clock, lace_line, open_page, open_saved, pass_midnights, saved_dish, sift_all, silken_doily,
-  strand_count,
+  clock, drag, has_silk_near, lace_line, lift_as, ringed_dish, open_page, open_saved,
+  pass_midnights, saved_dish, sift_all, silken_doily, strand_count,
 }
 import ../rules/dish { Dish, pulses_per_day }
 import ../rules/geometry { Point }
@@ -42,7 +42,7 @@ test "a doily has silk at its second midnight, whether it's watched with a reloa
     tab.click("Pause")
   } else {
     watch_until_day(tab, 2)
-    expect lace_line(tab) == no_silk
+    expect lace_line(tab) == no_silk and tab.is_disabled("Lift the lace")
     tab.reload()
     tab.set_frame_rate(1)
     watch_until_day(tab, 3)
@@ -83,4 +83,92 @@ test "silk is graded without a mold, and isn't hidden under paper on the next vi
   tab = open_saved(dish)
   expect tab.is_visible("Set it in the middle")
   expect lace_line(tab) == "Your lace: Loose threads, 2 eyelets Netting takes 10"
+}
+
+test "under ten eyelets, lifting is disabled and the page says why" {
+  rings = each(0, 9, 10)
+  var dish = ringed_dish(rings)
+  dish.set_mold(Point { y: 20.0 })
+  tab = open_saved(dish)
+  expect tab.is_disabled("Lift the lace") == (rings < 10)
+  expect tab.is_visible("It takes 10 eyelets to lift the lace.") == (rings < 10)
+}
+
+test "time stands still while it asks, cancelling changes nothing, and agreeing takes just silk" {
+  set_time_limit(180s)
+  doily = silken_doily()
+  tab = open_saved(doily)
+  tab.click("A day a minute")
+  tab.click("Lift the lace")
+  wait(1m)
+  expect clock(tab) == "Day 3 · 00:00"
+  tab.click("Cancel")
+  expect saved_dish(tab) == doily and lace_line(tab) == doily_line
+  expect tab.is_visible(role(:tab, "Finished")) and has_silk_near(tab, "#silk", 7.0, 0.0)
+
+  lift_as(tab, "  First doily ")
+  expect saved_dish(tab) == Dish { ..doily, silk: Dish(3).silk } and lace_line(tab) == no_silk
+  expect tab.texts(css(".figures dd")) == ["8,277", "1,998", "6,279"]
+  wait(3s)
+  expect clock(tab) == "Day 3 · 01:00" and not has_silk_near(tab, "#silk", 7.0, 0.0)
+  tab.click(role(:tab, "Finished (1)"))
+  expect tab.texts(css(".frame")) == ["First doily Lace, 128 eyelets Day 3 · Mar 1, 2027"]
+  expect has_silk_near(tab, ".frame canvas", 7.0, 0.0)
+}
+
+// Whether there's silk on the doily's inner ring, which is left of the cut, and on its far right.
+fn sides_pictured(tab: BrowserTab, canvas: Str) -> (Bool, Bool) {
+  (has_silk_near(tab, canvas, -7.0, 0.0), has_silk_near(tab, canvas, 28.0, 0.0))
+}
+
+test "a doily that's cut in two is lifted a part at a time, and each picture has just that part" {
+  set_time_limit(180s)
+  tab = open_saved(silken_doily())
+  tab.click("Knife")
+  drag(tab, [(10.0, -36.0), (10.0, 36.0)])
+  expect lace_line(tab) == "Your lace: Lace, 72 eyelets Fine lace takes 150"
+  tab.click("Lift the lace")
+  expect sides_pictured(tab, "dialog canvas") == (true, false)
+  tab.click("Lift it")
+  expect lace_line(tab) == "Your lace: Netting, 32 eyelets Lace takes 50"
+  expect sides_pictured(tab, "#silk") == (false, true)
+  lift_as(tab, "Edging")
+  tab.click(role(:tab, "Finished (2)"))
+  expect tab.texts(css(".frame :is(strong, .caption)"))
+    == ["Edging", "Netting, 32 eyelets", "Untitled lace", "Lace, 72 eyelets"]
+  expect sides_pictured(tab, "li:first-child canvas") == (false, true)
+  expect sides_pictured(tab, "li:last-child canvas") == (true, false)
+}
+
+test "lace is lifted from an empty dish by the keyboard alone, and a long name is cut short" {
+  tab = open_saved(ringed_dish(10))
+  tab.press_in("Lift the lace", "enter")
+  tab.press("escape")
+  expect tab.is_focused("Lift the lace")
+  tab.press("enter")
+  expect tab.is_focused("Name")
+
+  // These letters are all shortcuts on the dish.
+  tab.type("Name", "spck".repeat(10))
+  expect not tab.has_text(css("dialog"), "Only the first 40 characters will be kept.")
+  tab.press("s")
+  expect tab.has_text(css("dialog"), "Only the first 40 characters will be kept.")
+  tab.press("enter")
+  expect tab.is_focused(css("#your-lace")) and not tab.is_visible("Cut a stencil")
+  tab.press_in(role(:tab, "Dish"), "end")
+  expect tab.texts(css(".frame strong")) == ["spck".repeat(10)]
+}
+
+test "a finger that's on the knife can't cut the lace while it's being named" {
+  var dish = ringed_dish(10)
+  dish.set_mold(Point { y: 20.0 })
+  tab = open_saved(dish)
+  tab.click("Knife")
+  tab.finger_down(css("#surface"), 0.0, -10.0)
+  tab.press_in("Lift the lace", "enter")
+  tab.finger_move(css("dialog"), 0.0, 500.0)
+  tab.finger_up()
+  tab.tap("Lift it")
+  tab.tap(role(:tab, "Finished (1)"))
+  expect tab.texts(css(".frame .caption")) == ["Netting, 10 eyelets"]
 }
