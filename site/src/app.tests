@@ -7,6 +7,7 @@ test "the keys do what the care notes say" {
   tab = open_growing_doily()
   tab.click("Care notes")
   expect tab.has_text(css("dialog"), "Take the knife")
+  expect tab.has_text(css("dialog"), "a new pattern every two days builds the richest lace")
   tab.click("Close the notes")
   for (key, tool) in [("k", "Knife"), ("l", "Lamp"), ("d", "Dry"), ("c", "Crumbs")] {
     tab.press(key)

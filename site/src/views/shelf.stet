@@ -40,14 +40,24 @@ pub view Shelf() {
   </section>
 }
 
+const washing = "The mold, its trails and its flour will be washed away. You'll keep the album and the dried pieces."
+const losing_lace = "Your lace hasn't been lifted, and will be lost."
+
 fn wash_dish() {
-  is_sure = await dialog.confirm(
-    "Start a clean dish?",
-    detail: "The mold, its trails and its flour will be washed away. You'll keep the album and the dried pieces.",
-    accept: "Wash the dish",
-    is_destructive: true,
-  )
-  if not is_sure { return }
+  loop {
+    is_warned = keeper.can_lift
+    is_sure = await dialog.confirm(
+      "Start a clean dish?",
+      detail: if is_warned { "{losing_lace} {washing}" } else { washing },
+      accept: "Wash the dish",
+      is_destructive: true,
+    )
+    if not is_sure { return }
+
+    // Time goes on during the question, so a midnight may have left lace that it didn't mention.
+    if is_warned or not keeper.can_lift { break }
+  }
+
   keeper.wash()
   paper.lay_down()
 }

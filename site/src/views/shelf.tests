@@ -1,6 +1,7 @@
 import test_tabs { BrowserTab, css, role, wait }
 import ../helpers {
   clock, drag, has_flour_near, has_mold_near, number_in, open_growing_doily, open_saved,
+  ringed_dish, saved_dish,
 }
 import ../rules/dish { Dish, pulses_per_day }
 import ../rules/geometry { Point, Segment }
@@ -111,4 +112,36 @@ test "of three dried pieces, the one that's chosen last is the one that wakes" {
   tab.click("Wake piece 2, dried on day 1")
   drag(tab, [(0.0, 0.0)])
   expect tab.texts(css("#pieces small")) == ["Reserves for 15 days"] and dried_count(tab) == 1
+}
+
+fn warns_of_lace(tab: BrowserTab) -> Bool {
+  tab.has_text(css("dialog"), "Your lace hasn't been lifted, and will be lost.")
+}
+
+test "washing removes all silk, and warns just if there's lace that could be lifted" {
+  rings = each(9, 10)
+  tab = open_saved(ringed_dish(rings))
+  tab.click("Start a clean dish")
+  expect warns_of_lace(tab) == (rings == 10)
+  tab.click("Wash the dish")
+  expect saved_dish(tab).silk == Dish(1).silk and tab.is_visible(role(:tab, "Finished"))
+}
+
+test "washing asks again if lace is made while it's asking" {
+  var dish = Dish(1)
+  for link, width in ringed_dish(10).silk.widths {
+    if width == 0 { continue }
+    for site in [mesh.near_end(link), mesh.far_end(link)] { dish.mold.settle(site, 500) }
+  }
+
+  dish.silk.pass_midnight(ringed_dish(10).silk.widths)
+  dish.pulses = pulses_per_day - 1
+  tab = open_saved(dish)
+  for step in ["A day a minute", "Start a clean dish"] { tab.click(step) }
+  expect not warns_of_lace(tab)
+  wait(1s)
+  tab.click("Wash the dish")
+  expect warns_of_lace(tab)
+  tab.click("Cancel")
+  expect tab.is_enabled("Lift the lace")
 }

@@ -5,6 +5,7 @@ import ../helpers {
 }
 import ../rules/dish { Dish, pulses_per_day }
 import ../rules/geometry { Point }
+import ../rules/tin { Tin }
 
 with test_tabs
 
@@ -83,6 +84,9 @@ test "silk is graded without a mold, and isn't hidden under paper on the next vi
   tab = open_saved(dish)
   expect tab.is_visible("Set it in the middle")
   expect lace_line(tab) == "Your lace: Loose threads, 2 eyelets Netting takes 10"
+  expect tab.is_disabled("Lift the lace")
+  tab.click("Start a clean dish")
+  expect not tab.has_text(css("dialog"), "lace")
 }
 
 test "under ten eyelets, lifting is disabled and the page says why" {
@@ -171,4 +175,19 @@ test "a finger that's on the knife can't cut the lace while it's being named" {
   tab.tap("Lift it")
   tab.tap(role(:tab, "Finished (1)"))
   expect tab.texts(css(".frame .caption")) == ["Netting, 10 eyelets"]
+}
+
+test "a dried, lit and starved doily's lace can be lifted from the empty dish, or washed away" {
+  set_time_limit(300s)
+  var dish = silken_doily(), tin = Tin()
+  tin.dry(edit dish.mold, Point { x: 16.0, y: 3.0 }, 3)
+  dish.ground.lamp = Point { x: -15.0 }
+  while dish.mold.is_alive() { dish.pulse() }
+  tab = open_saved(dish)
+  expect tab.is_visible("Set it in the middle") and tab.is_enabled("Lift the lace")
+  expect has_silk_near(tab, "#silk", 7.0, 0.0)
+  tab.click("Start a clean dish")
+  expect tab.has_text(css("dialog"), "will be lost")
+  for step in ["Wash the dish", "Put the paper away"] { tab.click(step) }
+  expect lace_line(tab) == no_silk and not has_silk_near(tab, "#silk", 7.0, 0.0)
 }
