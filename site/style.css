@@ -175,6 +175,7 @@ dialog > h2 { margin-bottom: 1rem; outline: none }
 
 .close-up { width: min(100vw - 1rem, max(22rem, 100dvh - 11rem)); max-width: none; max-height: 100dvh }
 .close-up header { display: flex; justify-content: space-between; align-items: start }
+.close-up hgroup { min-width: 0; overflow-wrap: anywhere }
 .close-up canvas { display: block; width: 100% }
 
 /* Finished lace */

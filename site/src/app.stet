@@ -50,6 +50,7 @@ claim never uses Schedule.wake_for_a_day except [dish_panel.WakeOffer]
 claim before keeper.wash() { dialog.confirm returned true }
 claim before album.tear_out(_) { dialog.confirm returned true }
 claim before drawer.throw_away(_) { dialog.confirm returned true }
+claim before finished.throw_away(_) { dialog.confirm returned true }
 
 // Cutting and Undo never change the drawer.
 claim never uses drawer.keep except [paper.start_from]

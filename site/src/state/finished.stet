@@ -4,6 +4,7 @@ import page
 import storage
 import ../rules/lace { Lace }
 import ./keeper
+import ./lifting
 import ./saving
 
 // This is private, so that no other file can change a finished piece.
@@ -49,9 +50,27 @@ fn take_off_the_dish() {
   for id in reverse @newest_first {
     lace = @pieces[id]
     if lace.number <= @last_lifted { continue }
+    lifting.stop_asking()
     keeper.lift(lace)
     @last_lifted = lace.number
   }
+}
+
+// A browser that's killed can keep a record, and lose the save in which that lace left the dish.
+task follow_records {
+  restart on @newest_first
+
+  take_off_the_dish()
+}
+
+pub fn rename(id: Str, typed_name: Str) {
+  if edit @unfiled.get(id) is some(lace) { lace.rename(typed_name) }
+  @records.change(id, lace => lace.rename(typed_name))
+}
+
+pub fn throw_away(id: Str) {
+  _ = @unfiled.swap_remove(id)
+  @records.remove(id)
 }
 
 task file_lace {
