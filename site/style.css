@@ -49,6 +49,7 @@ dialog > h2 { margin-bottom: 1rem; outline: none }
 .dish > canvas { pointer-events: none }
 
 #agar { border-radius: 50%; box-shadow: 0 1.5rem 3.5rem rgb(0 0 0 / 0.55) }
+#silk { opacity: 0.8 }
 #mold { filter: drop-shadow(0 0 5px rgb(250 200 30 / 0.45)) }
 #paper { filter: drop-shadow(1px 3px 3px rgb(0 0 0 / 0.6)) }
 #paper.lifted { visibility: hidden; opacity: 0; transform: translate(-10%, -14%) rotate(-14deg) scale(1.15) }
@@ -174,8 +175,9 @@ dialog > h2 { margin-bottom: 1rem; outline: none }
 .pager button { flex: none }
 
 .close-up { width: min(100vw - 1rem, max(22rem, 100dvh - 11rem)); max-width: none; max-height: 100dvh }
-.close-up header { display: flex; justify-content: space-between; align-items: start }
+.close-up header { display: flex; flex-wrap: nowrap; justify-content: space-between; align-items: start }
 .close-up hgroup { min-width: 0; overflow-wrap: anywhere }
+.close-up .row { justify-content: end }
 .close-up canvas { display: block; width: 100% }
 
 /* Finished lace */

@@ -17,6 +17,7 @@ import ./state/drawer
 import ./state/finished
 import ./state/hand
 import ./state/keeper
+import ./state/lifting
 import ./state/paper
 import ./state/saving
 import ./views/album_pages { AlbumPages }
@@ -25,6 +26,7 @@ import ./views/care_notes { CareNotes }
 import ./views/dish_panel { DishPanel }
 import ./views/finished_lace { FinishedLace }
 import ./views/stencil_panel { CuttingPanel, SiftingPanel }
+import ./views/your_lace { LiftQuestion }
 
 // The rules are proved of the functions that are let off here, so no handler may go round them.
 claim never uses Mold.settle except [Dish.set_mold, Tin.wake]
@@ -105,6 +107,7 @@ view Page() {
       </tabs.Panel>
     </main>
     if @shows_notes { <CareNotes on.close={@shows_notes = false}/> }
+    if lifting.is_asking { <LiftQuestion/> }
     if saving.is_tended_elsewhere { <Elsewhere/> }
     <dialog.ConfirmDialog/>
     <toasts.ToastList/>

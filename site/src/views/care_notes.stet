@@ -10,7 +10,7 @@ pub view CareNotes(on.close) {
     <h2 tabindex="-1" autofocus>"Keeping a slime mold"</h2>
     <div class="notes">
       <Note title="Feeding">
-        "A stencil's worth of flour lasts a few days, and the lace is finest about half a day after a meal. Let one meal run out before the next, and the old pattern stays behind as a faint trail."
+        "A stencil's worth of flour lasts a few days, and the living veins are finest about half a day after a meal. Let one meal run out before the next, and the old pattern stays behind as a faint trail."
       </Note>
       <Note title="Silk">
         "A vein that's there two midnights running leaves a strand of ivory silk, which never fades. It builds up from meal to meal, and a new pattern every two days builds the richest lace."

@@ -10,13 +10,6 @@ import ./naming { NameDialog }
 pub view YourLace() {
   live next_grade = Grade.all.first_where(grade => grade.fewest_eyelets > keeper.lace_eyelets)
 
-  fn lift(name: Str) {
-    lifting.agree(name)
-
-    // The focus can't go back to a button that's disabled.
-    if not keeper.can_lift { Window.focus("your-lace") }
-  }
-
   <section id="your-lace" tabindex="-1">
     <div class="line">
       <h3>"Silk"</h3>
@@ -36,18 +29,26 @@ pub view YourLace() {
       <p class="hint">"It takes {eyelets_to_lift} eyelets to lift the lace."</p>
     }
   </section>
-  if lifting.is_asking {
-    <NameDialog
-      title="Lift this lace?"
-      name=""
-      accept="Lift it"
-      on.name={lift(value)}
-      on.close={lifting.stop_asking()}
-    >
-      <LacePicture widths={keeper.lace} pixels={800}/>
-      <p class="hint">
-        "{graded(keeper.lace_eyelets)}. The mold stays, and its veins will need two new midnights to leave more silk."
-      </p>
-    </NameDialog>
+}
+
+pub view LiftQuestion() {
+  fn lift(name: Str) {
+    lifting.agree(name)
+
+    // The focus can't go back to a button that's disabled.
+    if not keeper.can_lift { Window.focus("your-lace") }
   }
+
+  <NameDialog
+    title="Lift this lace?"
+    name=""
+    accept="Lift it"
+    on.name={lift(value)}
+    on.close={lifting.stop_asking()}
+  >
+    <LacePicture widths={keeper.lace} pixels={800}/>
+    <p class="hint">
+      "{graded(keeper.lace_eyelets)}. All else stays on the dish, and veins will need two new midnights to leave more silk."
+    </p>
+  </NameDialog>
 }
