@@ -6,8 +6,10 @@ import widgets/tooltips
 import ./rules/dish { Dish }
 import ./rules/flour { Flour }
 import ./rules/ground { Ground }
+import ./rules/lace { Lace }
 import ./rules/mold { Mold }
 import ./rules/schedule { Schedule }
+import ./rules/silk { Silk }
 import ./rules/streaming
 import ./rules/tin { Tin }
 import ./rules/veins
@@ -43,6 +45,13 @@ claim never uses veins.retreat except [Dish.pulse]
 claim never uses Flour.drop_crumb except [Dish.sift, Dish.sprinkle]
 claim never uses Flour.eat_crumb except [Dish.pulse]
 claim never uses Ground.pass_hour except [Dish.pulse]
+claim never uses Silk.pass_midnight except [Dish.pulse]
+claim never uses Silk.trim except [Dish.cut]
+claim never uses Silk.lift except [Lace.lift_from]
+
+// Only a piece that's finished is taken off the dish.
+claim never uses Lace.lift_from except [finished.take_off_the_dish]
+claim never uses finished.restore except [saving.take_over]
 
 // Time passes only by the schedule, and only the offer with the warning lets the mold starve.
 claim never uses Dish.pulse except [Schedule.advance]

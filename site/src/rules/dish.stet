@@ -5,7 +5,7 @@ import ./flour { Flour }
 import ./geometry { Point, Segment }
 import ./ground { Groove, Ground, Survey, groove_reach }
 import ./growth
-import ./mesh { Site, link_count, site_count }
+import ./mesh { Site, far_end, link_count, near_end, site_count }
 import ./mold { Mold }
 import ./regions { Region, occupied_in }
 import ./routes
@@ -138,6 +138,15 @@ pub fn Dish.pulse(edit self) {
     identical(@ground.grooves, old @ground.grooves)
   }
 
+  // Silk changes only at midnight, by the veins that are there then. None ever fades.
+  claim if @pulses % (24 * pulses_per_hour) == 0 {
+    @silk.is_a_midnight_after(old @silk, @mold.widths)
+  } else {
+    identical(@silk, old @silk)
+  }
+
+  claim every strand in 0..link_count { @silk.widths[strand] >= old @silk.widths[strand] }
+
   claim @flour.served == old @flour.served and @pulses == old @pulses + 1
   claim @seed == old @seed and identical(@ground.lamp, old @ground.lamp)
 
@@ -163,6 +172,20 @@ pub fn Dish.pulse(edit self) {
   @pulses += 1
   if @pulses % pulses_per_hour == 0 { @ground.pass_hour() }
   if @pulses % pulses_per_day == 0 { @silk.pass_midnight(@mold.widths) }
+}
+
+// Whatever silk is on the dish, a pulse does just the same to all the rest.
+pub proof fn silk_never_changes_a_pulse(dish: Dish, other_silk: Silk) {
+  claim if pulsed(dish) is some(one) and pulsed(Dish { ..dish, silk: other_silk }) is some(other) {
+    identical(Dish { ..one, silk: other.silk }, other)
+  }
+}
+
+// It's an optional so that a claim can leave out a pulse that doesn't return.
+fn pulsed(dish: Dish) -> Dish? {
+  var next = copy dish
+  next.pulse()
+  next
 }
 
 fn eat(edit mold: Mold, edit flour: Flour, survey: Survey, edit dice: Dice) {
@@ -273,6 +296,14 @@ pub fn Dish.cut(edit self, along: Segment) {
   }
 
   claim if old @ground.has_bare_grooves(@mold) { @ground.has_bare_grooves(@mold) }
+
+  // It takes each strand of silk that has an end in the groove, and no other.
+  claim @silk.last_veins == old @silk.last_veins
+  claim every strand in 0..link_count {
+    groove = mesh.sites_along(along, groove_reach)
+    is_cut = groove.has(near_end(strand)) or groove.has(far_end(strand))
+    @silk.widths[strand] == if is_cut { 0 } else { old @silk.widths[strand] }
+  }
 
   scraped = mesh.sites_along(along, groove_reach)
   for site in scraped { _ = @mold.lift(site) }

@@ -3,6 +3,10 @@ import ./mesh { Link, Site, link, link_count, neighbor, site_count }
 
 // The widths of just the network that has the most strands. Of equals, it's the first to be found.
 pub fn largest_network(widths: [u16]) -> List<u16> {
+  require widths.size == link_count
+  claim result.size == link_count
+  claim every strand in 0..link_count { result[strand] == 0 or result[strand] == widths[strand] }
+
   var is_reached = List.filled(site_count, false), largest = List<Link>()
   for site in 0..site_count {
     if is_reached[site] { continue }
