@@ -30,29 +30,33 @@ It's written in Stet, whose pages are experimental, and has only been tried in C
 | Busy veins thicken, and idle ones are abandoned. | In the shade, a vein that's too thin for this pulse's flow thickens, and one that's too wide thins, without overshooting. More flow never calls for a thinner vein, and only a vein that carried nothing isn't needed at all. Growing and drawing back change no vein that still has mold at both ends, and a thick vein is never drawn back. | How fast they change, adding up the flow in and out, and that dead ends are drawn back. |
 | The mold dislikes the lamp. | It never eats under the lamp, and never grows onto brighter ground. A mold that's all in the shade doesn't grow into the light. The lamp never makes a vein thicker than its flow would in the shade. | That lit veins wither, and that the mold leaves the light. |
 | A dried piece keeps. | Drying takes all the mold under the filter paper and no other, with its food. The piece that's chosen is the one that wakes, where it's put and with all its food. The other pieces stay as they were, in order. Drying is refused only if the tin is full or there's no mold there, and waking only if there's no open agar there. A refusal changes nothing. | That the shelf's buttons choose the right piece. |
+| Silk comes only from a vein that was there at two midnights running. | A pulse changes silk only at midnight, when each vein that was also there at the last one leaves a strand as wide as itself, unless a wider one is there. No pulse narrows a strand. The knife takes just the strands that have an end in its groove, and sifting, crumbs and setting the mold change none. | That replayed midnights count, that the count outlasts a reload, that drying and the lamp leave silk alone, and that washing removes it. |
+| Silk and lifting never change how the mold lives. | A pulse does just the same to the rest of the dish, whatever silk is on it. Lifting changes nothing on the dish but silk. | That time stands still while it asks for a name. |
+| Lace that's lifted is never lost or doubled. | Each strand ends up either in the piece or on the dish, as wide as it was, and no vein has a midnight counted. A piece can be made just if the network that was found has 10 eyelets. Renaming changes only its name. | Finding the largest network, against a slow search, and counting its eyelets. The rules for names. All of the saving: reloads, no room, lost saves and two tabs. |
 | Flour falls only through the stencil. | The sieve drops nothing where the stencil has no opening. | Finding the openings from the cuts and folds, and that flour does fall through them. |
 | Choosing another stencil never loses one that you cut. | Only choosing puts a sheet in the drawer, so cutting and Undo don't. | That the sheet does go in, just once, that it stays as it is, and that it's saved. |
-| Every album page can be reached, with 20 listed at most. | Each page falls in a list, no list has more than 20, and only an empty album has an empty one. | That the page draws just that list, and that the buttons reach each list. |
-| Washing, tearing out and throwing away ask first. | No dish is washed, no page is torn out and no stencil is thrown away until a question has been answered with yes. | That it's the right question, and the right page or stencil. |
+| Every album page and finished piece can be reached, with 20 listed at most. | Each falls in a list, no list has more than 20, and a list is empty only if there's nothing to list. | That the page draws just that list, and that the buttons reach each list. |
+| Washing, tearing out and throwing away ask first. | No dish is washed, no page is torn out and no stencil or lace is thrown away until a question has been answered with yes. | That it's the right question, that it warns of lace that would be lost, and that it's the right page, stencil or lace. |
 
 Where the proofs stop:
 
 - They take as given which sites lie under the lamp, the knife, a blob or the filter paper. Finding those is tested against a search of the whole dish.
-- Each is about one pulse, or one thing that the keeper does. The compiler checks that no handler adds, lifts or feeds mold, moves food, changes a vein, drops or eats a crumb, or heals a groove by calling round them. But code in site/src/state/keeper.stet can still replace the dish or a part of it, as washing and loading do, and code in album.stet and drawer.stet can remove a page or a stencil, with no question asked. A saved schedule is taken as it's read. Long runs of handling are tested, in site/src/rules/handling.tests.
+- Each is about one pulse, or one thing that the keeper does. The compiler checks that no handler adds, lifts or feeds mold, moves food, changes a vein, drops or eats a crumb, heals a groove, or leaves, cuts or lifts silk by calling round them. But code in site/src/state/keeper.stet can still replace the dish or a part of it, as washing and loading do, and code in album.stet, drawer.stet and finished.stet can remove or replace a page, a stencil or a piece of lace, with no question asked. A saved schedule is taken as it's read. Long runs of handling are tested, in site/src/rules/handling.tests.
 - They're about calls that return, and don't rule out a panic. Those about handlers rely on Stet's experimental model of a page.
-- The pace of time, time away, saving, the controls and all of the drawing are only tested. The album is tested with 305 pages, and the drawer with 121 stencils.
+- The pace of time, time away, saving, the controls and all of the drawing are only tested. The album is tested with 305 pages, the drawer with 121 stencils, and finished lace with 22 pieces.
 
 ## Silk and finished lace
 
 - **Silk.** At each midnight, watched or replayed, a vein that was also there at the midnight before leaves a strand as wide as itself. A strand keeps its greatest width, and never fades. It leaves the dish only by the knife, which takes each strand that has an end in its groove, by lifting or by washing. Silk and lifting never change how the mold lives. An old save opens with no silk and no midnights counted.
-- **Your lace** is the connected network of silk with the most strands, or of equals the one that reaches highest up the dish. It's graded as album pages are.
-- **Lifting** takes 10 eyelets. No time passes while it asks for a name. It takes just that network, and every vein then needs two new midnights. Washing warns of lace that could be lifted.
-- **A name** is trimmed, and cut to 40 characters as a reader counts them. A blank one is "Untitled lace".
-- **Finished lace** has no limit, outlasts clean dishes, and is listed 20 at a time, newest first. Lace that's lifted is either on the dish or finished, and never both or neither. Once it's finished, only its name can change.
+- **Your lace** is the connected network of silk with the most strands, or of equals the one that reaches the highest row of the mesh. It's graded as album pages are. The knife is a tool for tending a mold, so lace on an empty dish can be lifted, but needs a mold set down before it can be trimmed.
+- **Lifting** takes 10 eyelets. No time passes while it asks for a name, and closing the page cancels that. It takes just that network, and every vein then needs two new midnights. Washing warns of lace that could be lifted, and asks again if a midnight made some during its question.
+- **A name** is trimmed, and cut to 40 characters as a reader counts them. The page says so before it cuts one. A blank one is "Untitled lace".
+- **Finished lace** has no limit, outlasts clean dishes, and is listed 20 at a time, newest first. Each piece is pictured where it lay on the dish. Once it's finished, only its name can change. It's all read as the page opens, and 300 pieces with silk on nearly every link held about 62 MB apart from their pictures.
+- **Lace leaves the dish only once it's been stored as finished.** If the browser has no room, lifting is refused, and the page says so. If a killed browser loses the dish's last saves but keeps the piece, its strands are taken off the dish as the page opens.
 
 ## Where the brief was silent
 
-- **A day is the dish's own.** It takes a minute while you watch, or 15 seconds if you hurry it. While you're away a day takes a day, for up to a week, and you see it replayed when you're back. No time passes while it's paused, under the paper or without a mold. Paper that's left down is still down on the next visit.
+- **A day is the dish's own.** It takes a minute while you watch, or 15 seconds if you hurry it. While you're away a day takes a day, for up to a week, and you see it replayed when you're back. No time passes while it's paused, under the paper, asking for a lace's name or without a mold. Paper that's left down is still down on the next visit.
 - **A hungry mold dozes,** which stops time until it's fed, or you choose to wake it for a day. It's hungry when its largest piece has reserves for under two hours, or under twelve with all the crumbs that are in the shade. Any crumb that lands on the dish rouses it for two hours. A dried piece that's hungry when it's set down dozes too. A severed piece can starve at any time, while other mold lives.
 - **A mold that's too weak to reach food** stops time, just before the pulse that would kill the last of it. That's often a single speck by then, so it's ringed on the dish. A crumb on it in the shade revives it. A mold with under two hours' food in every spot always eats the shaded crumbs that it lies on, while any other eats now and then.
 - **A mold that's woken for a day** may starve in those 24 hours, fed or not. That day doesn't pass on to a mold that's set on the empty dish, and a rousing in an old save counts as feeding. If it all dies, there's more in the jar.
@@ -66,13 +70,13 @@ Where the proofs stop:
 - **Lace is graded by its eyelets,** which are the holes that veins close right round, apart from the tiniest.
 - **The album has no limit,** and lists 20 pages at a time, newest first. It's all read as the page opens. With 300 pages of full lace, that took under a second, and the page held about 27 MB apart from its pictures. Going through all of 305, Chromium took about 150 MB more, and 300 MB at most, drawing in software.
 - **One tab tends the dish at a time.** The others stop, and offer to take over.
-- **The dish is saved** after each click, key or stroke, every three seconds while it changes, and on leaving. If the browser has no room, the page says so and keeps trying, for the album and the drawer too. A browser that's killed can still lose the dish's last minute.
+- **The dish is saved** after each click, key or stroke, every three seconds while it changes, and on leaving. If the browser has no room, the page says so and keeps trying, for the album, the drawer and finished lace too. A browser that's killed can still lose the dish's last minute.
 
 ## How it works
 
 The mold lives on a mesh of about 4,700 sites. In each pulse, every piece squeezes food toward a moving heart by its easiest veins, and back out again. A few veins clench each time, so detours carry flow too, and that keeps the loops that make it lace.
 
-- site/src/rules has the mold, its schedule, the flour and the stencils, with no vars or views. Start at `Dish.pulse` in dish.stet.
+- site/src/rules has the mold, its schedule, the flour, the stencils and the silk, with no vars or views. Start at `Dish.pulse` in dish.stet.
 - site/src/state has the vars, the passing of time and saving.
 - site/src/paint draws on the canvases, and site/src/views has the markup.
 
