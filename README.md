@@ -32,7 +32,7 @@ It's written in Stet, whose pages are experimental, and has only been tried in C
 | A dried piece keeps. | Drying takes all the mold under the filter paper and no other, with its food. The piece that's chosen is the one that wakes, where it's put and with all its food. The other pieces stay as they were, in order. Drying is refused only if the tin is full or there's no mold there, and waking only if there's no open agar there. A refusal changes nothing. | That the shelf's buttons choose the right piece. |
 | Silk comes only from a vein that was there at two midnights running. | A pulse changes silk only at midnight, when each vein that was also there at the last one leaves a strand as wide as itself, unless a wider one is there. No pulse narrows a strand. The knife takes just the strands that have an end in its groove, and sifting, crumbs and setting the mold change none. | That replayed midnights count, that the count outlasts a reload, that drying and the lamp leave silk alone, and that washing removes it. |
 | Silk and lifting never change how the mold lives. | A pulse does just the same to the rest of the dish, whatever silk is on it. Lifting changes nothing on the dish but silk. | That time stands still while it asks for a name. |
-| Lace that's lifted is never lost or doubled. | Each strand ends up either in the piece or on the dish, as wide as it was, and no vein has a midnight counted. A piece can be made just if the network that was found has 10 eyelets. Renaming changes only its name. | Finding the largest network, against a slow search, and counting its eyelets. The rules for names. All of the saving: reloads, no room, lost saves and two tabs. |
+| Lace that's lifted is never lost or doubled. | Each strand ends up either in the piece or on the dish, as wide as it was, and no vein has a midnight counted. A piece can be made just if the network that was found has 10 eyelets or more. Renaming changes only its name. | Finding the largest network, against a slow search, and counting its eyelets. The rules for names. All of the saving: reloads, no room, lost saves and two tabs. |
 | Flour falls only through the stencil. | The sieve drops nothing where the stencil has no opening. | Finding the openings from the cuts and folds, and that flour does fall through them. |
 | Choosing another stencil never loses one that you cut. | Only choosing puts a sheet in the drawer, so cutting and Undo don't. | That the sheet does go in, just once, that it stays as it is, and that it's saved. |
 | Every album page and finished piece can be reached, with 20 listed at most. | Each falls in a list, no list has more than 20, and a list is empty only if there's nothing to list. | That the page draws just that list, and that the buttons reach each list. |

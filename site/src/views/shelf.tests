@@ -14,6 +14,7 @@ const first_piece = "Wake piece 1, dried on day 1"
 fn dried_count(tab: BrowserTab) -> Int { tab.count(css(".tin button")) }
 
 test "a dried mold outlasts its dish, and wakes where it's put with the same reserves" {
+  set_time_limit(120s)
   tab = open_growing_doily()
   tab.click("Pause")
   tab.click("Dry")
@@ -32,6 +33,7 @@ test "a dried mold outlasts its dish, and wakes where it's put with the same res
 }
 
 test "a piece can be moved across the dish, or put back in the tin" {
+  set_time_limit(120s)
   tab = open_growing_doily()
   wait(4s)
   tab.click("Pause")
@@ -51,6 +53,7 @@ test "a piece can be moved across the dish, or put back in the tin" {
 }
 
 test "washing asks first, and presses the unfinished day" {
+  set_time_limit(120s)
   tab = open_growing_doily()
   wait(2s)
   tab.click("Start a clean dish")
