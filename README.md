@@ -4,7 +4,7 @@ A pet slime mold, in a web page. Feed it through paper stencils, and its pulsing
 
 1. **Cut a stencil.** Draw on the paper, or start from a pattern. Folding it repeats each cut, and a drawer keeps the ones that you've cut.
 2. **Sift** oat flour through it, and **set the mold** on the dish.
-3. **Tend it.** Add crumbs, shine a lamp that it dislikes, cut it with a knife, or dry a piece to wake another day.
+3. **Tend it.** Add crumbs, brush stray ones aside, shine a lamp that it dislikes, cut it with a knife, or dry a piece to wake another day.
 4. **Open the album.** Each midnight's lace is pressed there, over the faint trails of earlier meals, and can be saved as a picture.
 5. **Lift your lace.** Veins that last leave silk, which builds up over several meals. Lift it off, name it, and it's kept under "Finished".
 
@@ -16,6 +16,10 @@ It's written in Stet, whose pages are experimental, and has only been tried in C
     stet prove          # proves the claims
     stet test           # runs the tests, for which the page needs Chromium
     stet release        # writes the site to site/dist
+
+## A question for the owner
+
+**May the brush heap more than 12 crumbs on a spot?** Until the brush, a spot held 12 at most, but a short stroke through fresh flour gathers more than that allows under it. The ticket says that its path is left clean and that all those crumbs lie under it, so for now its heaps have no limit. Sifting and pinches still stop at 12. To keep 12 everywhere, a full brush would have to spill crumbs or leave them behind.
 
 ## The rules that it keeps
 
@@ -45,13 +49,22 @@ Where the proofs stop:
 - They're about calls that return, and don't rule out a panic. Those about handlers rely on Stet's experimental model of a page.
 - The pace of time, time away, saving, the controls and all of the drawing are only tested. The album is tested with 305 pages, the drawer with 121 stencils, and finished lace with 22 pieces.
 
+## The brush
+
+- **It reaches 2 units** from its middle, and is offered only while there's a mold. It pushes along every crumb that it reaches, even on the mold, under the lamp or in a groove. It moves no other crumb, and never changes the mold, silk, trails or grooves.
+- **Its crumbs lie under it all through a drag,** so they're never off the dish, and a drag that's interrupted leaves them where it had got to. They're spread as evenly as they can be, and any odd ones go nearest to its middle. A touch just evens them out.
+- **Crumbs can't be brushed off the dish.** Past the rim, where there's no spot under the brush, they wait on the last spot that it reached. If the same drag comes back onto the dish, they come along.
+- **Reaching any crumb rouses the mold,** as a pinch does, even if none has to move. Brushing bare agar does nothing.
+
 ## Silk and finished lace
 
 - **Silk.** At each midnight, watched or replayed, a vein that was also there at the midnight before leaves a strand as wide as itself. A strand keeps its greatest width, and never fades. It leaves the dish only by the knife, which takes each strand that has an end in its groove, by lifting or by washing. Silk and lifting never change how the mold lives. An old save opens with no silk and no midnights counted.
 - **Your lace** is the connected network of silk with the most strands, or of equals the one that reaches the highest row of the mesh. It's graded as album pages are. The knife is a tool for tending a mold, so lace on an empty dish can be lifted, but needs a mold set down before it can be trimmed.
 - **Lifting** takes 10 eyelets. No time passes while it asks for a name, and closing the page cancels that. It takes just that network, and every vein then needs two new midnights. Washing warns of lace that could be lifted, and asks again if a midnight made some during its question.
 - **A name** is trimmed, and cut to 40 characters as a reader counts them. The page says so before it cuts one. A blank one is "Untitled lace".
-- **Finished lace** has no limit, outlasts clean dishes, and is listed 20 at a time, newest first. Each piece is pictured where it lay on the dish. Once it's finished, only its name can change. It's all read as the page opens, and 300 pieces with silk on nearly every link held about 62 MB apart from their pictures.
+- **Finished lace** has no limit, outlasts clean dishes, and is listed 20 at a time, newest first. Once it's finished, only its name can change. It's all read as the page opens, and 300 pieces with silk on nearly every link held about 62 MB apart from their pictures.
+- **A picture of lace** has the piece in its center, and enlarges a small one toward the border, to twice its size at most. That goes for the list, the lifting question, the close-up and the saved picture, and for old pieces too.
+- **A dish whose mold is gone** says "Only silk and trails are left" while it has any silk, and otherwise "Only trails are left".
 - **Lace leaves the dish only once it's been stored as finished.** If the browser has no room, lifting is refused, and the page says so. If a killed browser loses the dish's last saves but keeps the piece, its strands are taken off the dish as the page opens.
 
 ## Where the brief was silent
@@ -62,7 +75,7 @@ Where the proofs stop:
 - **A mold that's woken for a day** may starve in those 24 hours, fed or not. That day doesn't pass on to a mold that's set on the empty dish, and a rousing in an old save counts as feeding. If it all dies, there's more in the jar.
 - **The drawer has no limit,** and lists its stencils newest first. Choosing a pattern or a kept stencil puts the old sheet in, unless it's blank, an unchanged pattern or there already. Two sheets are the same if they have the same strokes, in the same order and folds. Only the 100 or so pictures nearest to those in sight are painted.
 - **A pinprick may pass no flour,** since flour never falls outside a hole, and about one in a hundred lies between the mesh's sites.
-- **A crumb counts once it lands on the dish.** Flour that stays on the paper isn't counted, and a spot holds 12 crumbs at most. A clean dish starts a new count.
+- **A crumb counts once it lands on the dish.** Flour that stays on the paper isn't counted, and sifting and pinches add nothing to a spot that has 12 crumbs or more. A clean dish starts a new count.
 - **The food that a place offers** is its crumbs, or else how near it is to crumbs that the mold hasn't reached. Crumbs under the lamp aren't smelled or eaten.
 - **Trails fade,** in about a day for a thread and ten for a thick vein. The faintest are avoided but not drawn.
 - **The knife** scrapes away the mold under it, and leaves a groove until the dish's clock has struck the hour 36 times, which takes 35 to 36 hours. A blob or a dried piece that's set on a groove lands beside it, and is refused if there's no room. A refused piece stays in hand. Mold that lies in a groove in an old save stays there.
