@@ -78,7 +78,8 @@ pub fn open_growing_doily() -> BrowserTab {
 pub fn open_saved(dish: Dish, schedule: Str = `{"pace":"paused"}`) -> BrowserTab {
   rest = `"tin":{"keepsakes":[]},"stencil":{},"schedule":` + schedule
   tab = open_blank_tab()
-  tab.store(:local, "bench", `{"bench":{"dish":` + json.encode(dish) + "," + rest + `}}`)
+  saved = json.encode(Saved { bench: SavedBench { dish } })
+  tab.store(:local, "bench", saved.replace(`{"dish":`, "\{" + rest + `,"dish":`))
   tab.visit("/")
   tab.set_frame_rate(1)
   tab
@@ -88,7 +89,7 @@ data SavedBench { dish: Dish }
 SavedBench is Json
 
 data Saved { bench: SavedBench }
-Saved is Json
+Saved is Json { is_saved = true }
 
 pub fn saved_dish(tab: BrowserTab) -> Dish {
   text = tab.stored(:local, "bench") else panic("a page saves as it opens")

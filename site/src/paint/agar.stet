@@ -84,7 +84,7 @@ pub fn paint_trails(pen: Pen, widths: [u16], tint: [F64]) {
 }
 
 // Every crumb is drawn, and stays in its place until it's eaten.
-fn paint_flour(pen: Pen, heaps: [u8]) {
+fn paint_flour(pen: Pen, heaps: [u32]) {
   pen.fill_style = "#efe4cb"
   for site, heap in heaps {
     for crumb in 0..Int(heap) {

@@ -3,17 +3,40 @@ import json { Json }
 import ./mesh { Site, site_count }
 import ./regions { Region }
 
+// Crumbs that are dropped fill a spot only this far, though it can hold more.
 pub const fullest_heap = 12
 
-pub type Flour { pub readonly heaps: List<u8>, pub readonly served: Int, pub readonly eaten: Int }
+pub type Flour { pub readonly heaps: List<u32>, pub readonly served: Int, pub readonly eaten: Int }
   where heaps.size == site_count and eaten >= 0
   // Every crumb is either on the dish or counted as eaten.
   claim @served == @heaps.sum(heap => Int(heap)) + @eaten
 
-pub Flour is Json
+pub Flour is Json {
+  version = 2
+
+  fn upgrade(take old: FlourV1) -> Flour {
+    Flour { heaps: widened(old.heaps), served: old.served, eaten: old.eaten }
+  }
+}
+
+// This is how flour was saved while a heap fitted in a byte.
+type FlourV1 { heaps: List<u8>, served: Int, eaten: Int }
+  where heaps.size == site_count and eaten >= 0
+  claim @served == @heaps.sum(heap => Int(heap)) + @eaten
+
+pub FlourV1 is Json
+
+fn widened(heaps: [u8]) -> List<u32> {
+  claim result.size == heaps.size and every site, heap in heaps { result[site] == heap }
+  claim result.sum(heap => Int(heap)) == heaps.sum(heap => Int(heap))
+
+  var wide = List<u32>()
+  for heap in heaps { wide.push(heap) }
+  wide
+}
 
 pub fn Flour.new() -> Flour {
-  Flour { heaps: List.filled(site_count, u8(0)), served: 0, eaten: 0 }
+  Flour { heaps: List.filled(site_count, u32(0)), served: 0, eaten: 0 }
 }
 
 pub fn Flour.on_dish(self) -> Int {

@@ -87,7 +87,7 @@ pub fn Ground.pass_hour(edit self) {
 // What the mold can sense at each site.
 pub data Survey {
   // The crumbs that it's willing to eat, which are those in the shade.
-  food: List<u8>,
+  food: List<u32>,
   glare: List<u8>,
   is_passable: List<Bool>,
 } where food.size == site_count and glare.size == site_count and is_passable.size == site_count

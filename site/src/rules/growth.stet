@@ -14,7 +14,7 @@ const food_to_grow = 24
 const food_per_step_of_fan = 24
 
 // Near a meal the mold fans out freely. Elsewhere it only does so if it has plenty to spare.
-fn food_to_explore(scent: u16) -> u32 {
+fn food_to_explore(scent: u32) -> u32 {
   if scent >= near_scent { 130 } else { 900 }
 }
 
@@ -25,7 +25,7 @@ pub spec fn grew_by_the_rules(
   mold: Mold,
   ground: Ground,
   survey: Survey,
-  scent: [u16],
+  scent: [u32],
 ) -> Bool {
   survey.is_passable[site] and any back in 0..6 {
     from = neighbor(site, back)
@@ -79,7 +79,7 @@ pub fn spread(edit mold: Mold, ground: Ground, survey: Survey, edit dice: Dice) 
 }
 
 // The sites that try to grow in this pulse.
-fn restless_sites(mold: Mold, scent: [u16], edit dice: Dice) -> List<Site> {
+fn restless_sites(mold: Mold, scent: [u32], edit dice: Dice) -> List<Site> {
   var sites = List<Site>()
   for site in 0..site_count {
     if mold.reserves[site] < food_to_grow { continue }
@@ -91,8 +91,8 @@ fn restless_sites(mold: Mold, scent: [u16], edit dice: Dice) -> List<Site> {
 
 // The young edge tries far more often than old veins do. If the mold can't afford a broad fan all
 // the way to the food, then little but its tips go on, as thin feelers.
-fn pulses_between_tries(site: Site, mold: Mold, scent: u16) -> u32 {
-  steps_to_food = scent_range - u32(min(scent, scent_range))
+fn pulses_between_tries(site: Site, mold: Mold, scent: u32) -> u32 {
+  steps_to_food = scent_range - min(scent, scent_range)
   if 0 < scent < near_scent and mold.reserves[site] < steps_to_food * food_per_step_of_fan {
     return if mold.veins_at(site) <= 1 { 4 } else { 120 }
   }
@@ -102,7 +102,7 @@ fn pulses_between_tries(site: Site, mold: Mold, scent: u16) -> u32 {
 
 // How much food each site offers. That's most where there are crumbs that the mold hasn't reached,
 // and one less for each step away from them. Scent goes round the lamp's light and round grooves.
-fn smell(mold: Mold, survey: Survey) -> List<u16> {
+fn smell(mold: Mold, survey: Survey) -> List<u32> {
   claim result.size == site_count
   claim every site in 0..site_count {
     if survey.food[site] > 0 and survey.is_passable[site] and not mold.covers(site) {
@@ -112,10 +112,10 @@ fn smell(mold: Mold, survey: Survey) -> List<u16> {
     }
   }
 
-  var scent = List.filled(site_count, u16(0)), queue = Deque<Site>()
+  var scent = List.filled(site_count, u32(0)), queue = Deque<Site>()
   for site in 0..site_count {
     if survey.food[site] > 0 and survey.is_passable[site] and not mold.covers(site) {
-      scent[site] = scent_range + u16(survey.food[site])
+      scent[site] = scent_range + survey.food[site]
       queue.push_back(site)
     }
   }
@@ -142,7 +142,7 @@ fn best_way(
   mold: Mold,
   ground: Ground,
   survey: Survey,
-  scent: [u16],
+  scent: [u32],
 ) -> Direction? {
   // It takes an old trail only if that offers more food than all the fresh ground that's open.
   claim if result is some(way) and not ground.is_fresh(neighbor(site, way)) {

@@ -52,10 +52,10 @@ test "under the lamp it grows outward, even away from food" (seed: u32) {
 }
 
 // Works outward from the crumbs, one whole ring at a time.
-fn scent_by_rings(mold: Mold, survey: Survey) -> List<u16> {
+fn scent_by_rings(mold: Mold, survey: Survey) -> List<u32> {
   var scent = List.filled_by(site_count, site => {
     is_meal = survey.food[site] > 0 and survey.is_passable[site] and not mold.covers(site)
-    if is_meal { 100 + u16(survey.food[site]) } else { u16(0) }
+    if is_meal { 100 + survey.food[site] } else { u32(0) }
   })
 
   for steps in 1..100 {
@@ -64,7 +64,7 @@ fn scent_by_rings(mold: Mold, survey: Survey) -> List<u16> {
       if inner[site] > 0 or not survey.is_passable[site] or survey.glare[site] > 0 { continue }
       for way in 0..6 {
         next = neighbor(site, way)
-        if inner[next] > 0 and not mold.covers(next) { scent[site] = u16(100 - steps) }
+        if inner[next] > 0 and not mold.covers(next) { scent[site] = u32(100 - steps) }
       }
     }
   }

@@ -32,7 +32,7 @@ data Bench {
 Bench is Json
 
 data Saved { bench: Bench? = none, seen_at: Moment = Moment.epoch(), tab_id: Int = 0 }
-Saved is Json
+Saved is Json { is_saved = true }
 
 // This makes one tab's save differ from another's, which it must for the other to hear of it.
 var tab_id = Random.below(1 << 48)

@@ -1,7 +1,11 @@
+import codec
 import test_tabs { BrowserTab, css, open_blank_tab, role, wait }
-import ../helpers { clock, drag, is_cut_at, number_in, open_growing_doily, open_page, open_saved }
-import ../rules/dish { pulses_per_day }
+import ../helpers {
+  clock, drag, is_cut_at, number_in, open_growing_doily, open_page, open_saved, saved_dish,
+}
+import ../rules/dish { Dish, pulses_per_day }
 import ../rules/geometry { Point, Segment }
+import ../rules/mesh
 
 with test_tabs
 
@@ -70,6 +74,24 @@ test "a saved dish whose crumbs don't add up is set aside" {
   expect tab.stored(:local, "bench.unread") == damaged
   tab.click("Put the paper away")
   expect number_in(tab, "#served") == 0
+}
+
+test "a dish that was saved with a byte for each heap opens with the same crumbs" {
+  var dish = Dish(1)
+  for x in [-20.0, -20.0, 15.0] { dish.sprinkle(Segment.dot(Point { x, y: 10.0 })) }
+  dish.flour.eat_crumb(mesh.sites_around(Point { x: -20.0, y: 10.0 }, 1.0)[0])
+  tab = open_saved(dish)
+  saved = tab.stored(:local, "bench") else panic("a page saves as it opens")
+  as_bytes = codec.base64(dish.flour.heaps.map(heap => u8(heap)))
+  older = saved.replace(
+    `"stet_version":2,"heaps":` + json.encode(dish.flour.heaps),
+    `"heaps":"` + as_bytes + `"`,
+  )
+
+  expect older != saved
+  tab.store(:local, "bench", older)
+  tab.reload()
+  expect number_in(tab, "#eaten") == 1 and saved_dish(tab) == dish
 }
 
 test "if the browser has no room, the mold lives on and is saved once there is" {
