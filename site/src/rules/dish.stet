@@ -1,5 +1,6 @@
 // The whole dish, the pulse that moves it on, and the things that its keeper can do to it.
 import json { Json }
+import ./brush
 import ./dice { Dice }
 import ./flour { Flour }
 import ./geometry { Point, Segment }
@@ -278,6 +279,13 @@ pub fn Dish.sprinkle(edit self, along: Segment) {
   for site in mesh.sites_along(along, pinch_reach) {
     for _ in 0..6 { @flour.drop_crumb(site) }
   }
+}
+
+// Pushes crumbs along with the brush, and returns where they now lie.
+pub fn Dish.sweep(edit self, along: Segment, pile: [Site]) -> List<Site> {
+  claim identical(self, Dish { ..old self, flour: @flour })
+
+  brush.push(edit @flour, along, pile)
 }
 
 // Scrapes away the mold and the silk under a stroke of the knife, and leaves a groove that the mold

@@ -3,7 +3,7 @@ import json { Json }
 import ./mesh { Site, site_count }
 import ./regions { Region }
 
-// Crumbs that are dropped fill a spot only this far, though it can hold more.
+// Crumbs that are dropped fill a spot only this far, though a brush can heap more on it.
 pub const fullest_heap = 12
 
 pub type Flour { pub readonly heaps: List<u32>, pub readonly served: Int, pub readonly eaten: Int }
@@ -70,6 +70,21 @@ pub fn Flour.eat_crumb(edit self, site: Site) {
 
   @heaps[site] -= 1
   @eaten += 1
+}
+
+// Gathers all the crumbs at some sites, and shares them out over others. The first of those get any
+// odd ones.
+pub fn Flour.sweep(edit self, from: [Site], onto: [Site]) {
+  require not onto.is_empty()
+
+  var crumbs = 0
+  for site in from {
+    crumbs += @heaps[site]
+    @heaps[site] = 0
+  }
+
+  (share, odd) = (crumbs / onto.size, crumbs % onto.size)
+  for index, site in onto { @heaps[site] += u32(if index < odd { share + 1 } else { share }) }
 }
 
 test "crumbs that a full heap can't take aren't counted as served" {

@@ -7,7 +7,7 @@ import ./mesh { Link, Site, far_end, link_count, near_end, neighbor, position, s
 import ./stencil { Cut, Stencil }
 import ./tin { Tin }
 
-type Deed = set_mold | sprinkle | sift | cut | aim_lamp | switch_off | dry | wake | save
+type Deed = set_mold | sprinkle | sift | sweep | cut | aim_lamp | switch_off | dry | wake | save
 data Handling { deed: Deed, from: (i8, i8), to: (i8, i8), piece: u8 }
 
 data Bench { dish: Dish, tin: Tin }
@@ -39,6 +39,7 @@ fn Bench.attempt(edit self, handling: Handling) {
       stencil = Stencil { cuts: [Cut { fold: :in_four, points: [from, to] }] }
       @dish.sift(from, stencil.openings())
     }
+    :sweep => _ = @dish.sweep(Segment { from, to }, [])
     :cut => @dish.cut(Segment { from, to })
     :aim_lamp => @dish.ground.lamp = from
     :switch_off => @dish.ground.lamp = none
