@@ -8,8 +8,11 @@ test "the keys do what the care notes say" {
   tab.click("Care notes")
   expect tab.has_text(css("dialog"), "Take the knife")
   expect tab.has_text(css("dialog"), "a new pattern every two days builds the richest lace")
+  expect tab.has_text(css("dialog"), "Brush crumbs aside") and tab.is_visible("Stray crumbs")
   tab.click("Close the notes")
-  for (key, tool) in [("k", "Knife"), ("l", "Lamp"), ("d", "Dry"), ("c", "Crumbs")] {
+  for (key, tool) in [
+    ("k", "Knife"), ("l", "Lamp"), ("d", "Dry"), ("b", "Brush"), ("c", "Crumbs"),
+  ] {
     tab.press(key)
     expect tab.texts(css(".tile[aria-pressed=true]")) == [tool]
   }

@@ -12,6 +12,7 @@ pub const for_tending: List<Command<Deed>> = [
   Command { id: :pick_up(:lamp), label: "Shine the lamp", keys: "l" },
   Command { id: :pick_up(:knife), label: "Take the knife", keys: "k" },
   Command { id: :pick_up(:filter), label: "Dry a piece", keys: "d" },
+  Command { id: :pick_up(:brush), label: "Brush crumbs aside", keys: "b" },
   Command { id: :pause, label: "Pause, or go on", keys: "p" },
 ]
 

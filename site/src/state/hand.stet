@@ -1,9 +1,10 @@
 // The keeper's hand over the dish. A mouse, a finger and the arrow keys all move it.
 import widgets/toasts
+import ../rules/brush { brush_reach }
 import ../rules/dish { pinch_reach, starter_reach }
 import ../rules/geometry { Point, Segment }
 import ../rules/ground { groove_reach, lamp_radius }
-import ../rules/mesh { dish_radius }
+import ../rules/mesh { Site, dish_radius }
 import ../rules/refusal { Refusal }
 import ../rules/sieve { sieve_radius }
 import ../rules/stencil { slit_reach }
@@ -22,6 +23,7 @@ pub table Tool | label: Str    | reach: F64 {
   lamp         | "Lamp"        | lamp_radius
   knife        | "Knife"       | groove_reach
   filter       | "Dry"         | filter_radius
+  brush        | "Brush"       | brush_reach
 }
 
 var chosen = Tool.crumbs
@@ -38,8 +40,9 @@ pub live tool: Tool = match paper.stage {
 pub var place: Point? = none
 
 // A press belongs to one pointer, and others are ignored until that lets go. It also belongs to one
-// tool, so that it can't carry on with another that has taken its place.
-data Press { pointer: Int, tool: Tool, last_used_at: Point }
+// tool, so that it can't carry on with another that has taken its place. `pile` is where the brush
+// has pushed its crumbs to.
+data Press { pointer: Int, tool: Tool, last_used_at: Point, pile: List<Site> = [] }
 
 var pressing: Press? = none
 
@@ -89,15 +92,20 @@ pub fn press(at: Point, pointer: Int) {
     :cutter => paper.start_cut(spot)
     :blob => set_down(spot)
     :filter => keeper.dry(spot) catch refusal { toasts.show(explanation(refusal)) }
-    :sieve | :crumbs | :lamp | :knife => draw_along(Segment.dot(at))
+    :sieve | :crumbs | :lamp | :knife | :brush => draw_along(Segment.dot(at))
   }
 }
 
 pub fn move(to: Point, pointer: Int) {
   if is_busy_with_another(pointer) { return }
+  from = @place else to
   @place = to
   held = @pressing else return
-  if held.tool != @tool or held.last_used_at.distance_to(to) < shortest_stroke { return }
+  if held.tool != @tool { return }
+
+  // The brush follows even the smallest move, so that its crumbs are under it wherever it stops.
+  if @tool == :brush { return draw_along(Segment { from, to }) }
+  if held.last_used_at.distance_to(to) < shortest_stroke { return }
   @pressing = Press { ..held, last_used_at: to }
   draw_along(Segment { from: held.last_used_at, to })
 }
@@ -108,6 +116,7 @@ fn draw_along(stroke: Segment) {
     :crumbs => keeper.sprinkle(stroke)
     :lamp => keeper.aim_lamp(stroke.to.within(dish_radius))
     :knife => keeper.cut(stroke)
+    :brush => if edit @pressing is some(held) { held.pile = keeper.sweep(stroke, held.pile) }
     :sieve | :blob | :filter => {}
   }
 }

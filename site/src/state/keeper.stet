@@ -3,6 +3,7 @@ import ../rules/dish { Dish, pulses_per_day }
 import ../rules/eyelets { count_eyelets }
 import ../rules/geometry { Point, Segment }
 import ../rules/lace { Lace, eyelets_to_lift }
+import ../rules/mesh { Site }
 import ../rules/mood { mood_of }
 import ../rules/networks { largest_network }
 import ../rules/tin { Tin }
@@ -12,6 +13,9 @@ import ./timelapse
 pub var dish = clean_dish()
 pub var tin = Tin()
 pub live mood = mood_of(@dish)
+
+// This goes up whenever crumbs may have moved, though none were served or eaten.
+pub var rearrangements = 0
 
 // This seldom changes, so what follows from it isn't worked out again at each pulse.
 pub live strands = @dish.silk.widths
@@ -25,6 +29,7 @@ fn clean_dish() -> Dish { Dish(u32(Random.below(1 << 32))) }
 pub fn restore(saved_dish: Dish, saved_tin: Tin) {
   @dish = saved_dish
   @tin = saved_tin
+  @rearrangements += 1
 }
 
 pub fn pulse() {
@@ -51,6 +56,16 @@ pub fn sprinkle(along: Segment) {
   served_before = @dish.flour.served
   @dish.sprinkle(along)
   rouse_if_fed(served_before)
+}
+
+pub fn sweep(along: Segment, pile: [Site]) -> List<Site> {
+  pushed = @dish.sweep(along, pile)
+  if not pushed.is_empty() {
+    @rearrangements += 1
+    timelapse.rouse_for_meal()
+  }
+
+  pushed
 }
 
 pub fn cut(along: Segment) { @dish.cut(along) }

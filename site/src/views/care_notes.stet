@@ -12,6 +12,9 @@ pub view CareNotes(on.close) {
       <Note title="Feeding">
         "A stencil's worth of flour lasts a few days, and the living veins are finest about half a day after a meal. Let one meal run out before the next, and the old pattern stays behind as a faint trail."
       </Note>
+      <Note title="Stray crumbs">
+        "The brush pushes along every crumb inside its ring, and leaves them where you let go. It moves nothing else, so it's safe on the mold and its silk. Brushing crumbs rouses a dozing mold, as a pinch does."
+      </Note>
       <Note title="Silk">
         "A vein that's there two midnights running leaves a strand of ivory silk, which never fades. It builds up from meal to meal, and a new pattern every two days builds the richest lace."
       </Note>

@@ -88,7 +88,7 @@ fn take_up(tab: BrowserTab, tool: Tool) {
       drag(tab, [(-20.0, 0.0)])
       tab.click(css(".tin button"))
     }
-    :crumbs | :lamp | :knife | :filter => tab.click(tool.label)
+    :crumbs | :lamp | :knife | :filter | :brush => tab.click(tool.label)
   }
 }
 
@@ -162,6 +162,29 @@ test "a mold that's too weak to reach food waits, however long, for crumbs right
   for place in places_of_mold(tab) { drag(tab, [(place.x, place.y)]) }
   wait(15s)
   expect number_in(tab, "#eaten") > 0 and clock(tab).starts_with("Day 19")
+}
+
+test "brushing rouses a dozing mold just if it reaches a crumb" {
+  set_time_limit(180s)
+  tab = open_weak_mold()
+  tab.click("Brush")
+  before = saved_dish(tab)
+  drag(tab, [(-20.0, 10.0), (-20.0, -10.0)])
+  wait(2s)
+  expect tab.is_visible("Hungry, and dozing") and saved_dish(tab) == before
+  drag(tab, [(33.0, 0.0), (25.0, 0.0)])
+  expect not tab.is_visible("Hungry, and dozing")
+  wait(2s)
+  expect clock(tab) == "Day 18 · 07:00"
+}
+
+test "crumbs that are brushed onto a mold that's too weak revive it" {
+  set_time_limit(180s)
+  tab = open_too_weak_mold()
+  tab.click("Brush")
+  drag(tab, [(33.0, 0.0), (2.5, 1.0)])
+  wait(2s)
+  expect number_in(tab, "#eaten") > 0 and clock(tab) == "Day 18 · 10:00"
 }
 
 test "crumbs under the lamp revive it only once that's off" {

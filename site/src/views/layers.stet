@@ -37,6 +37,7 @@ pub view AgarLayer() {
     restart on @pixels,
       @stage,
       keeper.dish.flour.served,
+      keeper.rearrangements,
       keeper.dish.ground.lamp,
       keeper.dish.ground.grooves.size
 

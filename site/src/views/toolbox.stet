@@ -3,7 +3,7 @@ import icons { Icon }
 import ../state/hand { Tool }
 import ../state/keeper
 
-pub const tending_tools: List<Tool> = [:crumbs, :lamp, :knife, :filter]
+pub const tending_tools: List<Tool> = [:crumbs, :lamp, :knife, :filter, :brush]
 
 pub view Toolbox() {
   <section>
@@ -30,6 +30,7 @@ view ToolIcon(tool: Tool) {
     :crumbs => <Icon name={icons.wheat}/>
     :lamp => <Icon name={icons.lamp_desk}/>
     :knife => <Icon name={icons.slice}/>
+    :brush => <Icon name={icons.brush_cleaning}/>
     else => <Icon name={icons.wind}/>
   }
 }
@@ -39,6 +40,7 @@ pub table hint(tool: Tool) -> Str {
   :lamp   => "Touch the dish to aim the lamp. The mold won't eat in its light, and creeps away."
   :knife  => "Drag across veins to cut them. A severed piece lives on its own reserves."
   :filter => "Touch the mold to lift a piece onto filter paper. Dried, it keeps until you wake it."
+  :brush  => "Drag to push crumbs aside. They're left under the brush, wherever you let go."
   :blob   => "Touch the dish to set the dried piece down. The damp agar will wake it."
   else    => ""
 }
