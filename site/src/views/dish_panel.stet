@@ -36,7 +36,13 @@ view Vacancy() {
       if @has_had_mold { "Day {keeper.dish.day()}" } else { "Step 3" }
     </p>
     <h2>
-      if @has_had_mold { "Only trails are left" } else { {headline(:absent)} }
+      if not @has_had_mold {
+        {headline(:absent)}
+      } else if keeper.has_silk {
+        "Only silk and trails are left"
+      } else {
+        "Only trails are left"
+      }
     </h2>
     <p>
       {if hand.waking is none { advice(:absent) } else { toolbox.hint(:blob) }}

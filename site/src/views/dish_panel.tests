@@ -1,11 +1,13 @@
 import test_tabs { BrowserTab, becomes_true, css, wait }
 import ../helpers {
   clock, drag, has_mold_near, number_in, open_growing_doily, open_lean_dish, open_page, open_saved,
-  saved_dish, weak_mold,
+  saved_dish, silken_doily, weak_mold,
 }
 import ../rules/dish { Dish }
 import ../rules/geometry { Point }
 import ../rules/mesh { site_count }
+import ../rules/mood { mood_of }
+import ../rules/schedule { Schedule }
 import ../state/hand { Tool }
 
 with test_tabs
@@ -62,6 +64,22 @@ test "a hungry mold that's kept awake starves, and another can take its place" {
   expect tab.is_visible("Only trails are left")
   tab.click("Set it in the middle")
   expect not tab.is_visible("Only trails are left") and tab.is_visible("Pause")
+}
+
+test "a doily that's woken until it starves leaves silk and trails, and no brush" {
+  set_time_limit(300s)
+  var dish = silken_doily(), schedule = Schedule()
+  while dish.mold.is_alive() {
+    mood = mood_of(dish)
+    if not schedule.advance(edit dish, mood) { schedule.wake_for_a_day(dish) }
+  }
+
+  tab = open_saved(dish)
+  tab.press("b")
+  expect tab.texts(css(".panel h2")) == ["Only silk and trails are left"]
+  expect not tab.is_visible("Brush")
+  tab.click("Set it in the middle")
+  expect tab.is_visible("Brush")
 }
 
 // The mold is two specks, in the middle and to the west, each with food for an hour.
@@ -121,7 +139,7 @@ test "a weak mold that's given a whole doily is alive a day later" {
 
   wait(18s)
   expect number_in(tab, "#served") == 8247
-  expect not tab.is_visible("Only trails are left") and tab.is_visible("Pause")
+  expect not tab.is_visible("Only silk and trails are left") and tab.is_visible("Pause")
 }
 
 const too_weak = "Too weak to reach food"
@@ -208,7 +226,7 @@ test "a mold that's too weak can be woken for a day, and then starves" {
   expect tab.has_text(css(".condition p"), "wake it for a day, but it may starve.")
   tab.click("wake it for a day")
   wait(1s)
-  expect tab.is_visible("Only trails are left") and tab.is_visible("Set it in the middle")
+  expect tab.is_visible("Only silk and trails are left") and tab.is_visible("Set it in the middle")
 }
 
 test "a reload changes neither the protection nor the choice to wake it, and nor does a meal" {
