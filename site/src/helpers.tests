@@ -1,10 +1,13 @@
 // Steps and questions that the page's tests share. Places are in the dish's own units.
 import json { Json }
 import test_tabs { BrowserTab, TestColor, css, open_blank_tab, open_tab, wait }
+import ./paint/strands
+import ./paint/weave { Weave }
 import ./rules/dish { Dish, pulses_per_day, pulses_per_hour }
 import ./rules/geometry { Point, Segment }
 import ./rules/mesh
 import ./rules/mood { mood_of }
+import ./rules/networks { largest_network }
 import ./rules/patterns { Pattern }
 import ./rules/sieve
 
@@ -165,4 +168,56 @@ pub fn lift_as(tab: BrowserTab, name: Str) {
   tab.click("Lift the lace")
   tab.type("Name", name)
   tab.click("Lift it")
+}
+
+// The two networks of a doily that's cut from (10, -36) to (10, 36), the larger first.
+pub fn doily_parts() -> List<List<u16>> {
+  var dish = silken_doily()
+  dish.cut(Segment { from: Point { x: 10.0, y: -36.0 }, to: Point { x: 10.0, y: 36.0 } })
+  larger = largest_network(dish.silk.widths)
+  dish.silk.lift(larger)
+  [larger, largest_network(dish.silk.widths)]
+}
+
+// The place on a thread whose edge lies farthest in one direction.
+pub data Tip { way: Point, place: Point, breadth: F64 }
+
+// The left, right, top and bottom tips of some silk, as it's drawn on the dish.
+pub fn outermost(widths: [u16]) -> List<Tip> {
+  threads = Weave(widths).threads()
+  var tips = List<Tip>()
+  for way in [Point { x: -1.0 }, Point { x: 1.0 }, Point { y: -1.0 }, Point { y: 1.0 }] {
+    var farthest = -100.0, tip = Tip { way, place: Point {}, breadth: 0.0 }
+    for thread in threads {
+      for step in 0..=10 {
+        (place, breadth) = (thread.point_at(F64(step) / 10.0), strands.breadth(thread))
+        reach = place.x * way.x + place.y * way.y + breadth / 2.0
+        if reach > farthest {
+          farthest = reach
+          tip = Tip { way, place, breadth }
+        }
+      }
+    }
+
+    tips.push(tip)
+  }
+
+  tips
+}
+
+// Whether a picture has this lace's four tips as far left as right of its middle and as far above
+// as below, with velvet beyond them, enlarged until they reach 36.5 or to twice the size.
+pub fn has_framed(tab: BrowserTab, canvas: Str, widths: [u16]) -> Bool {
+  tips = outermost(widths)
+  edges = tips.map(tip => tip.place.plus(Point {}.toward(tip.way, tip.breadth / 2.0)))
+  middle = Point { x: (edges[0].x + edges[1].x) / 2.0, y: (edges[2].y + edges[3].y) / 2.0 }
+  scale = min(2.0, 36.5 / max(edges[1].x - middle.x, edges[3].y - middle.y))
+  for tip in tips {
+    at = Point {}.toward(tip.place.minus(middle), scale)
+    beyond = at.plus(Point {}.toward(tip.way, scale * tip.breadth / 2.0 + 0.3))
+    is_silk = color_at(tab, canvas, at.x, at.y).b > 100
+    if not is_silk or color_at(tab, canvas, beyond.x, beyond.y).b > 60 { return false }
+  }
+
+  true
 }

@@ -4,6 +4,7 @@ import ../rules/geometry { Point }
 import ../rules/pressing { Pressing }
 import ../rules/tin { Keepsake, filter_radius }
 import ./agar { paint_trails }
+import ./framing { Framing }
 import ./pen { Pen, bundled, fill_circle, picture_radius, radial_fade, stroke_ring, thickness }
 import ./slime { paint_tubes }
 import ./strands
@@ -31,7 +32,11 @@ pub fn paint_lace(pen: Pen, widths: [u16]) {
     pen.stroke_rect(-reach, -reach, 2.0 * reach, 2.0 * reach)
   }
 
-  strands.paint(pen, widths)
+  threads = Weave(widths).threads()
+  framing = Framing.around(threads) else return
+  pen.scale(framing.scale, framing.scale)
+  pen.translate(-framing.center.x, -framing.center.y)
+  strands.paint_threads(pen, threads)
 }
 
 // A dried piece is an orange crust on its round of filter paper.

@@ -18,6 +18,10 @@ pub type Weave { widths: List<F64>, knots: List<Point> }
 // A curve through a site, from halfway along one vein to halfway along the site's thickest.
 pub data Thread { site: Site, width: F64, from: Point, bend: Point, to: Point }
 
+pub fn Thread.point_at(self, share: F64) -> Point {
+  @from.toward(@bend, share).toward(@bend.toward(@to, share), share)
+}
+
 pub fn Weave.new(widths: [u16]) -> Weave {
   var weave = Weave {
     widths: widths.map(width => F64(width)),

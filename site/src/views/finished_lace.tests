@@ -1,6 +1,6 @@
 import json
 import test_tabs { BrowserTab, css, role, wait }
-import ../helpers { has_silk_near, lift_as, open_page, open_saved, ringed_dish }
+import ../helpers { has_framed, has_silk_near, lift_as, open_page, open_saved, ringed_dish }
 import ../rules/dish { Dish }
 
 with test_tabs
@@ -64,11 +64,11 @@ test "a close-up turns to a piece that isn't listed, zooms, and saves its pictur
   store_pieces(tab, 21)
   for step in [role(:tab, "Finished (21)"), css("li:last-child .frame")] { tab.click(step) }
   expect tab.texts(css(".close-up hgroup")) == ["Piece 2 Netting, 20 eyelets · Day 1 · Jan 1, 1970"]
-  expect has_silk_near(tab, ".close-up canvas", -17.0, 0.9)
+  expect has_framed(tab, ".close-up canvas", ringed_dish(20).silk.widths)
   tab.click("Earlier piece")
   expect tab.texts(css(".close-up h2")) == ["Piece 1"] and tab.is_disabled("Earlier piece")
-  expect has_silk_near(tab, ".close-up canvas", 0.0, 0.9)
-  expect not has_silk_near(tab, ".close-up canvas", -17.0, 0.9)
+  expect has_framed(tab, ".close-up canvas", ringed_dish(10).silk.widths)
+  expect not has_silk_near(tab, ".close-up canvas", -30.0, 0.0)
 
   width = tab.bounding_box(css(".close-up canvas")).width
   tab.click("Zoom in")

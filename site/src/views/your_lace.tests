@@ -1,7 +1,7 @@
 import test_tabs { BrowserTab, becomes_true, css, role, wait }
 import ../helpers {
-  clock, drag, has_silk_near, lace_line, lift_as, ringed_dish, open_page, open_saved,
-  pass_midnights, saved_dish, sift_all, silken_doily, strand_count,
+  clock, doily_parts, drag, has_framed, has_silk_near, lace_line, lift_as, ringed_dish, open_page,
+  open_saved, pass_midnights, saved_dish, sift_all, silken_doily, strand_count,
 }
 import ../rules/dish { Dish, pulses_per_day }
 import ../rules/geometry { Point }
@@ -117,7 +117,7 @@ test "time stands still while it asks, cancelling changes nothing, and agreeing 
   expect clock(tab) == "Day 3 · 01:00" and not has_silk_near(tab, "#silk", 7.0, 0.0)
   tab.click(role(:tab, "Finished (1)"))
   expect tab.texts(css(".frame")) == ["First doily Lace, 128 eyelets Day 3 · Mar 1, 2027"]
-  expect has_silk_near(tab, ".frame canvas", 7.0, 0.0)
+  expect has_framed(tab, ".frame canvas", doily.silk.widths)
 }
 
 // Whether there's silk on the doily's inner ring, which is left of the cut, and on its far right.
@@ -125,14 +125,20 @@ fn sides_pictured(tab: BrowserTab, canvas: Str) -> (Bool, Bool) {
   (has_silk_near(tab, canvas, -7.0, 0.0), has_silk_near(tab, canvas, 28.0, 0.0))
 }
 
+// Whether a picture has each part of the cut doily, centered.
+fn parts_framed(tab: BrowserTab, canvas: Str, parts: [List<u16>]) -> List<Bool> {
+  parts.map(part => has_framed(tab, canvas, part))
+}
+
 test "a doily that's cut in two is lifted a part at a time, and each picture has just that part" {
   set_time_limit(180s)
+  parts = doily_parts()
   tab = open_saved(silken_doily())
   tab.click("Knife")
   drag(tab, [(10.0, -36.0), (10.0, 36.0)])
   expect lace_line(tab) == "Your lace: Lace, 72 eyelets Fine lace takes 150"
   tab.click("Lift the lace")
-  expect sides_pictured(tab, "dialog canvas") == (true, false)
+  expect parts_framed(tab, "dialog canvas", parts) == [true, false]
   tab.click("Lift it")
   expect lace_line(tab) == "Your lace: Netting, 32 eyelets Lace takes 50"
   expect sides_pictured(tab, "#silk") == (false, true)
@@ -140,8 +146,10 @@ test "a doily that's cut in two is lifted a part at a time, and each picture has
   tab.click(role(:tab, "Finished (2)"))
   expect tab.texts(css(".frame :is(strong, .caption)"))
     == ["Edging", "Netting, 32 eyelets", "Untitled lace", "Lace, 72 eyelets"]
-  expect sides_pictured(tab, "li:first-child canvas") == (false, true)
-  expect sides_pictured(tab, "li:last-child canvas") == (true, false)
+  expect parts_framed(tab, "li:first-child canvas", parts) == [false, true]
+  expect parts_framed(tab, "li:last-child canvas", parts) == [true, false]
+  tab.click(css("li:first-child .frame"))
+  expect parts_framed(tab, ".close-up canvas", parts) == [false, true]
 }
 
 test "lace is lifted from an empty dish by the keyboard alone, and a long name is cut short" {
