@@ -37,6 +37,7 @@ It's written in Stet, whose pages are experimental, and has only been tried in C
 | Silk comes only from a vein that was there at two midnights running. | A pulse changes silk only at midnight, when each vein that was also there at the last one leaves a strand as wide as itself, unless a wider one is there. No pulse narrows a strand. The knife takes just the strands that have an end in its groove, and sifting, crumbs and setting the mold change none. | That replayed midnights count, that the count outlasts a reload, that drying and the lamp leave silk alone, and that washing removes it. |
 | Silk and lifting never change how the mold lives. | A pulse does just the same to the rest of the dish, whatever silk is on it. Lifting changes nothing on the dish but silk. | That time stands still while it asks for a name. |
 | Lace that's lifted is never lost or doubled. | Each strand ends up either in the piece or on the dish, as wide as it was, and no vein has a midnight counted. A piece can be made just if the network that was found has 10 eyelets or more. Renaming changes only its name. | Finding the largest network, against a slow search, and counting its eyelets. The rules for names. All of the saving: reloads, no room, lost saves and two tabs. |
+| The brush moves only crumbs, and only those that it reaches. | Each step of a drag changes nothing on the dish but where crumbs lie, and loses, makes and eats none. It takes every crumb within 2 units of that step, and those that it was already pushing, and no other. If there's any spot under its end, they all lie on those spots, whose heaps differ by one at most. If it reaches no crumb, nothing changes. | Joining the steps into a drag, by mouse, finger or keyboard, and that its ring shows its reach. Which spots get the odd crumbs, where they wait when it's past the rim, and that it rouses the mold. |
 | Flour falls only through the stencil. | The sieve drops nothing where the stencil has no opening. | Finding the openings from the cuts and folds, and that flour does fall through them. |
 | Choosing another stencil never loses one that you cut. | Only choosing puts a sheet in the drawer, so cutting and Undo don't. | That the sheet does go in, just once, that it stays as it is, and that it's saved. |
 | Every album page and finished piece can be reached, with 20 listed at most. | Each falls in a list, no list has more than 20, and a list is empty only if there's nothing to list. | That the page draws just that list, and that the buttons reach each list. |
@@ -44,8 +45,8 @@ It's written in Stet, whose pages are experimental, and has only been tried in C
 
 Where the proofs stop:
 
-- They take as given which sites lie under the lamp, the knife, a blob or the filter paper. Finding those is tested against a search of the whole dish.
-- Each is about one pulse, or one thing that the keeper does. The compiler checks that no handler adds, lifts or feeds mold, moves food, changes a vein, drops or eats a crumb, heals a groove, or leaves, cuts or lifts silk by calling round them. But code in site/src/state/keeper.stet can still replace the dish or a part of it, as washing and loading do, and code in album.stet, drawer.stet and finished.stet can remove or replace a page, a stencil or a piece of lace, with no question asked. A saved schedule is taken as it's read. Long runs of handling are tested, in site/src/rules/handling.tests.
+- They take as given which sites lie under the lamp, the knife, the brush, a blob or the filter paper. Finding those is tested against a search of the whole dish.
+- Each is about one pulse, or one thing that the keeper does. The compiler checks that no handler adds, lifts or feeds mold, moves food, changes a vein, drops, brushes or eats a crumb, heals a groove, or leaves, cuts or lifts silk by calling round them. But code in site/src/state/keeper.stet can still replace the dish or a part of it, as washing and loading do, and code in album.stet, drawer.stet and finished.stet can remove or replace a page, a stencil or a piece of lace, with no question asked. A saved schedule is taken as it's read. Long runs of handling are tested, in site/src/rules/handling.tests.
 - They're about calls that return, and don't rule out a panic. Those about handlers rely on Stet's experimental model of a page.
 - The pace of time, time away, saving, the controls and all of the drawing are only tested. The album is tested with 305 pages, the drawer with 121 stencils, and finished lace with 22 pieces.
 
@@ -53,7 +54,8 @@ Where the proofs stop:
 
 - **It reaches 2 units** from its middle, and is offered only while there's a mold. It pushes along every crumb that it reaches, even on the mold, under the lamp or in a groove. It moves no other crumb, and never changes the mold, silk, trails or grooves.
 - **Its crumbs lie under it all through a drag,** so they're never off the dish, and a drag that's interrupted leaves them where it had got to. They're spread as evenly as they can be, and any odd ones go nearest to its middle. A touch just evens them out.
-- **Crumbs can't be brushed off the dish.** Past the rim, where there's no spot under the brush, they wait on the last spot that it reached. If the same drag comes back onto the dish, they come along.
+- **Crumbs can't be brushed off the dish.** Past the rim, where there's no spot under the brush, they wait on one spot, where it left the dish. If the same drag comes back onto the dish, they come along.
+- **Its heaps have no limit,** so they're saved in a new form. Older saves open, but a page from before the brush can't read the new ones.
 - **Reaching any crumb rouses the mold,** as a pinch does, even if none has to move. Brushing bare agar does nothing.
 
 ## Silk and finished lace
@@ -89,7 +91,7 @@ Where the proofs stop:
 
 The mold lives on a mesh of about 4,700 sites. In each pulse, every piece squeezes food toward a moving heart by its easiest veins, and back out again. A few veins clench each time, so detours carry flow too, and that keeps the loops that make it lace.
 
-- site/src/rules has the mold, its schedule, the flour, the stencils and the silk, with no vars or views. Start at `Dish.pulse` in dish.stet.
+- site/src/rules has the mold, its schedule, the flour, the brush, the stencils and the silk, with no vars or views. Start at `Dish.pulse` in dish.stet.
 - site/src/state has the vars, the passing of time and saving.
 - site/src/paint draws on the canvases, and site/src/views has the markup.
 

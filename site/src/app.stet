@@ -44,6 +44,7 @@ claim never uses veins.adapt except [Dish.pulse]
 claim never uses veins.retreat except [Dish.pulse]
 claim never uses Flour.drop_crumb except [Dish.sift, Dish.sprinkle]
 claim never uses Flour.eat_crumb except [Dish.pulse]
+claim never uses Flour.sweep except [Dish.sweep]
 claim never uses Ground.pass_hour except [Dish.pulse]
 claim never uses Silk.pass_midnight except [Dish.pulse]
 claim never uses Silk.trim except [Dish.cut]

@@ -283,7 +283,27 @@ pub fn Dish.sprinkle(edit self, along: Segment) {
 
 // Pushes crumbs along with the brush, and returns where they now lie.
 pub fn Dish.sweep(edit self, along: Segment, pile: [Site]) -> List<Site> {
+  // It moves only crumbs, and none is lost, made or eaten.
   claim identical(self, Dish { ..old self, flour: @flour })
+  claim @flour.served == old @flour.served and @flour.eaten == old @flour.eaten
+
+  // A crumb that it doesn't reach stays where it is, and its path is clean apart from the new pile.
+  spec under = mesh.sites_around(along.to, 2.0)
+  spec reached = pile + mesh.sites_along(along, 2.0) + under
+  claim every site in 0..site_count {
+    reached.has(site) or @flour.heaps[site] == old @flour.heaps[site]
+  }
+
+  claim every site in reached { result.has(site) or @flour.heaps[site] == 0 }
+
+  // There's a pile just if it reached a crumb. That's under the brush, and as even as it can be.
+  claim result.is_empty() == every site in reached { old @flour.heaps[site] == 0 }
+  claim every site in result { reached.has(site) and (under.is_empty() or under.has(site)) }
+  claim every one in under {
+    every other in under { @flour.heaps[one] <= @flour.heaps[other] + 1 }
+  }
+
+  claim if result.is_empty() { identical(self, old self) }
 
   brush.push(edit @flour, along, pile)
 }

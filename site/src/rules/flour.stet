@@ -75,16 +75,35 @@ pub fn Flour.eat_crumb(edit self, site: Site) {
 // Gathers all the crumbs at some sites, and shares them out over others. The first of those get any
 // odd ones.
 pub fn Flour.sweep(edit self, from: [Site], onto: [Site]) {
-  require not onto.is_empty()
+  proved require not onto.is_empty() and mesh.are_distinct(onto)
+  proved require every site in onto { from.has(site) }
+  claim @served == old @served and @eaten == old @eaten
+  claim every site in 0..site_count {
+    onto.has(site) or @heaps[site] == if from.has(site) { 0 } else { old @heaps[site] }
+  }
+
+  claim every one in onto {
+    every other in onto { @heaps[one] <= @heaps[other] + 1 }
+  }
 
   var crumbs = 0
-  for site in from {
+  for done, site in from {
+    invariant crumbs >= 0 and @served == @heaps.sum(heap => Int(heap)) + crumbs + @eaten
+    invariant every other in 0..site_count {
+      @heaps[other] == if from[..done].has(other) { 0 } else { old @heaps[other] }
+    }
+
     crumbs += @heaps[site]
     @heaps[site] = 0
   }
 
   (share, odd) = (crumbs / onto.size, crumbs % onto.size)
-  for index, site in onto { @heaps[site] += u32(if index < odd { share + 1 } else { share }) }
+  for index, site in onto {
+    invariant @served
+      == @heaps.sum(heap => Int(heap)) + crumbs - index * share - min(index, odd) + @eaten
+
+    @heaps[site] += u32(if index < odd { share + 1 } else { share })
+  }
 }
 
 test "crumbs that a full heap can't take aren't counted as served" {

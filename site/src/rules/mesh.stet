@@ -68,15 +68,28 @@ pub fn position(site: Site) -> Point {
   }
 }
 
+pub spec fn are_distinct(sites: [Site]) -> Bool {
+  every later in 0..sites.size {
+    every earlier in 0..later { sites[earlier] != sites[later] }
+  }
+}
+
 // The sites of the dish that are within `reach` of a segment.
 pub fn sites_along(segment: Segment, reach: F64) -> List<Site> {
+  claim are_distinct(result)
+
   (from, to) = (segment.from, segment.to)
   var found = List<Site>()
   (top, bottom) = lines_around(from.y / row_height, to.y / row_height, reach / row_height)
   for row in top..=bottom {
+    invariant are_distinct(found) and every earlier in found { earlier < row * side }
+
     slant = F64(row - middle) / 2.0
     (left, right) = lines_around(from.x - slant, to.x - slant, reach)
     for column in left..=right {
+      invariant are_distinct(found)
+        and every earlier in found { earlier < row * side + min(column, side) }
+
       site = row * side + column
       if is_on_dish(site) and segment.distance_to(position(site)) <= reach { found.push(site) }
     }
