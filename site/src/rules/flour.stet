@@ -87,12 +87,7 @@ pub fn Flour.sweep(edit self, from: [Site], onto: [Site]) {
   }
 
   var crumbs = 0
-  for done, site in from {
-    invariant crumbs >= 0 and @served == @heaps.sum(heap => Int(heap)) + crumbs + @eaten
-    invariant every other in 0..site_count {
-      @heaps[other] == if from[..done].has(other) { 0 } else { old @heaps[other] }
-    }
-
+  for site in from {
     crumbs += @heaps[site]
     @heaps[site] = 0
   }

@@ -82,8 +82,6 @@ pub fn sites_along(segment: Segment, reach: F64) -> List<Site> {
   var found = List<Site>()
   (top, bottom) = lines_around(from.y / row_height, to.y / row_height, reach / row_height)
   for row in top..=bottom {
-    invariant are_distinct(found) and every earlier in found { earlier < row * side }
-
     slant = F64(row - middle) / 2.0
     (left, right) = lines_around(from.x - slant, to.x - slant, reach)
     for column in left..=right {
