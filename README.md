@@ -23,32 +23,35 @@ It's written in Stet, whose pages are experimental, and has only been tried in C
 
 ## The rules that it keeps
 
+The dish is a mesh of *spots*, and veins join neighboring ones. Its time goes in *pulses*, 20 to the hour.
+
 | Rule | What's proved | What's only tested |
 |-|-|-|
-| Every crumb is on the dish or counted as eaten. | The crumbs served always equal those on the dish plus those eaten. Each one that's eaten becomes food in the living mold that it lay on. | That the mold does eat, that the page shows those numbers, and that a dish that has stopped draws just the crumbs that it has. |
-| The last of the mold never starves unless you woke it for a day. | No pulse kills all the mold, outside the 24 hours after "wake it for a day". Only that button starts such a day, and feeding neither starts nor ends one. A mold that's on its last pulse, with a crumb on it in the shade, eats and lives, and isn't held. | That it's stopped no sooner than it has to be, the heading and the rings, that the clock goes on once it has eaten, that the choice outlasts a reload but not the mold, and that a fed mold's weaving matches a recorded run. |
-| Food travels only along connected veins. | When the mold streams, grows or draws back, no food enters or leaves any part of the dish whose edge no vein crosses. A vein only ever joins living mold. | That streaming evens out a piece's food. |
+| Every crumb is on the dish or counted as eaten. | The crumbs served always equal those on the dish plus those eaten. Each one that's eaten becomes food in the living mold that it lay on. | That the mold does eat, that the page shows those numbers, and that the right crumbs are drawn once time stops. |
+| The last of the mold never starves unless you woke it for a day. | No pulse kills all the mold, outside the 24 hours after "wake it for a day". Only that button starts such a day, and being roused by a meal neither starts nor ends one. A mold that's one pulse from starving eats and lives if there's a crumb on it in the shade. | When it counts as hungry and dozes, that it's stopped no sooner than it has to be, and what the page shows then. That the waking day outlasts a reload, and ends with that mold. |
+| Food travels only along connected veins. | When the mold streams, grows or draws back, food enters or leaves a part of the dish only if a vein crosses its edge. A vein only ever joins living mold. | That streaming evens out a piece's food. |
 | A severed piece lives on its own reserves. | In a pulse, a piece that doesn't rejoin the rest gains exactly the crumbs that it ate itself, and loses exactly its own upkeep. | Counting the pieces, and the reserves that are shown for them. |
 | A cut lasts until it heals. | The knife takes all the mold in its groove, and no other, and leaves the other veins as they were. Nothing puts mold into a groove, whether it grows, comes from the jar or is woken. A groove starts with 36 hours to heal, and loses one each time that the hour strikes. | That a groove is too wide for a vein to cross, and that fed pieces join up once it has healed. |
-| The mold prefers fresh ground when the food is equal. | The mold grows wherever a spot chose to, and nowhere else. A spot takes an old trail only if that offers more food than all the fresh ground that's open to it. If any open ground offers more food than it has, a spot that tries to grow does choose a way. Of the heaps that it hasn't reached, in the shade and out of grooves, equal ones offer equal food and larger ones offer more. Only veins lay trails, and those fade by one step an hour. | Which spots try to grow, how much food bare ground offers by its scent, and how strong a trail a vein lays. |
-| Busy veins thicken, and idle ones are abandoned. | In the shade, a vein that's too thin for this pulse's flow thickens, and one that's too wide thins, without overshooting. More flow never calls for a thinner vein, and only a vein that carried nothing isn't needed at all. Growing and drawing back change no vein that still has mold at both ends, and a thick vein is never drawn back. | How fast they change, adding up the flow in and out, and that dead ends are drawn back. |
-| The mold dislikes the lamp. | It never eats under the lamp, and never grows onto brighter ground. A mold that's all in the shade doesn't grow into the light. The lamp never makes a vein thicker than its flow would in the shade. | That lit veins wither, and that the mold leaves the light. |
-| A dried piece keeps. | Drying takes all the mold under the filter paper and no other, with its food. The piece that's chosen is the one that wakes, where it's put and with all its food. The other pieces stay as they were, in order. Drying is refused only if the tin is full or there's no mold there, and waking only if there's no open agar there. A refusal changes nothing. | That the shelf's buttons choose the right piece. |
+| The mold prefers fresh ground when the food is equal. | The mold grows from a spot onto an old trail only if that offers more food than all the fresh ground that's open beside the spot. If it tries to grow, and open ground beside it offers more food, it does grow. Equal heaps offer equal food and larger ones more, if they're in the shade, out of grooves and not yet reached. Only veins lay trails, and those fade every hour. | Where it tries to grow, how much food bare ground offers by its scent, and how strong a trail a vein lays. |
+| Busy veins thicken, and idle ones are abandoned. | In the shade, each pulse moves a vein toward the width that its flow needs, and never past it. More flow never needs a thinner vein, and only a vein that carried nothing isn't needed at all. Growing and drawing back change no vein that still has mold at both ends, and a thick vein is never drawn back. | That a busy vein really ends up thicker than a quiet one, and how fast. Adding up the flow in and out, and that dead ends are drawn back. |
+| The mold dislikes the lamp. | It never eats under the lamp, and never grows from the shade into the light. The lamp never makes a vein thicker than its flow would in the shade. | That lit veins wither, and that the mold leaves the light. |
+| A dried piece keeps. | Drying takes all the mold under the filter paper and no other, with its food. The piece that's chosen is the one that wakes, where it's put and with all its food. The other pieces stay as they were, in order. Drying is refused only if the tin is full or there's no mold there, and waking only if there's no open agar there. A refusal changes neither the mold nor the tin. | That the shelf's buttons choose the right piece. |
 | Silk comes only from a vein that was there at two midnights running. | A pulse changes silk only at midnight, when each vein that was also there at the last one leaves a strand as wide as itself, unless a wider one is there. No pulse narrows a strand. The knife takes just the strands that have an end in its groove, and sifting, crumbs and setting the mold change none. | That replayed midnights count, that the count outlasts a reload, that drying and the lamp leave silk alone, and that washing removes it. |
 | Silk and lifting never change how the mold lives. | A pulse does just the same to the rest of the dish, whatever silk is on it. Lifting changes nothing on the dish but silk. | That time stands still while it asks for a name. |
-| Lace that's lifted is never lost or doubled. | Each strand ends up either in the piece or on the dish, as wide as it was, and no vein has a midnight counted. A piece can be made just if the network that was found has 10 eyelets or more. Renaming changes only its name. | Finding the largest network, against a slow search, and counting its eyelets. The rules for names. All of the saving: reloads, no room, lost saves and two tabs. |
-| The brush moves only crumbs, and only those that it reaches. | Each step of a drag changes nothing on the dish but where crumbs lie, and loses, makes and eats none. It takes every crumb within 2 units of that step, and those that it was already pushing, and no other. If there's any spot under its end, they all lie on those spots, whose heaps differ by one at most. If it reaches no crumb, nothing changes. | Joining the steps into a drag, by mouse, finger or keyboard, and that its ring shows its reach. Which spots get the odd crumbs, where they wait when it's past the rim, and that it rouses the mold. |
+| Lace that's lifted is never lost or doubled. | Each strand ends up either in the piece or on the dish, as wide as it was, and every vein then needs two new midnights. A piece can be made if the network that was found has 10 eyelets or more, and not otherwise. Renaming changes only its name. | Finding the largest network, and counting its eyelets. The rules for names. That the piece is then kept, through reloads, a full browser, lost saves and two tabs. |
+| The brush moves only crumbs, and only those that it reaches. | One straight move of the brush changes nothing on the dish but where crumbs lie, and loses, makes and eats none. It takes every crumb within 2 units of that move, and those that it's said to be pushing already, and no other. If there's any spot under its end, they all lie on those spots, whose heaps differ by one at most. If it takes no crumb, nothing changes. | Which crumbs it's still pushing from one move of a drag to the next, and that its ring shows its reach. Which spots get the odd crumbs, where they wait when it's past the rim, and that it rouses the mold. |
 | Flour falls only through the stencil. | The sieve drops nothing where the stencil has no opening. | Finding the openings from the cuts and folds, and that flour does fall through them. |
-| Choosing another stencil never loses one that you cut. | Only choosing puts a sheet in the drawer, so cutting and Undo don't. | That the sheet does go in, just once, that it stays as it is, and that it's saved. |
+| Choosing another stencil never loses one that you cut. | Only that cutting and Undo put nothing in the drawer. | The rule itself: that the old sheet goes in the drawer, just once, stays as it is, and is saved. |
 | Every album page and finished piece can be reached, with 20 listed at most. | Each falls in a list, no list has more than 20, and a list is empty only if there's nothing to list. | That the page draws just that list, and that the buttons reach each list. |
-| Washing, tearing out and throwing away ask first. | No dish is washed, no page is torn out and no stencil or lace is thrown away until a question has been answered with yes. | That it's the right question, that it warns of lace that would be lost, and that it's the right page, stencil or lace. |
+| Washing, tearing out and throwing away ask first. | Each of them happens only after a question has been answered with yes. | That it's the right question, that it warns of lace that would be lost, and that it's the right page, stencil or lace. |
 
 Where the proofs stop:
 
-- They take as given which sites lie under the lamp, the knife, the brush, a blob or the filter paper. Finding those is tested against a search of the whole dish.
-- Each is about one pulse, or one thing that the keeper does. The compiler checks that no handler adds, lifts or feeds mold, moves food, changes a vein, drops, brushes or eats a crumb, heals a groove, or leaves, cuts or lifts silk by calling round them. But code in site/src/state/keeper.stet can still replace the dish or a part of it, as washing and loading do, and code in album.stet, drawer.stet and finished.stet can remove or replace a page, a stencil or a piece of lace, with no question asked. A saved schedule is taken as it's read. Long runs of handling are tested, in site/src/rules/handling.tests.
-- They're about calls that return, and don't rule out a panic. Those about handlers rely on Stet's experimental model of a page.
-- The pace of time, time away, saving, the controls and all of the drawing are only tested. The album is tested with 305 pages, the drawer with 121 stencils, and finished lace with 22 pieces.
+- **Which tool acts, and where, is only tested.** The proofs are given a stroke, and don't say that it's the one that you made. Today it may not be, if you change tools and back in one press (see REVIEWS.md). Finding the spots under a tool or a blob is only tested too.
+- **Each proof is about one pulse, or one thing that you do.** Long runs of them are tested, in site/src/rules/handling.tests.
+- **Saving, the pace of time, time away and all of the drawing are only tested.** A save is trusted about whether the mold was woken for a day. The album is tested with 305 pages, the drawer with 121 stencils, and finished lace with 22 pieces.
+- **Four files could go round the rules.** The compiler checks that the controls reach the mold, crumbs, grooves and silk by the proved code. But in site/src/state, keeper.stet can still replace the dish or a part of it, as washing and loading do. And album.stet, drawer.stet and finished.stet can remove or replace what they keep, with no question asked.
+- **They don't rule out a panic,** and those about buttons and questions rely on Stet's experimental model of a page.
 
 ## The brush
 
