@@ -99,6 +99,13 @@ pub fn saved_dish(tab: BrowserTab) -> Dish {
   json.decode<Saved>(text).bench.dish
 }
 
+// It's paused, with a new mold in its middle and no flour.
+pub fn open_bare_dish() -> BrowserTab {
+  var dish = Dish(1)
+  dish.set_mold(Point {})
+  open_saved(dish)
+}
+
 // The mold is one speck with food for 15 hours, on the line of the doily's inner ring.
 pub fn open_lean_dish() -> BrowserTab {
   var dish = Dish(1)

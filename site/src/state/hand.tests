@@ -1,19 +1,13 @@
 // Tests of the brush, as the keeper's hand moves it.
 import test_tabs { BrowserTab, css, wait }
 import ../helpers {
-  color_at, drag, lace_line, open_page, open_saved, point_at, saved_dish, silken_doily,
+  color_at, drag, lace_line, open_bare_dish, open_page, open_saved, point_at, saved_dish, silken_doily,
   strand_count,
 }
 import ../paint/agar { crumb_place_and_size }
 import ../rules/dish { Dish }
 
 with test_tabs
-
-fn open_bare_dish() -> BrowserTab {
-  var dish = Dish(1)
-  dish.set_mold(Point {})
-  open_saved(dish)
-}
 
 // The heaps within 2 units of a place, from the smallest up.
 fn heaps_at(tab: BrowserTab, x: F64, y: F64) -> List<Int> {
