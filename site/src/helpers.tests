@@ -94,6 +94,12 @@ SavedBench is Json
 data Saved { bench: SavedBench }
 Saved is Json { is_saved = true }
 
+// All that's saved of the bench, without the time.
+pub fn saved_bench(tab: BrowserTab) -> Text {
+  saved = tab.stored(:local, "bench") else panic("a page saves as it opens")
+  saved.cut_text(`"seen_at"`).0
+}
+
 pub fn saved_dish(tab: BrowserTab) -> Dish {
   text = tab.stored(:local, "bench") else panic("a page saves as it opens")
   json.decode<Saved>(text).bench.dish

@@ -1,7 +1,7 @@
 import codec
 import test_tabs { BrowserTab, css, open_blank_tab, role, wait }
 import ../helpers {
-  clock, drag, is_cut_at, number_in, open_growing_doily, open_page, open_saved, saved_dish,
+  clock, drag, is_cut_at, number_in, open_growing_doily, open_page, open_saved, saved_bench, saved_dish,
 }
 import ../rules/dish { Dish, pulses_per_day }
 import ../rules/geometry { Point, Segment }
@@ -111,11 +111,6 @@ test "a cut that's made just before another window takes over is kept" {
   first.click("Blank")
   drag(first, [(0.0, 5.0), (0.0, 20.0)])
   expect is_cut_at(open_page(), 0.0, 18.0)
-}
-
-fn saved_bench(tab: BrowserTab) -> Text {
-  saved = tab.stored(:local, "bench") else panic("a page saves as it opens")
-  saved.cut_text(`"seen_at"`).0
 }
 
 // Hiding a tab saves all that it has, which should be no more than the deed has saved already.

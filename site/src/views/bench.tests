@@ -1,7 +1,8 @@
 // Tests of when a press on the dish uses a tool, and where.
 import test_tabs { BrowserTab, css, wait }
 import ../helpers {
-  drag, lace_line, number_in, open_bare_dish, open_saved, saved_dish, silken_doily, strand_count,
+  drag, lace_line, number_in, open_bare_dish, open_saved, point_at, ringed_dish, saved_bench,
+  saved_dish, silken_doily, strand_count,
 }
 import ../rules/geometry { Point }
 
@@ -50,4 +51,70 @@ test "two quick clicks on the dish itself both count" {
   wait(150ms)
   drag(tab, [(-20.0, 10.0)])
   expect number_in(tab, "#served") == 60
+}
+
+type Pointer = mouse | finger
+
+fn move_to(tab: BrowserTab, pointer: Pointer, to: Point) {
+  if pointer == :finger {
+    tab.finger_move(css("#surface"), to.x, to.y)
+  } else {
+    point_at(tab, to.x, to.y)
+  }
+}
+
+fn press_at(tab: BrowserTab, pointer: Pointer, at: Point) {
+  if pointer == :finger { return tab.finger_down(css("#surface"), at.x, at.y) }
+  point_at(tab, at.x, at.y)
+  tab.pointer_down()
+}
+
+fn let_go(tab: BrowserTab, pointer: Pointer) {
+  if pointer == :finger { tab.finger_up() } else { tab.pointer_up() }
+}
+
+// Whether a short stroke from a place changes anything.
+fn has_effect(tab: BrowserTab, pointer: Pointer, from: Point) -> Bool {
+  before = saved_bench(tab)
+  press_at(tab, pointer, from)
+  move_to(tab, pointer, from.toward(Point {}, 0.1))
+  let_go(tab, pointer)
+  saved_bench(tab) != before
+}
+
+table Answer | tool: Str | opener: Str          | button: Str {
+  keep_lace  | "Knife"   | "Lift the lace"      | "Cancel"
+  lift_lace  | "Lamp"    | "Lift the lace"      | "Lift it"
+  keep_dish  | "Crumbs"  | "Start a clean dish" | "Cancel"
+  wash_dish  | "Knife"   | "Start a clean dish" | "Wash the dish"
+  read_notes | "Knife"   | "Care notes"         | "Close the notes"
+}
+
+test "no button's second click or tap uses a tool, but a later press does, or one elsewhere" {
+  set_time_limit(300s)
+  (answer, pointer) = (Answer.all[each(0..Answer.all.size)], each(Pointer.mouse, Pointer.finger))
+  var dish = ringed_dish(10)
+  dish.set_mold(Point { y: -20.0 })
+  tab = open_saved(dish)
+  tab.resize(1920, 1080)
+  for step in [answer.tool, answer.opener] { tab.click(step) }
+  behind = place_behind(tab, answer.button)
+  if pointer == :finger { tab.tap(answer.button) } else { tab.click(answer.button) }
+  expect not has_effect(tab, pointer, behind)
+  expect has_effect(tab, pointer, behind.toward(Point {}, 8.0 / behind.length()))
+  wait(450ms)
+  expect not has_effect(tab, pointer, behind.plus(Point { x: -1.0, y: -1.0 }))
+  wait(100ms)
+  expect has_effect(tab, pointer, behind)
+}
+
+test "nor does the second half of a double click that closed a dialog from outside it" {
+  tab = open_bare_dish()
+  point_at(tab, -34.0, 0.0)
+  tab.press_in("Care notes", "enter")
+  tab.pointer_down()
+  tab.pointer_up()
+  expect not tab.is_visible("Close the notes") and not has_effect(tab, :mouse, Point { x: -34.0 })
+  wait(550ms)
+  expect has_effect(tab, :mouse, Point { x: -34.0 })
 }
