@@ -53,6 +53,12 @@ Where the proofs stop:
 - **Four files could go round the rules.** The compiler checks that the controls reach the mold, crumbs, grooves and silk by the proved code. But in site/src/state, keeper.stet can still replace the dish or a part of it, as washing and loading do. And album.stet, drawer.stet and finished.stet can remove or replace what they keep, with no question asked.
 - **They don't rule out a panic,** and those about buttons and questions rely on Stet's experimental model of a page.
 
+## Presses
+
+A tool acts only where you hold it down on the dish and move it.
+
+- **The second half of a double click or tap on a button uses no tool,** on the dish or the paper. That's a press within half a second and 30 pixels of where a button was pressed or let go, and any drag that follows it. A click on a dialog or its backdrop counts as one on a button. A slower or farther press does use the tool, and two quick touches on the dish itself both count.
+
 ## The brush
 
 - **It reaches 2 units** from its middle, and is offered only while there's a mold. It pushes along every crumb that it reaches, even on the mold, under the lamp or in a groove. It moves no other crumb, and never changes the mold, silk, trails or grooves.

@@ -21,6 +21,7 @@ import ./state/hand
 import ./state/keeper
 import ./state/lifting
 import ./state/paper
+import ./state/pointers
 import ./state/saving
 import ./views/album_pages { AlbumPages }
 import ./views/bench { Bench }
@@ -83,7 +84,11 @@ view Page() {
     @room = next
   }
 
-  <div class="app dark" on.keydown={if @room == :dish { commands.press(event) }}>
+  <div
+    class="app dark"
+    on.mount={pointers.listen()}
+    on.keydown={if @room == :dish { commands.press(event) }}
+  >
     <header>
       <h1>"Slime Mold " <em>"Lace"</em></h1>
       <p class="tagline">"Feed it through paper stencils, and it grows you lace."</p>

@@ -1,8 +1,8 @@
 // Tests of the brush, as the keeper's hand moves it.
 import test_tabs { BrowserTab, css, wait }
 import ../helpers {
-  color_at, drag, lace_line, open_bare_dish, open_page, open_saved, point_at, saved_dish, silken_doily,
-  strand_count,
+  color_at, drag, lace_line, open_bare_dish, open_page, open_saved, point_at, saved_dish,
+  silken_doily, strand_count,
 }
 import ../paint/agar { crumb_place_and_size }
 import ../rules/dish { Dish }

@@ -1,7 +1,8 @@
 import codec
 import test_tabs { BrowserTab, css, open_blank_tab, role, wait }
 import ../helpers {
-  clock, drag, is_cut_at, number_in, open_growing_doily, open_page, open_saved, saved_bench, saved_dish,
+  clock, drag, is_cut_at, number_in, open_growing_doily, open_page, open_saved, saved_bench,
+  saved_dish,
 }
 import ../rules/dish { Dish, pulses_per_day }
 import ../rules/geometry { Point, Segment }

@@ -6,6 +6,7 @@ import ../rules/mesh { dish_radius }
 import ../state/hand
 import ../state/keeper
 import ../state/paper
+import ../state/pointers
 import ../state/timelapse
 import ./layers { AgarLayer, MoldLayer, PaperLayer, SilkLayer }
 
@@ -24,7 +25,7 @@ pub view Bench() {
       role="application"
       aria-label="The dish. The arrow keys move your hand, and Space presses it down."
       tabindex="0"
-      on.pointerdown={if event.button == 0 { hand.press(point_of(event), event.id) }}
+      on.pointerdown={press_pointer(event)}
       on.pointermove={hand.move(point_of(event), event.id)}
       on.pointerup={hand.release(event.id)}
       on.pointercancel={hand.withdraw(event.id)}
@@ -58,6 +59,11 @@ view MoldMarks() {
 fn point_of(event: PointerEvent) -> Point {
   scale = 2.0 * picture_radius / event.width
   Point { x: event.x * scale - picture_radius, y: event.y * scale - picture_radius }
+}
+
+fn press_pointer(event: PointerEvent) {
+  if event.button != 0 or pointers.repeats_button_click(event) { return }
+  hand.press(point_of(event), event.id)
 }
 
 fn press_key(event: KeyEvent) {

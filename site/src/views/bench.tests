@@ -73,13 +73,16 @@ fn let_go(tab: BrowserTab, pointer: Pointer) {
   if pointer == :finger { tab.finger_up() } else { tab.pointer_up() }
 }
 
+// The dish, the tin and the stencil. The rest of a save changes by itself, as lace is filed.
+fn handiwork(tab: BrowserTab) -> Text { saved_bench(tab).cut_text(`"schedule"`).0 }
+
 // Whether a short stroke from a place changes anything.
 fn has_effect(tab: BrowserTab, pointer: Pointer, from: Point) -> Bool {
-  before = saved_bench(tab)
+  before = handiwork(tab)
   press_at(tab, pointer, from)
   move_to(tab, pointer, from.toward(Point {}, 0.1))
   let_go(tab, pointer)
-  saved_bench(tab) != before
+  handiwork(tab) != before
 }
 
 table Answer | tool: Str | opener: Str          | button: Str {

@@ -1,0 +1,32 @@
+// What pointers do anywhere in the window, which tells whether a press on the dish is meant for a
+// tool.
+import browser
+import ../rules/geometry { Point }
+
+const double_click_ms = 500.0
+const double_click_pixels = 30.0
+
+data Click { at: Point, time: F64 }
+
+var last_button_click: Click? = none
+
+pub fn listen() {
+  window.on_pointerdown(event => note_click(event), capture: true)
+  window.on_pointerup(event => note_click(event), capture: true)
+}
+
+// A dialog's backdrop closes it, as a button would.
+fn note_click(event: browser.PointerEvent) {
+  if event.target?.as<Element>()?.closest("button, dialog") is none { return }
+  @last_button_click = Click {
+    at: Point { x: event.client_x, y: event.client_y },
+    time: window.performance.now(),
+  }
+}
+
+// The first half of a double click may have taken its button away, and left the dish in its place.
+pub fn repeats_button_click(press: PointerEvent) -> Bool {
+  @last_button_click is some(first)
+    and press.time_stamp - first.time <= double_click_ms
+    and first.at.distance_to(Point { x: press.client_x, y: press.client_y }) <= double_click_pixels
+}
