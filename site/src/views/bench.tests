@@ -5,6 +5,7 @@ import ../helpers {
   saved_dish, silken_doily, strand_count,
 }
 import ../rules/geometry { Point }
+import ../rules/mesh
 
 with test_tabs
 
@@ -120,4 +121,31 @@ test "nor does the second half of a double click that closed a dialog from outsi
   expect not tab.is_visible("Close the notes") and not has_effect(tab, :mouse, Point { x: -34.0 })
   wait(550ms)
   expect has_effect(tab, :mouse, Point { x: -34.0 })
+}
+
+test "changing from the knife and back in one press leaves just the first nick" {
+  set_time_limit(120s)
+  tab = open_doily_with_knife(1280, 800)
+  press_at(tab, :mouse, Point { y: -34.0 })
+  tab.press("b")
+  for (x, y) in [(24.0, -24.0), (35.0, 0.0), (24.0, 24.0), (0.0, 35.0)] { point_at(tab, x, y) }
+  tab.press("k")
+  point_at(tab, 0.0, 34.0)
+  tab.pointer_up()
+  expect_lace(tab, 2069, 127)
+}
+
+test "changing from the brush and back in one press leaves its crumbs where they were" {
+  tab = open_bare_dish()
+  drag(tab, [(-20.0, 10.0)])
+  tab.press("b")
+  tab.pointer_down()
+  tab.press("c")
+  point_at(tab, 20.0, 10.0)
+  tab.press("b")
+  point_at(tab, 20.5, 10.0)
+  tab.pointer_up()
+  heaps = saved_dish(tab).flour.heaps
+  expect number_in(tab, "#served") == 30
+  expect mesh.sites_around(Point { x: -20.0, y: 10.0 }, 2.0).sum(site => Int(heaps[site])) == 30
 }
