@@ -1,9 +1,10 @@
 // Tests of when a press on the dish uses a tool, and where.
 import test_tabs { BrowserTab, css, wait }
 import ../helpers {
-  drag, lace_line, number_in, open_bare_dish, open_saved, point_at, ringed_dish, saved_bench,
-  saved_dish, silken_doily, strand_count,
+  drag, is_cut_at, open_page, lace_line, number_in, open_bare_dish, open_saved, point_at,
+  ringed_dish, saved_bench, saved_dish, silken_doily, strand_count,
 }
+import ../rules/dish { Dish }
 import ../rules/geometry { Point }
 import ../rules/mesh
 
@@ -148,4 +149,88 @@ test "changing from the brush and back in one press leaves its crumbs where they
   heaps = saved_dish(tab).flour.heaps
   expect number_in(tab, "#served") == 30
   expect mesh.sites_around(Point { x: -20.0, y: 10.0 }, 2.0).sum(site => Int(heaps[site])) == 30
+}
+
+// The ways in which a tool can leave the hand, other than with the last of the mold.
+type Change = by_key | by_tile | to_paper | to_dried_piece
+
+fn change_tool(tab: BrowserTab, change: Change) {
+  match change {
+    :by_key => tab.press("d")
+    :by_tile => tab.press_in("Dry", "enter")
+    :to_paper => tab.press("s")
+    :to_dried_piece => tab.press_in(css(".tin button"), "enter")
+  }
+}
+
+test "however a tool is changed, nothing more happens until the next press" {
+  set_time_limit(300s)
+  (pointer, change) = (each(Pointer.mouse, Pointer.finger), Change.all[each(0..Change.all.size)])
+  tab = open_bare_dish()
+  tab.press("d")
+  drag(tab, [(3.0, 0.0)])
+  for key in ["c", "b", "l", "k"] {
+    tab.press(key)
+    press_at(tab, pointer, Point { x: -20.0, y: 10.0 })
+    wait(250ms)
+    change_tool(tab, change)
+    done = handiwork(tab)
+
+    // The lamp comes back before the pointer has moved at all.
+    if key != "l" { move_to(tab, pointer, Point { x: 20.0, y: 10.0 }) }
+    if change == :to_paper { tab.press_in("Put the paper away", "enter") }
+    tab.press(key)
+    move_to(tab, pointer, Point { x: 20.0, y: 15.0 })
+    let_go(tab, pointer)
+    expect handiwork(tab) == done and has_effect(tab, pointer, Point { x: -20.0, y: 10.0 })
+  }
+}
+
+test "a press of Space ends when the tool changes, but not when the same one is chosen" {
+  set_time_limit(120s)
+  other = each("b", "k")
+  tab = open_bare_dish()
+  tab.press("k")
+  tab.focus(css("#surface"))
+  tab.key_down("space")
+  for key in [other, "down", "down", "k", "down"] { tab.press(key) }
+  tab.key_up("space")
+  ends = saved_dish(tab).ground.grooves.map(groove => groove.cut.to.y)
+  expect ends == if other == "k" { [0.0, 1.5, 3.0, 4.5] } else { [0.0] }
+}
+
+test "a press that scraped off the last of the mold doesn't go on to cut the next" {
+  var dish = Dish(1)
+  dish.mold.settle(mesh.site_count / 2 - 20, 8000)
+  tab = open_saved(dish)
+  tab.press("k")
+  press_at(tab, :mouse, Point { x: -20.0 })
+  point_at(tab, 20.0, 20.0)
+  tab.press_in("Set it in the middle", "enter")
+  tab.press("k")
+  done = handiwork(tab)
+  point_at(tab, 20.0, 25.0)
+  tab.pointer_up()
+  expect handiwork(tab) == done
+}
+
+test "changing between the paper knife and the sieve ends the press, and what was done stays" {
+  set_time_limit(120s)
+  tab = open_page()
+  for step in ["Doily", "Flat"] { tab.click(step) }
+  press_at(tab, :mouse, Point { x: -3.0 })
+  point_at(tab, 3.0, 0.0)
+  for step in ["Fetch the sieve", "Back to cutting"] { tab.press_in(step, "enter") }
+  point_at(tab, 17.0, 0.0)
+  tab.pointer_up()
+  expect is_cut_at(tab, 0.0, 0.0) and not is_cut_at(tab, 16.0, 0.0)
+
+  tab.click("Fetch the sieve")
+  press_at(tab, :mouse, Point {})
+  wait(100ms)
+  for step in ["Back to cutting", "Fetch the sieve"] { tab.press_in(step, "enter") }
+  sifted = number_in(tab, ".tally strong")
+  point_at(tab, 20.0, 0.0)
+  wait(400ms)
+  expect sifted > 0 and number_in(tab, ".tally strong") == sifted
 }
