@@ -47,7 +47,7 @@ The dish is a mesh of *spots*, and veins join neighboring ones. Its time goes in
 
 Where the proofs stop:
 
-- **Which tool acts, and where, is only tested.** The proofs are given a stroke, and don't say that it's the one that you made. Today it may not be, if you change tools and back in one press (see REVIEWS.md). Finding the spots under a tool or a blob is only tested too.
+- **Which tool acts, and where, is only tested.** The proofs are given a stroke, and don't say that it's the one that you made. Finding the spots under a tool or a blob is only tested too.
 - **Each proof is about one pulse, or one thing that you do.** Long runs of them are tested, in site/src/rules/handling.tests.
 - **Saving, the pace of time, time away and all of the drawing are only tested.** A save is trusted about whether the mold was woken for a day. The album is tested with 305 pages, the drawer with 121 stencils, and finished lace with 22 pieces.
 - **Four files could go round the rules.** The compiler checks that the controls reach the mold, crumbs, grooves and silk by the proved code. But in site/src/state, keeper.stet can still replace the dish or a part of it, as washing and loading do. And album.stet, drawer.stet and finished.stet can remove or replace what they keep, with no question asked.
@@ -58,6 +58,7 @@ Where the proofs stop:
 A tool acts only where you hold it down on the dish and move it.
 
 - **The second half of a double click or tap on a button uses no tool,** on the dish or the paper. That's a press within half a second and 30 pixels of where a button was pressed or let go, and any drag that follows it. A click on a dialog or its backdrop counts as one on a button. A slower or farther press does use the tool, and two quick touches on the dish itself both count.
+- **Changing tools ends the press,** by mouse, finger or keyboard. What was done stays, even a cut in the paper, and nothing more happens until you press again. Laying the paper down or lifting it, fetching the sieve, choosing a dried piece and losing the last of the mold all change tools. Choosing the tool that's already in hand doesn't.
 
 ## The brush
 

@@ -40,11 +40,17 @@ pub live tool: Tool = match paper.stage {
 pub var place: Point? = none
 
 // A press belongs to one pointer, and others are ignored until that lets go. It also belongs to one
-// tool, so that it can't carry on with another that has taken its place. `pile` is where the brush
-// has pushed its crumbs to.
+// tool, and ends when that leaves the hand. `pile` is where the brush has pushed its crumbs to.
 data Press { pointer: Int, tool: Tool, last_used_at: Point, pile: List<Site> = [] }
 
 var pressing: Press? = none
+
+// The tool also changes with the paper and the mold, so this watches it and not the controls.
+task end_press_with_its_tool {
+  run while @pressing is some(held) and held.tool != @tool
+
+  @pressing = none
+}
 
 fn is_busy_with_another(pointer: Int) -> Bool {
   @pressing is some(held) and held.pointer != pointer

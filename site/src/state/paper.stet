@@ -36,6 +36,7 @@ pub fn lay_down() {
 
 // A visit starts with the paper down if it was left down, or if there's nothing on the dish to see.
 pub fn restore(saved: Stencil, was_down: Bool) {
+  abandon_cut()
   @stencil = saved
   @history.clear()
   lay_down()
@@ -44,7 +45,7 @@ pub fn restore(saved: Stencil, was_down: Bool) {
 }
 
 pub fn go_to(next: Stage) {
-  abandon_cut()
+  finish_cut()
   sift_evenly.stop()
   @stage = next
 }
