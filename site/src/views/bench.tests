@@ -234,3 +234,40 @@ test "changing between the paper knife and the sieve ends the press, and what wa
   wait(400ms)
   expect sifted > 0 and number_in(tab, ".tally strong") == sifted
 }
+
+fn put_finger(tab: BrowserTab, finger: Int, x: F64, y: F64) {
+  tab.finger_down(css("#surface"), x, y, finger: finger)
+}
+
+fn slide_finger(tab: BrowserTab, finger: Int, x: F64, y: F64) {
+  tab.finger_move(css("#surface"), x, y, finger: finger)
+}
+
+test "spreading two fingers on the doily doesn't cut it, and a quick tap afterward does" {
+  set_time_limit(120s)
+  tab = open_doily_with_knife(390, 800)
+  put_finger(tab, 1, -5.0, 0.0)
+  wait(100ms)
+  put_finger(tab, 2, 5.0, 0.0)
+  slide_finger(tab, 1, -25.0, 0.0)
+  slide_finger(tab, 2, 25.0, 0.0)
+  for finger in [1, 2] { tab.finger_up(finger: finger) }
+  expect saved_dish(tab).ground.grooves.is_empty()
+  expect_lace(tab, 2075, 128)
+  put_finger(tab, 1, 0.0, -34.0)
+  tab.finger_up()
+  expect_lace(tab, 2069, 127)
+}
+
+test "a second finger that lands later ends the first one's cut where it has got to" {
+  set_time_limit(120s)
+  tab = open_doily_with_knife(1280, 800)
+  put_finger(tab, 1, -5.0, 0.0)
+  slide_finger(tab, 1, -15.0, 0.0)
+  wait(1s)
+  put_finger(tab, 2, 5.0, 0.0)
+  tab.finger_up(finger: 2)
+  slide_finger(tab, 1, -25.0, 0.0)
+  tab.finger_up()
+  expect_lace(tab, 2061, 125)
+}
