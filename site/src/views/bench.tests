@@ -5,8 +5,9 @@ import ../helpers {
   ringed_dish, saved_bench, saved_dish, silken_doily, strand_count,
 }
 import ../rules/dish { Dish }
-import ../rules/geometry { Point }
+import ../rules/geometry { Point, Segment }
 import ../rules/mesh
+import ../state/hand { Tool }
 
 with test_tabs
 
@@ -270,4 +271,92 @@ test "a second finger that lands later ends the first one's cut where it has got
   slide_finger(tab, 1, -25.0, 0.0)
   tab.finger_up()
   expect_lace(tab, 2061, 125)
+}
+
+// Every tool that's used while the paper is off.
+const dish_tools = Tool.all.filter(tool => tool is not (:cutter | :sieve))
+
+// The dish has a pinch of crumbs on its mold, which is at (-5, 0), and a piece in the tin.
+fn open_dish_with(tool: Tool) -> BrowserTab {
+  var dish = Dish(1)
+  for x in [-5.0, 20.0] { dish.set_mold(Point { x }) }
+  dish.sprinkle(Segment.dot(Point { x: -5.0 }))
+  tab = open_saved(dish)
+  tab.press("d")
+  drag(tab, [(20.0, 0.0)])
+  tab.click(if tool == :blob { css(".tin button") } else { tool.label })
+  tab
+}
+
+test "two fingers change nothing, whatever the tool, and none acts until they've all lifted" {
+  set_time_limit(300s)
+  tab = open_dish_with(dish_tools[each(0..dish_tools.size)])
+  before = handiwork(tab)
+  for (first, second, gap, lifted_first) in [
+    ("#surface", "#surface", 0ms, 1),
+    ("#surface", "#surface", 190ms, 2),
+    ("#surface", "h1", 100ms, 2),
+    ("h1", "#surface", 100ms, 1),
+    ("h1", "#surface", 1s, 1),
+  ] {
+    tab.finger_down(css(first), if first == "h1" { 5.0 } else { -5.0 }, 1.0)
+    if first == "#surface" { slide_finger(tab, 1, -9.0, 1.0) }
+    wait(gap)
+    tab.finger_down(css(second), 5.0, 1.0, finger: 2)
+    wait(300ms)
+    tab.finger_up(finger: lifted_first)
+    put_finger(tab, 3, -5.0, 0.0)
+    wait(300ms)
+    slide_finger(tab, 3, -15.0, 0.0)
+    tab.finger_up(finger: 3)
+    tab.press_in(css("#surface"), "space")
+    tab.finger_up(finger: 3 - lifted_first)
+    wait(300ms)
+    expect handiwork(tab) == before
+  }
+
+  expect has_effect(tab, :finger, Point { x: -5.0 })
+}
+
+type Ending = lifted | held | interrupted | joined_by_another
+
+test "one finger's bent stroke is the same, however soon and in whatever way it ends" {
+  set_time_limit(300s)
+  ending = Ending.all[each(0..Ending.all.size)]
+  tab = open_bare_dish()
+  tab.press("k")
+  put_finger(tab, 1, -20.0, 0.0)
+  slide_finger(tab, 1, -20.0, 8.0)
+  slide_finger(tab, 1, -12.0, 8.0)
+  match ending {
+    :lifted => tab.finger_up()
+    :held => wait(200ms)
+    :interrupted => tab.cancel_touch()
+    :joined_by_another => {
+      wait(210ms)
+      put_finger(tab, 2, 20.0, 0.0)
+      for finger in [1, 2] { slide_finger(tab, finger, 0.0, -20.0) }
+    }
+  }
+
+  // Hiding the tab saves the dish. A finger slides in eight moves.
+  tab.hide()
+  grooves = saved_dish(tab).ground.grooves
+  expect grooves.size == 17
+  var from = Point { x: -20.0 }
+  for step, groove in grooves {
+    to = Point { x: -20.0 + F64(max(0, step - 8)), y: F64(min(step, 8)) }
+    expect groove.cut.from.distance_to(from) < 0.15 and groove.cut.to.distance_to(to) < 0.15
+    from = to
+  }
+}
+
+test "a finger whose tool is changed before it has started uses neither" {
+  tab = open_bare_dish()
+  before = handiwork(tab)
+  put_finger(tab, 1, -20.0, 0.0)
+  tab.press("k")
+  wait(300ms)
+  tab.finger_up()
+  expect handiwork(tab) == before
 }
