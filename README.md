@@ -59,6 +59,8 @@ A tool acts only where you hold it down on the dish and move it.
 
 - **The second half of a double click or tap on a button uses no tool,** on the dish or the paper. That's a press within half a second and 30 pixels of where a button was pressed or let go, and any drag that follows it. A click on a dialog or its backdrop counts as one on a button. A slower or farther press does use the tool, and two quick touches on the dish itself both count.
 - **Changing tools ends the press,** by mouse, finger or keyboard. What was done stays, even a cut in the paper, and nothing more happens until you press again. Laying the paper down or lifting it, fetching the sieve, choosing a dried piece and losing the last of the mold all change tools. Choosing the tool that's already in hand doesn't.
+- **Two fingers use no tool while the paper is off.** If they're down together, and landed within a fifth of a second of each other, nothing changes. One that lands later ends the first one's stroke where it has got to. Either way no tool acts, by mouse or key either, until all fingers have lifted. A finger anywhere on the page counts, until the browser takes it over to scroll. The dish doesn't zoom, and on the paper a second finger is just ignored.
+- **So one finger starts a fifth of a second late,** or as it lifts if that's sooner, and then does all that it has drawn since it landed. If the tool changes before then, it does nothing. A mouse, a pen and the keyboard start at once.
 
 ## The brush
 

@@ -11,9 +11,11 @@ import ../rules/stencil { slit_reach }
 import ../rules/tin { filter_radius }
 import ./keeper
 import ./paper
+import ./pointers
 import ./timelapse
 
 const shortest_stroke = 0.6
+const wait_for_second_finger = 200ms
 
 pub table Tool | label: Str    | reach: F64 {
   cutter       | "Paper knife" | slit_reach
@@ -40,20 +42,30 @@ pub live tool: Tool = match paper.stage {
 pub var place: Point? = none
 
 // A press belongs to one pointer, and others are ignored until that lets go. It also belongs to one
-// tool, and ends when that leaves the hand. `pile` is where the brush has pushed its crumbs to.
-data Press { pointer: Int, tool: Tool, last_used_at: Point, pile: List<Site> = [] }
+// tool, and ends when that leaves the hand.
+data Press {
+  pointer: Int,
+  tool: Tool,
+  last_used_at: Point,
+  // Until the tool starts, these are the places that the press has moved on to.
+  path_to_follow: List<Point>? = some([]),
+  // This is where the brush has pushed its crumbs to.
+  pile: List<Site> = [],
+}
 
 var pressing: Press? = none
 
+live is_pinching = pointers.has_second_finger and paper.stage == :lifted
+
 // The tool also changes with the paper and the mold, so this watches it and not the controls.
-task end_press_with_its_tool {
-  run while @pressing is some(held) and held.tool != @tool
+task end_spoiled_press {
+  run while @pressing is some(held) and (held.tool != @tool or @is_pinching)
 
   @pressing = none
 }
 
-fn is_busy_with_another(pointer: Int) -> Bool {
-  @pressing is some(held) and held.pointer != pointer
+fn is_ignored(pointer: Int) -> Bool {
+  @is_pinching or (@pressing is some(held) and held.pointer != pointer)
 }
 
 pub fn pick_up(next: Tool) {
@@ -89,29 +101,53 @@ table explanation(refusal: Refusal) -> Str {
   :in_a_groove   => "The mold won't settle in the knife's groove. Touch the dish somewhere else."
 }
 
-pub fn press(at: Point, pointer: Int) {
-  if is_busy_with_another(pointer) { return }
+pub fn press(at: Point, pointer: Int, is_finger: Bool = false) {
+  if is_ignored(pointer) { return }
   @place = at
   @pressing = Press { pointer, tool: @tool, last_used_at: at }
-  spot = at.within(dish_radius - 1.0)
-  match @tool {
+  if is_finger and paper.stage == :lifted { start_unless_pinched() } else { start_tool() }
+}
+
+// A cut can't be undone, so a finger does nothing while it may still be half of a pinch.
+action start_unless_pinched() {
+  restart if running
+
+  await sleep(wait_for_second_finger)
+  start_tool()
+}
+
+// Uses the tool where the press landed, and wherever it has been since, unless that's done already.
+fn start_tool() {
+  held = @pressing else return
+  path = held.path_to_follow else return
+  @pressing = Press { ..held, path_to_follow: none }
+  spot = held.last_used_at.within(dish_radius - 1.0)
+  match held.tool {
     :cutter => paper.start_cut(spot)
     :blob => set_down(spot)
     :filter => keeper.dry(spot) catch refusal { toasts.show(explanation(refusal)) }
-    :sieve | :crumbs | :lamp | :knife | :brush => draw_along(Segment.dot(at))
+    :sieve | :crumbs | :lamp | :knife | :brush => draw_along(Segment.dot(held.last_used_at))
   }
+
+  for to in path { carry_tool(to) }
 }
 
 pub fn move(to: Point, pointer: Int) {
-  if is_busy_with_another(pointer) { return }
-  from = @place else to
+  if is_ignored(pointer) { return }
   @place = to
+  if edit @pressing is some(held) and edit held.path_to_follow is some(path) {
+    path.push(to)
+  } else {
+    carry_tool(to)
+  }
+}
+
+fn carry_tool(to: Point) {
   held = @pressing else return
   if held.tool != @tool { return }
 
   // The brush follows even the smallest move, so that its crumbs are under it wherever it stops.
-  if @tool == :brush { return draw_along(Segment { from, to }) }
-  if held.last_used_at.distance_to(to) < shortest_stroke { return }
+  if @tool != :brush and held.last_used_at.distance_to(to) < shortest_stroke { return }
   @pressing = Press { ..held, last_used_at: to }
   draw_along(Segment { from: held.last_used_at, to })
 }
@@ -128,14 +164,17 @@ fn draw_along(stroke: Segment) {
 }
 
 pub fn release(pointer: Int) {
-  if is_busy_with_another(pointer) { return }
+  if is_ignored(pointer) { return }
+  start_tool()
   @pressing = none
   paper.finish_cut()
 }
 
 // The hand has gone, perhaps because something interrupted it.
 pub fn withdraw(pointer: Int) {
-  if not is_busy_with_another(pointer) { let_go() }
+  if is_ignored(pointer) { return }
+  start_tool()
+  let_go()
 }
 
 pub fn let_go() {

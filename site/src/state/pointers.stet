@@ -10,9 +10,17 @@ data Click { at: Point, time: F64 }
 
 var last_button_click: Click? = none
 
+var fingers = Set<Int>()
+
+// This is true from when a second finger lands until they've all lifted.
+pub var has_second_finger = false
+
 pub fn listen() {
   window.on_pointerdown(event => note_click(event), capture: true)
   window.on_pointerup(event => note_click(event), capture: true)
+  window.on_pointerdown(event => note_landing(event), capture: true)
+  window.on_pointerup(event => note_lifting(event), capture: true)
+  window.on_pointercancel(event => note_lifting(event), capture: true)
 }
 
 // A dialog's backdrop closes it, as a button would.
@@ -29,4 +37,18 @@ pub fn repeats_button_click(press: PointerEvent) -> Bool {
   @last_button_click is some(first)
     and press.time_stamp - first.time <= double_click_ms
     and first.at.distance_to(Point { x: press.client_x, y: press.client_y }) <= double_click_pixels
+}
+
+fn note_landing(event: browser.PointerEvent) {
+  if event.pointer_type != "touch" { return }
+
+  // A primary finger is the only one down, even if the page never heard another lift.
+  if event.is_primary { @fingers.clear() }
+  @fingers.add(event.pointer_id)
+  @has_second_finger = @fingers.size > 1
+}
+
+fn note_lifting(event: browser.PointerEvent) {
+  @fingers.swap_remove(event.pointer_id)
+  if @fingers.is_empty() { @has_second_finger = false }
 }

@@ -63,7 +63,7 @@ fn point_of(event: PointerEvent) -> Point {
 
 fn press_pointer(event: PointerEvent) {
   if event.button != 0 or pointers.repeats_button_click(event) { return }
-  hand.press(point_of(event), event.id)
+  hand.press(point_of(event), event.id, is_finger: event.touch)
 }
 
 fn press_key(event: KeyEvent) {
