@@ -360,3 +360,19 @@ test "a finger whose tool is changed before it has started uses neither" {
   tab.finger_up()
   expect handiwork(tab) == before
 }
+
+// While another button is down, a browser reports the main one's release only as a move without it.
+test "a press ends with the mouse's main button, even if there's no pointerup" {
+  set_time_limit(120s)
+  tab = open_bare_dish()
+  for key in ["k", "c", "b", "l"] {
+    tab.press(key)
+    press_at(tab, :mouse, Point { x: -20.0 })
+    tab.press(key)
+    done = handiwork(tab)
+    tab.fire_event(css("#surface"), "pointermove")
+    point_at(tab, 20.0, 0.0)
+    tab.pointer_up()
+    expect handiwork(tab) == done
+  }
+}
