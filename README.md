@@ -55,7 +55,7 @@ Where the proofs stop:
 
 ## Presses
 
-A tool acts only where you hold it down on the dish and move it.
+A tool acts only where you hold it down on the dish and move it. A mouse holds it by its main button alone.
 
 - **The second half of a double click or tap on a button uses no tool,** on the dish or the paper. That's a press within half a second and 30 pixels of where a button was pressed or let go, and any drag that follows it. A click on a dialog or its backdrop counts as one on a button. A slower or farther press does use the tool, and two quick touches on the dish itself both count.
 - **Changing tools ends the press,** by mouse, finger or keyboard. What was done stays, even a cut in the paper, and nothing more happens until you press again. Laying the paper down or lifting it, fetching the sieve, choosing a dried piece and losing the last of the mold all change tools. Choosing the tool that's already in hand doesn't.

@@ -1,4 +1,5 @@
 // The dish, and the pointer and keys that work on it.
+import browser
 import ../paint/pen { picture_radius }
 import ../rules/dish { pinch_reach }
 import ../rules/geometry { Point }
@@ -13,6 +14,9 @@ import ./layers { AgarLayer, MoldLayer, PaperLayer, SilkLayer }
 // The keyboard counts as a pointer, with an id that no real one has.
 const keyboard = -2
 
+// This is its bit among the buttons that are down.
+const main_button = 1
+
 pub view Bench() {
   <div class="dish">
     <AgarLayer/>
@@ -26,7 +30,7 @@ pub view Bench() {
       aria-label="The dish. The arrow keys move your hand, and Space presses it down."
       tabindex="0"
       on.pointerdown={press_pointer(event)}
-      on.pointermove={hand.move(point_of(event), event.id)}
+      on.pointermove={move_pointer(event)}
       on.pointerup={hand.release(event.id)}
       on.pointercancel={hand.withdraw(event.id)}
       on.pointerleave={hand.withdraw(event.id)}
@@ -64,6 +68,16 @@ fn point_of(event: PointerEvent) -> Point {
 fn press_pointer(event: PointerEvent) {
   if event.button != 0 or pointers.repeats_button_click(event) { return }
   hand.press(point_of(event), event.id, is_finger: event.touch)
+}
+
+fn move_pointer(event: PointerEvent) {
+  // There's no pointerup until the last of a mouse's buttons is let go.
+  mouse = browser.event_of(event.handle)?.as<MouseEvent>()
+  if not event.touch and mouse is some(state) and (state.buttons & main_button) == 0 {
+    hand.release(event.id)
+  }
+
+  hand.move(point_of(event), event.id)
 }
 
 fn press_key(event: KeyEvent) {
