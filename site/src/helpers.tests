@@ -112,6 +112,15 @@ pub fn open_bare_dish() -> BrowserTab {
   open_saved(dish)
 }
 
+// It has crumbs too, since a visit to a bare dish starts with the paper down.
+pub fn open_just_before_midnight() -> BrowserTab {
+  var dish = Dish(1)
+  dish.sprinkle(Segment.dot(Point {}))
+  dish.set_mold(Point {})
+  dish.pulses = pulses_per_day - 1
+  open_saved(dish)
+}
+
 // The mold is one speck with food for 15 hours, on the line of the doily's inner ring.
 pub fn open_lean_dish() -> BrowserTab {
   var dish = Dish(1)

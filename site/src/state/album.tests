@@ -1,5 +1,7 @@
-import test_tabs { BrowserTab, css, role, wait }
-import ../helpers { clock, open_saved, silken_doily }
+import test_tabs { BrowserTab, css, open_blank_tab, role, wait }
+import ../helpers {
+  clock, open_just_before_midnight, open_page, open_saved, saved_dish, silken_doily,
+}
 import ../rules/dish { pulses_per_day }
 
 with test_tabs
@@ -31,4 +33,77 @@ test "a page that's pressed with no room outlasts a reload, until it's torn out"
   tear_out_newest(tab)
   tab.reload()
   expect days_in_album(tab).is_empty()
+}
+
+type Occasion = watched_midnight | replayed_midnights | wash
+
+// Returns the days that it presses, newest first.
+fn press_pages(tab: BrowserTab, occasion: Occasion) -> List<Text> {
+  if occasion == :wash {
+    for step in ["Start a clean dish", "Wash the dish"] { tab.click(step) }
+    return ["Day 1"]
+  }
+
+  tab.click("A day a minute")
+  if occasion == :replayed_midnights {
+    tab.hide()
+    wait(25h)
+    tab.show()
+  }
+
+  wait(2s)
+  tab.click("Pause")
+  if occasion == :replayed_midnights { ["Day 2", "Day 1"] } else { ["Day 1"] }
+}
+
+// What comes between pressing pages with no room, and opening the dish again.
+type Sequel = no_room_yet | reload | new_tab | tab_takes_back | only_bench_kept | long_wait
+
+fn open_after(tab: BrowserTab, sequel: Sequel) -> BrowserTab {
+  if sequel == :no_room_yet {
+    tab.reload()
+    tab.set_storage_full(false)
+    return tab
+  }
+
+  tab.set_storage_full(false)
+  wait(if sequel == :long_wait { 15s } else { 3s })
+  match sequel {
+    :new_tab => {
+      tab.close()
+      return open_page()
+    }
+    :tab_takes_back => {
+      open_page().close()
+      tab.click("Tend it here")
+    }
+    :only_bench_kept => {
+      other = open_blank_tab(browser: "other")
+      other.store(:local, "bench", tab.stored(:local, "bench"))
+      other.visit("/")
+      other.set_frame_rate(1)
+      return other
+    }
+    else => {}
+  }
+
+  tab.reload()
+  tab
+}
+
+test "a dish opens with a page for all that it's past, and one that's torn out stays out" {
+  set_time_limit(600s)
+  (occasion, sequel) =
+    (Occasion.all[each(0..Occasion.all.size)], Sequel.all[each(0..Sequel.all.size)])
+  first = open_just_before_midnight()
+  before = saved_dish(first)
+  first.set_storage_full(true)
+  days = press_pages(first, occasion)
+  tab = open_after(first, sequel)
+  expect (saved_dish(tab) == before) == (sequel == :no_room_yet)
+  if sequel == :no_room_yet { return }
+  expect days_in_album(tab) == days
+  tear_out_newest(tab)
+  tab.reload()
+  expect days_in_album(tab) == days[1..]
 }

@@ -1,10 +1,10 @@
 import codec
 import test_tabs { BrowserTab, css, open_blank_tab, role, wait }
 import ../helpers {
-  clock, drag, is_cut_at, number_in, open_growing_doily, open_page, open_saved, saved_bench,
-  saved_dish,
+  clock, drag, is_cut_at, number_in, open_growing_doily, open_just_before_midnight, open_page,
+  open_saved, saved_bench, saved_dish,
 }
-import ../rules/dish { Dish, pulses_per_day }
+import ../rules/dish { Dish }
 import ../rules/geometry { Point, Segment }
 import ../rules/mesh
 
@@ -154,15 +154,6 @@ test "all that the keeper does is saved as it's done, by mouse, finger or key" {
 
   tab.click("Start a clean dish")
   expect_saved_at_once(tab, () => tab.click("Wash the dish"))
-}
-
-// It has crumbs too, since a visit to a bare dish starts with the paper down.
-fn open_just_before_midnight() -> BrowserTab {
-  var dish = Dish(1)
-  dish.sprinkle(Segment.dot(Point {}))
-  dish.set_mold(Point {})
-  dish.pulses = pulses_per_day - 1
-  open_saved(dish)
 }
 
 fn pass_midnight(tab: BrowserTab) {
