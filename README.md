@@ -62,6 +62,14 @@ A tool acts only where you hold it down on the dish and move it. A mouse holds i
 - **Two fingers use no tool while the paper is off.** If they're down together, and landed within a fifth of a second of each other, nothing changes. One that lands later ends the first one's stroke where it has got to. Either way no tool acts, by mouse or key either, until all fingers have lifted. A finger anywhere on the page counts, until the browser takes it over to scroll. The dish doesn't zoom, and on the paper a second finger is just ignored.
 - **So one finger starts a fifth of a second late,** or as it lifts if that's sooner, and then does all that it has drawn since it landed. If the tool changes before then, it does nothing. A mouse, a pen and the keyboard start at once.
 
+## The album's pages
+
+A page goes only when you tear it out.
+
+- **The dish never opens past a midnight, or a wash, whose page is missing,** unless you tore that page out. A new page is saved along with the dish until the album has stored it. A wash presses a page if there's a mold, and its day has begun.
+- **If neither could be saved, both go back.** A reload while the browser still has no room opens the dish as it was last saved, and the day is pressed when it ends again. A day that's lived twice has one page, the later. A page that's torn out with no room, or just before the browser is killed, can come back.
+- **The dish's save has room for a few dozen waiting pages.** If the browser stores no more of the album for longer than that, the dish stops being saved too, and the page says so. Pages that were lost before this rule stay lost.
+
 ## The brush
 
 - **It reaches 2 units** from its middle, and is offered only while there's a mold. It pushes along every crumb that it reaches, even on the mold, under the lamp or in a groove. It moves no other crumb, and never changes the mold, silk, trails or grooves.

@@ -69,6 +69,9 @@ claim before finished.throw_away(_) { dialog.confirm returned true }
 claim never uses drawer.keep except [paper.start_from]
 claim never uses drawer.restore except [saving.take_over]
 
+// Only the pages that were saved with the dish are put back in the album.
+claim never uses album.restore except [saving.take_over]
+
 // This would replace the dish and the tin without asking.
 claim never uses keeper.restore except [saving.take_over]
 

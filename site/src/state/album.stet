@@ -2,9 +2,10 @@
 import storage
 import ../rules/dish { Dish }
 import ../rules/pressing { Pressing }
+import ./saving
 
 // This is private, so that no other file can remove a page without going through `tear_out`.
-live records = storage.records<Pressing>("album")
+live records = storage.records<Pressing>("album", on.outside_change: try_again())
 pub live pages = @records.all
 pub live is_loading = @records.is_loading
 
@@ -14,20 +15,47 @@ pub live newest_first = @pages
   .reversed()
   .map(((_, _, id)) => id)
 
-pub fn press(dish: Dish) {
-  page = Pressing(dish, Clock.now())
+// Until the records have stored a page, it's saved with the bench. So no save has a dish that's
+// past a midnight or a wash, with that page kept nowhere.
+pub var unfiled = Map<Text, Pressing>()
+
+pub fn press(dish: Dish) { file(Pressing(dish, Clock.now())) }
+
+pub fn restore(saved_unfiled: Map<Text, Pressing>) {
+  for _, page in saved_unfiled { file(page) }
+}
+
+fn file(page: Pressing) {
+  @unfiled[page.id] = page
   @records.set(page.id, page)
 }
 
-pub fn tear_out(id: Str) { @records.remove(id) }
+pub fn tear_out(id: Str) {
+  _ = @unfiled.swap_remove(id)
+  @records.remove(id)
+}
 
-// Changes that couldn't be stored are only tried again along with another, so this makes one.
+// The bench is saved at once, since a copy that was left in it could bring a torn-out page back.
+task forget_filed_pages {
+  run while @records.is_saved and not @unfiled.is_empty()
+
+  @unfiled.clear()
+  saving.save()
+}
+
+// Changes that couldn't be stored are only tried again along with another, so this makes one. It's
+// done as soon as another tab finds room, or it could put back a page that's then torn out there.
+fn try_again() {
+  if not @records.has_failed { return }
+  id = @newest_first.first() else return
+  @records.set(id, @pages[id])
+}
+
 task keep_trying_to_save {
   run while @records.has_failed
 
   loop {
     await sleep(10s)
-    id = @newest_first.first() else continue
-    @records.set(id, @pages[id])
+    try_again()
   }
 }

@@ -1,6 +1,6 @@
 import test_tabs { BrowserTab, css, open_blank_tab, role, wait }
 import ../helpers {
-  clock, open_just_before_midnight, open_page, open_saved, saved_dish, silken_doily,
+  clock, open_just_before_midnight, open_page, open_saved, saved_bench, saved_dish, silken_doily,
 }
 import ../rules/dish { pulses_per_day }
 
@@ -106,4 +106,26 @@ test "a dish opens with a page for all that it's past, and one that's torn out s
   tear_out_newest(tab)
   tab.reload()
   expect days_in_album(tab) == days[1..]
+}
+
+test "a page that's torn out before it was filed stays out, even if another tab pressed it" {
+  set_time_limit(180s)
+  first = open_just_before_midnight()
+  first.set_storage_full(true)
+  _ = press_pages(first, :watched_midnight)
+  first.set_storage_full(false)
+  wait(3s)
+  tab = if each(true, false) { first } else { open_page() }
+  tear_out_newest(tab)
+  wait(15s)
+  if first.is_visible("Tend it here") { first.click("Tend it here") }
+  wait(15s)
+  first.reload()
+  expect days_in_album(first).is_empty()
+}
+
+test "a page that has been filed takes none of the bench's room" {
+  tab = open_just_before_midnight()
+  _ = press_pages(tab, :wash)
+  expect days_in_album(tab) == ["Day 1"] and saved_bench(tab).contains(`"unfiled_pages":{}`)
 }

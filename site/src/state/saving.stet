@@ -5,9 +5,11 @@ import storage
 import widgets/toasts
 import ../rules/dish { Dish }
 import ../rules/lace { Lace }
+import ../rules/pressing { Pressing }
 import ../rules/schedule { Schedule }
 import ../rules/stencil { Stencil }
 import ../rules/tin { Tin }
+import ./album
 import ./drawer
 import ./finished
 import ./hand
@@ -27,6 +29,7 @@ data Bench {
   unfiled_lace: Map<Text, Lace> = Map(),
   last_lace_lifted: Int = 0,
   is_asking_to_lift: Bool = false,
+  unfiled_pages: Map<Text, Pressing> = Map(),
 }
 
 Bench is Json
@@ -51,6 +54,7 @@ pub fn take_over() {
     finished.restore(bench.unfiled_lace, bench.last_lace_lifted)
     paper.restore(bench.stencil, bench.is_under_paper)
     drawer.restore(bench.unfiled_stencils)
+    album.restore(bench.unfiled_pages)
 
     // No time has passed if the tab that saved this was still asking its question.
     seen_at = if bench.is_asking_to_lift { Clock.now() } else { saved.seen_at }
@@ -72,6 +76,7 @@ fn current_bench() -> Bench {
     unfiled_lace: finished.unfiled,
     last_lace_lifted: finished.last_lifted,
     is_asking_to_lift: lifting.is_asking,
+    unfiled_pages: album.unfiled,
   }
 }
 
