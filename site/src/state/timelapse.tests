@@ -1,6 +1,7 @@
-import test_tabs { BrowserTab, becomes_true, role, wait }
+import test_tabs { BrowserTab, becomes_true, css, role, wait }
 import ../helpers {
-  clock, open_growing_doily, open_lean_dish, open_page, open_saved, ringed_dish, saved_dish,
+  clock, drag, open_bare_dish, open_growing_doily, open_lean_dish, open_page, open_saved,
+  ringed_dish, saved_dish,
 }
 import ../rules/dish { Dish }
 import ../rules/geometry { Point }
@@ -152,4 +153,43 @@ test "closing the page ends the question, and time away counts from then" {
   tab = come_back_after(first, 2h)
   wait(1s)
   expect clock(tab) == "Day 1 · 02:00" and tab.is_enabled("Lift the lace")
+}
+
+fn come_back_after_a_week() -> BrowserTab {
+  tab = open_bare_dish()
+  tab.click("A day a minute")
+  come_back_after(tab, 24h * 7)
+}
+
+// Sweeps the knife to and fro over all that's within `reach` of the middle.
+fn scrape(tab: BrowserTab, reach: Int) {
+  tab.click("Knife")
+  edge = F64(reach)
+  drag(tab, List
+    .filled_by(2 * reach + 1, row => F64(row - reach))
+    .flat_map(y => [(-edge, y), (edge, y)]))
+}
+
+fn tells_of_time_away(tab: BrowserTab) -> Bool {
+  tab.is_visible("Catching up") or tab.has_text(css("body"), "while you were away")
+}
+
+test "the rest of a week away doesn't pass to a blob that replaces the mold" {
+  set_time_limit(180s)
+  tab = come_back_after_a_week()
+  expect tells_of_time_away(tab)
+  tab.click("Pause")
+  scrape(tab, 4)
+  drag(tab, [(15.0, 15.0)])
+  tab.click("A day a minute")
+  always(() => not tells_of_time_away(tab), () => wait(10s))
+  expect clock(tab) == "Day 1 · 04:00"
+}
+
+test "a week's replay that's only paused runs to its end" {
+  set_time_limit(180s)
+  tab = come_back_after_a_week()
+  for step in ["Pause", "A day a minute"] { tab.click(step) }
+  expect becomes_true(10s, () => tab.is_visible("The mold lived 168 hours while you were away."))
+  expect clock(tab) == "Day 8 · 00:00"
 }
