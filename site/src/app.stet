@@ -23,6 +23,7 @@ import ./state/lifting
 import ./state/paper
 import ./state/pointers
 import ./state/saving
+import ./state/timelapse
 import ./views/album_pages { AlbumPages }
 import ./views/bench { Bench }
 import ./views/care_notes { CareNotes }
@@ -58,6 +59,10 @@ claim never uses finished.restore except [saving.take_over]
 // Time passes only by the schedule, and only the offer with the warning lets the mold starve.
 claim never uses Dish.pulse except [Schedule.advance]
 claim never uses Schedule.wake_for_a_day except [dish_panel.WakeOffer]
+
+// Time away is counted before any mold is set down, even on a device that has only just woken.
+claim before Dish.set_mold(_, _) { timelapse.count_absence called }
+claim before Tin.wake(_, _, _, _, _) { timelapse.count_absence called }
 
 // None of these can be undone.
 claim before keeper.wash() { dialog.confirm returned true }

@@ -4,7 +4,7 @@ import ../helpers {
   ringed_dish, saved_dish,
 }
 import ../rules/dish { Dish }
-import ../rules/geometry { Point }
+import ../rules/geometry { Point, Segment }
 import ../rules/mesh
 
 with test_tabs
@@ -192,4 +192,74 @@ test "a week's replay that's only paused runs to its end" {
   for step in ["Pause", "A day a minute"] { tab.click(step) }
   expect becomes_true(10s, () => tab.is_visible("The mold lived 168 hours while you were away."))
   expect clock(tab) == "Day 8 · 00:00"
+}
+
+// The mold is two specks, in the middle and to the east, and a third has been dried. It's paused,
+// with a day left to replay.
+fn open_paused_replay() -> BrowserTab {
+  var dish = Dish(1)
+  for x in [-20, 0, 20] { dish.mold.settle(mesh.site_count / 2 + x, 8000) }
+  dish.sprinkle(Segment.dot(Point { y: -33.0 }))
+  tab = open_saved(dish, schedule: `{"pace":"paused","missed_pulses":480}`)
+  tab.click("Dry")
+  drag(tab, [(-20.0, 0.0)])
+  tab
+}
+
+fn take_speck(tab: BrowserTab, tool: Str, x: F64) {
+  tab.click(tool)
+  drag(tab, [(x, 0.0)])
+}
+
+// A second at the steady pace is eight pulses, and a replay would be far more.
+fn expect_no_replay(tab: BrowserTab) {
+  set_at = saved_dish(tab).pulses
+  tab.click("A day a minute")
+  always(() => not tells_of_time_away(tab), () => wait(1s))
+  tab.click("Pause")
+  expect saved_dish(tab).pulses - set_at <= 8
+}
+
+test "no mold inherits a replay, however the last one went and wherever the new one is from" {
+  set_time_limit(300s)
+  (tool, is_from_tin, is_reloaded) = (each("Knife", "Dry"), each(false, true), each(false, true))
+  tab = open_paused_replay()
+  for x in [0.0, 20.0] { take_speck(tab, tool, x) }
+  if is_reloaded { tab.reload() }
+  if is_from_tin { tab.click("Wake piece 1, dried on day 1") }
+  drag(tab, [(0.0, 20.0)])
+  expect_no_replay(tab)
+}
+
+test "the hours that the last mold was replayed for aren't told of the next" {
+  set_time_limit(180s)
+  is_told = each(false, true)
+  tab = open_paused_replay()
+  take_speck(tab, "Knife", 20.0)
+  tab.click("A day a minute")
+  wait(45ms)
+  tab.click("Pause")
+  if is_told { wait(20ms) }
+  expect tab.is_visible("The mold lived 1 hour while you were away.") == is_told
+  scrape(tab, 5)
+  drag(tab, [(0.0, 20.0)])
+  wait(1s)
+  expect_no_replay(tab)
+}
+
+test "a replay goes on while any of its mold lives, and a dried piece isn't put through it" {
+  set_time_limit(180s)
+  tab = open_paused_replay()
+  take_speck(tab, each("Knife", "Dry"), 20.0)
+  tab.click("Wake piece 1, dried on day 1")
+  before = saved_dish(tab)
+  drag(tab, [(0.0, 20.0)])
+  expect saved_dish(tab) == before and tab.has_text(css("body"), "has to catch up first")
+  tab.click("A day a minute")
+  expect becomes_true(5s, () => tab.is_visible("The mold lived 24 hours while you were away."))
+  tab.click("Pause")
+  expect clock(tab) == "Day 2 · 00:00"
+  pieces = tab.count(css(".tin button"))
+  drag(tab, [(0.0, 20.0)])
+  expect tab.count(css(".tin button")) == pieces - 1
 }
