@@ -35,7 +35,8 @@ The dish is a mesh of *spots*, and veins join neighboring ones. Its time goes in
 | The mold prefers fresh ground when the food is equal. | The mold grows from a spot onto an old trail only if that offers more food than all the fresh ground that's open beside the spot. If it tries to grow, and open ground beside it offers more food, it does grow. Equal heaps offer equal food and larger ones more, if they're in the shade, out of grooves and not yet reached. Only veins lay trails, and those fade every hour. | Where it tries to grow, how much food bare ground offers by its scent, and how strong a trail a vein lays. |
 | Busy veins thicken, and idle ones are abandoned. | In the shade, each pulse moves a vein toward the width that its flow needs, and never past it. More flow never needs a thinner vein, and only a vein that carried nothing isn't needed at all. Growing and drawing back change no vein that still has mold at both ends, and a thick vein is never drawn back. | That a busy vein really ends up thicker than a quiet one, and how fast. Adding up the flow in and out, and that dead ends are drawn back. |
 | The mold dislikes the lamp. | It never eats under the lamp, and never grows from the shade into the light. The lamp never makes a vein thicker than its flow would in the shade. | That lit veins wither, and that the mold leaves the light. |
-| A dried piece keeps. | Drying takes all the mold under the filter paper and no other, with its food. The piece that's chosen is the one that wakes, where it's put and with all its food. The other pieces stay as they were, in order. Drying is refused only if the tin is full or there's no mold there, and waking only if there's no open agar there. A refusal changes neither the mold nor the tin. | That the shelf's buttons choose the right piece. |
+| A dried piece keeps. | Drying takes all the mold under the filter paper and no other, with its food. The piece that's chosen is the one that wakes, where it's put and with all its food. The other pieces stay as they were, in order. Drying is refused only if the tin is full or there's no mold there, and once any replay is over, waking only if there's no open agar there. Those refusals change neither the mold nor the tin. | That the shelf's buttons choose the right piece. |
+| A mold never lives through time from before it was set down. | A blob or a dried piece is set down only after time away has been counted and the schedule has let it in. That leaves no time to replay, and is refused just if a living mold still has some. It never shortens a living mold's replay. | Counting the time away, playing it, and what the page says of it. |
 | Silk comes only from a vein that was there at two midnights running. | A pulse changes silk only at midnight, when each vein that was also there at the last one leaves a strand as wide as itself, unless a wider one is there. No pulse narrows a strand. The knife takes just the strands that have an end in its groove, and sifting, crumbs and setting the mold change none. | That replayed midnights count, that the count outlasts a reload, that drying and the lamp leave silk alone, and that washing removes it. |
 | Silk and lifting never change how the mold lives. | A pulse does just the same to the rest of the dish, whatever silk is on it. Lifting changes nothing on the dish but silk. | That time stands still while it asks for a name. |
 | Lace that's lifted is never lost or doubled. | Each strand ends up either in the piece or on the dish, as wide as it was, and every vein then needs two new midnights. A piece can be made if the network that was found has 10 eyelets or more, and not otherwise. Renaming changes only its name. | Finding the largest network, and counting its eyelets. The rules for names. That the piece is then kept, through reloads, a full browser, lost saves and two tabs. |
@@ -69,6 +70,13 @@ A page goes only when you tear it out.
 - **The dish never opens past a midnight, or a wash, whose page is missing,** unless you tore that page out. A new page is saved along with the dish until the album has stored it. A wash presses a page if there's a mold, and its day has begun.
 - **If neither could be saved, both go back.** A reload while the browser still has no room opens the dish as it was last saved, and the day is pressed when it ends again. A day that's lived twice has one page, the later. A page that's torn out with no room, or just before the browser is killed, can come back.
 - **The dish's save has room for a few dozen waiting pages.** If the browser stores no more of the album for longer than that, the dish stops being saved too, and the page says so. Pages that were lost before this rule stay lost.
+
+## Time away
+
+A mold never lives through time from before it was set down.
+
+- **Once the last of a mold is gone, the rest of its replay is dropped,** whether it went by the knife, by drying or by starving. So is the notice of how long it lived, once the next is set down. The dish's clock and the pages that were pressed stay as they are.
+- **While any of it lives, the replay goes on,** after a pause or a reload too, unless it gets hungry and would have dozed. Until it's over, a dried piece can't be set down, and stays in hand.
 
 ## The brush
 

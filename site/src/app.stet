@@ -60,9 +60,14 @@ claim never uses finished.restore except [saving.take_over]
 claim never uses Dish.pulse except [Schedule.advance]
 claim never uses Schedule.wake_for_a_day except [dish_panel.WakeOffer]
 
-// Time away is counted before any mold is set down, even on a device that has only just woken.
-claim before Dish.set_mold(_, _) { timelapse.count_absence called }
-claim before Tin.wake(_, _, _, _, _) { timelapse.count_absence called }
+// Mold is set down only with no time away left to replay, even on a device that has just woken.
+claim before Dish.set_mold(_, _) {
+  timelapse.count_absence called and Schedule.admit_mold returned _
+}
+
+claim before Tin.wake(_, _, _, _, _) {
+  timelapse.count_absence called and Schedule.admit_mold returned _
+}
 
 // None of these can be undone.
 claim before keeper.wash() { dialog.confirm returned true }

@@ -2,6 +2,7 @@
 import json { Json }
 import ./dish { Dish, pulses_per_day, pulses_per_hour }
 import ./mood { Mood }
+import ./refusal { Refusal }
 
 // This is long enough for a hungry mold to reach crumbs that are put near it.
 const hours_roused_by_food = 2
@@ -46,10 +47,27 @@ pub fn Schedule.wake_for_a_day(edit self, dish: Dish) {
   @may_starve_until = dish.pulses + pulses_per_day
 }
 
-pub fn Schedule.end_waking_day(edit self) {
-  claim every dish: Dish { not @may_starve(dish) }
+// Gets ready for mold to be set down. The whole dish shares its time, so none can join a mold that
+// has yet to catch up.
+pub fn Schedule.admit_mold(edit self, dish: Dish) {
+  // A mold never lives through time from before it was set down.
+  claim fails or @missed_pulses == 0
 
-  @may_starve_until = 0
+  // While any of the last mold lives, its replay and its waking day go on.
+  claim fails == (dish.mold.is_alive() and old @missed_pulses > 0)
+  claim if dish.mold.is_alive() { identical(self, old self) }
+
+  // Any day that the last mold was woken for wasn't chosen for the next.
+  claim if not dish.mold.is_alive() {
+    every later: Dish { not @may_starve(later) }
+  }
+
+  if not dish.mold.is_alive() {
+    @may_starve_until = 0
+    @missed_pulses = 0
+  }
+
+  if @missed_pulses > 0 { fail Refusal.catching_up }
 }
 
 fn Schedule.may_starve(self, dish: Dish) -> Bool { dish.pulses < @may_starve_until }

@@ -12,7 +12,6 @@ import ../rules/tin { filter_radius }
 import ./keeper
 import ./paper
 import ./pointers
-import ./timelapse
 
 const shortest_stroke = 0.6
 const wait_for_second_finger = 200ms
@@ -81,9 +80,6 @@ pub fn toggle_waking(index: Int) {
 pub fn set_down(at: Point) {
   // A second touch should feed the new mold, and not cut it or dry it again.
   @chosen = :crumbs
-
-  // Any day that the last mold was woken for wasn't chosen for this one.
-  if keeper.mood == :absent { timelapse.end_waking_day() }
   land_blob(at) catch refusal { toasts.show(explanation(refusal)) }
 }
 
@@ -99,6 +95,7 @@ table explanation(refusal: Refusal) -> Str {
   :no_mold_there => "There's no mold there to dry."
   :off_the_dish  => "That's off the edge of the dish."
   :in_a_groove   => "The mold won't settle in the knife's groove. Touch the dish somewhere else."
+  :catching_up   => "The mold has to catch up first. Let its time run, and then set the piece down."
 }
 
 pub fn press(at: Point, pointer: Int, is_finger: Bool = false) {

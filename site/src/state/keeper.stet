@@ -49,7 +49,9 @@ fn rouse_if_fed(served_before: Int) {
 }
 
 pub fn set_mold(at: Point) {
-  if @mood == :absent { @dish.set_mold(at) }
+  if @mood != :absent { return }
+  timelapse.admit_mold()
+  @dish.set_mold(at)
 }
 
 pub fn sprinkle(along: Segment) {
@@ -77,7 +79,10 @@ pub fn dry(at: Point) {
   @tin.dry(edit @dish.mold, at, day)
 }
 
-pub fn wake(index: Int, at: Point) { @tin.wake(index, edit @dish.mold, @dish.ground, at) }
+pub fn wake(index: Int, at: Point) {
+  timelapse.admit_mold()
+  @tin.wake(index, edit @dish.mold, @dish.ground, at)
+}
 
 pub fn lift(piece: Lace) { piece.lift_from(edit @dish) }
 

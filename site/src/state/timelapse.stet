@@ -14,6 +14,7 @@ const longest_absence = 7 * pulses_per_day
 pub var schedule = Schedule()
 pub var seen_at = Clock.now()
 pub var is_in_sight = Window.is_visible()
+var pulses_replayed = 0
 
 pub live rest = @schedule.rest(keeper.dish, keeper.mood)
 
@@ -30,7 +31,16 @@ pub fn rouse_for_meal() { @schedule.rouse_for_meal(keeper.dish) }
 
 pub fn wake_for_a_day() { @schedule.wake_for_a_day(keeper.dish) }
 
-pub fn end_waking_day() { @schedule.end_waking_day() }
+pub fn admit_mold() {
+  count_absence()
+  @schedule.admit_mold(keeper.dish)
+
+  // What the last mold lived through mustn't be told of the next.
+  if keeper.mood == :absent {
+    @pulses_replayed = 0
+    tell_of_replay.stop()
+  }
+}
 
 pub fn start_over() { @schedule = Schedule() }
 
@@ -79,20 +89,25 @@ task keep_pulsing {
 }
 
 fn catch_up() {
-  var played = 0
+  @pulses_replayed = 0
   while @is_time_passing and @schedule.missed_pulses > 0 {
     play_missed_pulse()
-    played += 1
-    if played % 5 == 0 { await sleep(10ms) }
+    @pulses_replayed += 1
+    if @pulses_replayed % 5 == 0 { await sleep(10ms) }
   }
 
-  hours = played / pulses_per_hour
-  if hours > 0 {
-    toasts.show(
-      "The mold lived {hours.with_noun("hour", "hours")} while you were away.",
-      duration: 10s,
-    )
-  }
+  hours = @pulses_replayed / pulses_per_hour
+  if hours > 0 { tell_of_replay(hours) }
+}
+
+// Only a toast with a button can be taken back, which stopping this does.
+action tell_of_replay(hours: Int) {
+  restart if running
+
+  _ = await toasts.show_with_button(
+    "The mold lived {hours.with_noun("hour", "hours")} while you were away.",
+    "OK",
+  )
 }
 
 fn play_missed_pulse() {

@@ -4,7 +4,7 @@ import ../helpers {
   ringed_dish, saved_dish,
 }
 import ../rules/dish { Dish }
-import ../rules/geometry { Point, Segment }
+import ../rules/geometry { Point }
 import ../rules/mesh
 
 with test_tabs
@@ -199,7 +199,6 @@ test "a week's replay that's only paused runs to its end" {
 fn open_paused_replay() -> BrowserTab {
   var dish = Dish(1)
   for x in [-20, 0, 20] { dish.mold.settle(mesh.site_count / 2 + x, 8000) }
-  dish.sprinkle(Segment.dot(Point { y: -33.0 }))
   tab = open_saved(dish, schedule: `{"pace":"paused","missed_pulses":480}`)
   tab.click("Dry")
   drag(tab, [(-20.0, 0.0)])
@@ -225,7 +224,11 @@ test "no mold inherits a replay, however the last one went and wherever the new 
   (tool, is_from_tin, is_reloaded) = (each("Knife", "Dry"), each(false, true), each(false, true))
   tab = open_paused_replay()
   for x in [0.0, 20.0] { take_speck(tab, tool, x) }
-  if is_reloaded { tab.reload() }
+  if is_reloaded {
+    tab.reload()
+    tab.click("Put the paper away")
+  }
+
   if is_from_tin { tab.click("Wake piece 1, dried on day 1") }
   drag(tab, [(0.0, 20.0)])
   expect_no_replay(tab)
@@ -242,6 +245,7 @@ test "the hours that the last mold was replayed for aren't told of the next" {
   if is_told { wait(20ms) }
   expect tab.is_visible("The mold lived 1 hour while you were away.") == is_told
   scrape(tab, 5)
+  expect tab.is_visible("Only trails are left")
   drag(tab, [(0.0, 20.0)])
   wait(1s)
   expect_no_replay(tab)
