@@ -61,13 +61,9 @@ claim never uses Dish.pulse except [Schedule.advance]
 claim never uses Schedule.wake_for_a_day except [dish_panel.WakeOffer]
 
 // Mold is set down only with no time away left to replay, even on a device that has just woken.
-claim before Dish.set_mold(_, _) {
-  timelapse.count_absence called and Schedule.admit_mold returned _
-}
-
-claim before Tin.wake(_, _, _, _, _) {
-  timelapse.count_absence called and Schedule.admit_mold returned _
-}
+claim before Dish.set_mold(_, _) { Schedule.admit_mold returned _ }
+claim before Tin.wake(_, _, _, _, _) { Schedule.admit_mold returned _ }
+claim before Schedule.admit_mold(_, _) { timelapse.count_absence called }
 
 // None of these can be undone.
 claim before keeper.wash() { dialog.confirm returned true }
