@@ -19,7 +19,7 @@ It's written in Stet, whose pages are experimental, and has only been tried in C
 
 ## A question for the owner
 
-**May the brush heap more than 12 crumbs on a spot?** Until the brush, a spot held 12 at most, but a short stroke through fresh flour gathers more than that allows under it. The ticket says that its path is left clean and that all those crumbs lie under it, so for now its heaps have no limit. Sifting and pinches still stop at 12. To keep 12 everywhere, a full brush would have to spill crumbs or leave them behind.
+**May a dried piece be set down beside a mold that's still catching up?** The whole dish shares one clock, so the piece would live through days from before it was set down, unless the replay were cut short. The ticket rules out both, so for now the piece is refused, and stays in hand until the replay is over. It could instead join the replay, or end it.
 
 ## The rules that it keeps
 
@@ -48,9 +48,9 @@ The dish is a mesh of *spots*, and veins join neighboring ones. Its time goes in
 
 Where the proofs stop:
 
-- **Which tool acts, and where, is only tested.** The proofs are given a stroke, and don't say that it's the one that you made. Finding the spots under a tool or a blob is only tested too.
+- **Which tool acts, and where, is only tested.** The proofs are given a stroke, and don't say that it's the one that you made. So all that's under "Presses" is only tested, with emulated fingers and no real phone. Finding the spots under a tool or a blob is only tested too.
 - **Each proof is about one pulse, or one thing that you do.** Long runs of them are tested, in site/src/rules/handling.tests.
-- **Saving, the pace of time, time away and all of the drawing are only tested.** A save is trusted about whether the mold was woken for a day. The album is tested with 305 pages, the drawer with 121 stencils, and finished lace with 22 pieces.
+- **Saving, the pace of time, replaying time away and all of the drawing are only tested.** So is the rule that the dish never opens past a missing page. A save is trusted about whether the mold was woken for a day. The album is tested with 305 pages, the drawer with 121 stencils, and finished lace with 22 pieces.
 - **Four files could go round the rules.** The compiler checks that the controls reach the mold, crumbs, grooves and silk by the proved code. But in site/src/state, keeper.stet can still replace the dish or a part of it, as washing and loading do. And album.stet, drawer.stet and finished.stet can remove or replace what they keep, with no question asked.
 - **They don't rule out a panic,** and those about buttons and questions rely on Stet's experimental model of a page.
 
@@ -69,7 +69,7 @@ A page goes only when you tear it out.
 
 - **The dish never opens past a midnight, or a wash, whose page is missing,** unless you tore that page out. A new page is saved along with the dish until the album has stored it. A wash presses a page if there's a mold, and its day has begun.
 - **If neither could be saved, both go back.** A reload while the browser still has no room opens the dish as it was last saved, and the day is pressed when it ends again. A day that's lived twice has one page, the later. A page that's torn out with no room, or just before the browser is killed, can come back.
-- **The dish's save has room for a few dozen waiting pages.** If the browser stores no more of the album for longer than that, the dish stops being saved too, and the page says so. Pages that were lost before this rule stay lost.
+- **The dish's save has room for roughly 100 waiting pages.** If the browser stores no more of the album for longer than that, the dish stops being saved too, and the page says so. Pages that were lost before this rule stay lost.
 
 ## Time away
 
@@ -83,7 +83,7 @@ A mold never lives through time from before it was set down.
 - **It reaches 2 units** from its middle, and is offered only while there's a mold. It pushes along every crumb that it reaches, even on the mold, under the lamp or in a groove. It moves no other crumb, and never changes the mold, silk, trails or grooves.
 - **Its crumbs lie under it all through a drag,** so they're never off the dish, and a drag that's interrupted leaves them where it had got to. They're spread as evenly as they can be, and any odd ones go nearest to its middle. A touch just evens them out.
 - **Crumbs can't be brushed off the dish.** Past the rim, where there's no spot under the brush, they wait on one spot, where it left the dish. If the same drag comes back onto the dish, they come along.
-- **Its heaps have no limit,** so they're saved in a new form. Older saves open, but a page from before the brush can't read the new ones.
+- **Its heaps have no limit,** though sifting and pinches stop at 12. All of a huge heap counts as food, though it's eaten slowly. Heaps are saved in a new form. Older saves open, but a page from before the brush can't read the new ones.
 - **Reaching any crumb rouses the mold,** as a pinch does, even if none has to move. Brushing bare agar does nothing.
 
 ## Silk and finished lace
@@ -91,7 +91,7 @@ A mold never lives through time from before it was set down.
 - **Silk.** At each midnight, watched or replayed, a vein that was also there at the midnight before leaves a strand as wide as itself. A strand keeps its greatest width, and never fades. It leaves the dish only by the knife, which takes each strand that has an end in its groove, by lifting or by washing. Silk and lifting never change how the mold lives. An old save opens with no silk and no midnights counted.
 - **Your lace** is the connected network of silk with the most strands, or of equals the one that reaches the highest row of the mesh. It's graded as album pages are. The knife is a tool for tending a mold, so lace on an empty dish can be lifted, but needs a mold set down before it can be trimmed.
 - **Lifting** takes 10 eyelets. No time passes while it asks for a name, and closing the page cancels that. It takes just that network, and every vein then needs two new midnights. Washing warns of lace that could be lifted, and asks again if a midnight made some during its question.
-- **A name** is trimmed, and cut to 40 characters as a reader counts them. The page says so before it cuts one. A blank one is "Untitled lace".
+- **A name** is trimmed, and cut to 40 characters as a reader counts them. The page says so before it cuts one. A blank one is "Untitled lace". A very long name, such as 40 family emoji, may be too long for a file, and give no saved picture.
 - **Finished lace** has no limit, outlasts clean dishes, and is listed 20 at a time, newest first. Once it's finished, only its name can change. It's all read as the page opens, and 300 pieces with silk on nearly every link held about 62 MB apart from their pictures.
 - **A picture of lace** has the piece in its center, and enlarges a small one toward the border, to twice its size at most. That goes for the list, the lifting question, the close-up and the saved picture, and for old pieces too.
 - **A dish whose mold is gone** says "Only silk and trails are left" while it has any silk, and otherwise "Only trails are left".
@@ -103,7 +103,7 @@ A mold never lives through time from before it was set down.
 - **A hungry mold dozes,** which stops time until it's fed, or you choose to wake it for a day. It's hungry when its largest piece has reserves for under two hours, or under twelve with all the crumbs that are in the shade. Any crumb that lands on the dish rouses it for two hours. A dried piece that's hungry when it's set down dozes too. A severed piece can starve at any time, while other mold lives.
 - **A mold that's too weak to reach food** stops time, just before the pulse that would kill the last of it. That's often a single speck by then, so it's ringed on the dish. A crumb on it in the shade revives it. A mold with under two hours' food in every spot always eats the shaded crumbs that it lies on, while any other eats now and then.
 - **A mold that's woken for a day** may starve in those 24 hours, fed or not. That day doesn't pass on to a mold that's set on the empty dish, and a rousing in an old save counts as feeding. If it all dies, there's more in the jar.
-- **The drawer has no limit,** and lists its stencils newest first. Choosing a pattern or a kept stencil puts the old sheet in, unless it's blank, an unchanged pattern or there already. Two sheets are the same if they have the same strokes, in the same order and folds. Only the 100 or so pictures nearest to those in sight are painted.
+- **The drawer has no limit,** and lists its stencils newest first. Choosing a pattern or a kept stencil puts the old sheet in, unless it's blank, an unchanged pattern or there already. So a stencil that's thrown away while it's still on the dish returns to the drawer when you choose another. Two sheets are the same if they have the same strokes, in the same order and folds. Only the 100 or so pictures nearest to those in sight are painted.
 - **A pinprick may pass no flour,** since flour never falls outside a hole, and about one in a hundred lies between the mesh's sites.
 - **A crumb counts once it lands on the dish.** Flour that stays on the paper isn't counted, and sifting and pinches add nothing to a spot that has 12 crumbs or more. A clean dish starts a new count.
 - **The food that a place offers** is its crumbs, or else how near it is to crumbs that the mold hasn't reached. Crumbs under the lamp aren't smelled or eaten.
@@ -111,7 +111,7 @@ A mold never lives through time from before it was set down.
 - **The knife** scrapes away the mold under it, and leaves a groove until the dish's clock has struck the hour 36 times, which takes 35 to 36 hours. A blob or a dried piece that's set on a groove lands beside it, and is refused if there's no room. A refused piece stays in hand. Mold that lies in a groove in an old save stays there.
 - **The tin holds six dried pieces.** Each wakes as a blob, and not in its old shape.
 - **Lace is graded by its eyelets,** which are the holes that veins close right round, apart from the tiniest.
-- **The album has no limit,** and lists 20 pages at a time, newest first. It's all read as the page opens. With 300 pages of full lace, that took under a second, and the page held about 27 MB apart from its pictures. Going through all of 305, Chromium took about 150 MB more, and 300 MB at most, drawing in software.
+- **The album has no limit,** and lists 20 pages at a time, newest first by the device's clock, so setting that back puts them out of order. It's all read as the page opens. With 300 pages of full lace, that took under a second, and the page held about 27 MB apart from its pictures. Going through all of 305, Chromium took about 150 MB more, and 300 MB at most, drawing in software.
 - **One tab tends the dish at a time.** The others stop, and offer to take over.
 - **The dish is saved** after each click, key or stroke, every three seconds while it changes, and on leaving. If the browser has no room, the page says so and keeps trying, for the album, the drawer and finished lace too. A browser that's killed can still lose the dish's last minute.
 
@@ -123,4 +123,4 @@ The mold lives on a mesh of about 4,700 sites. In each pulse, every piece squeez
 - site/src/state has the vars, the passing of time and saving.
 - site/src/paint draws on the canvases, and site/src/views has the markup.
 
-The page uses Stet's look, icons, tabs, dialogs, toasts, tooltips, shortcuts, extra/undo and extra/zoomable. It leaves out extra/gestures, since the dish is drawn on and never panned, and the menus, since each choice has few enough options to show them all.
+The page uses Stet's look, icons, tabs, dialogs, toasts, tooltips, shortcuts, extra/undo and extra/zoomable. It leaves out extra/gestures, since the dish is drawn on and never panned or zoomed, and the menus, since each choice has few enough options to show them all.
