@@ -2,7 +2,6 @@
 import storage
 import ../rules/dish { Dish }
 import ../rules/pressing { Pressing }
-import ./saving
 
 // This is private, so that no other file can remove a page without going through `tear_out`.
 live records = storage.records<Pressing>("album", on.outside_change: try_again())
@@ -18,6 +17,7 @@ pub live newest_first = @pages
 // Until the records have stored a page, it's saved with the bench. So no save has a dish that's
 // past a midnight or a wash, with that page kept nowhere.
 pub var unfiled = Map<Text, Pressing>()
+pub live has_just_filed = @records.is_saved and not @unfiled.is_empty()
 
 pub fn press(dish: Dish) { file(Pressing(dish, Clock.now())) }
 
@@ -35,12 +35,8 @@ pub fn tear_out(id: Str) {
   @records.remove(id)
 }
 
-// The bench is saved at once, since a copy that was left in it could bring a torn-out page back.
-task forget_filed_pages {
-  run while @records.is_saved and not @unfiled.is_empty()
-
-  @unfiled.clear()
-  saving.save()
+pub fn forget_filed_pages() {
+  if @has_just_filed { @unfiled.clear() }
 }
 
 // Changes that couldn't be stored are only tried again along with another, so this makes one. It's

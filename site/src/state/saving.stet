@@ -121,6 +121,14 @@ task save_each_deed {
   }
 }
 
+// A filed page that was left in the saved bench could come back after it's torn out.
+task save_once_pages_are_filed {
+  run while album.has_just_filed
+
+  album.forget_filed_pages()
+  save()
+}
+
 task save_on_leaving {
   loop {
     await Window.wait_for(["visibilitychange", "pagehide"])
