@@ -17,10 +17,6 @@ It's written in Stet, whose pages are experimental, and has only been tried in C
     stet test           # runs the tests, for which the page needs Chromium
     stet release        # writes the site to site/dist
 
-## A question for the owner
-
-**May a dried piece be set down beside a mold that's still catching up?** The whole dish shares one clock, so the piece would live through days from before it was set down, unless the replay were cut short. The ticket rules out both, so for now the piece is refused, and stays in hand until the replay is over. It could instead join the replay, or end it.
-
 ## The rules that it keeps
 
 The dish is a mesh of *spots*, and veins join neighboring ones. Its time goes in *pulses*, 20 to the hour.
@@ -76,7 +72,7 @@ A page goes only when you tear it out.
 A mold never lives through time from before it was set down.
 
 - **Once the last of a mold is gone, the rest of its replay is dropped,** whether it went by the knife, by drying or by starving. So is the notice of how long it lived, once the next is set down. The dish's clock and the pages that were pressed stay as they are.
-- **While any of it lives, the replay goes on,** after a pause or a reload too, unless it gets hungry and would have dozed. Until it's over, a dried piece can't be set down, and stays in hand.
+- **While any of it lives, the replay goes on,** after a pause or a reload too, unless it gets hungry and would have dozed. Until it's over, a dried piece can't be set down, and stays in hand. If the mold dozes while its replay is paused, it has to be fed or woken first.
 
 ## The brush
 
