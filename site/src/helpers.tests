@@ -1,6 +1,7 @@
 // Steps and questions that the page's tests share. Places are in the dish's own units.
 import json { Json }
 import test_tabs { BrowserTab, TestColor, css, open_blank_tab, open_tab, wait }
+import ./paint/agar { crumb_place_and_size }
 import ./paint/strands
 import ./paint/weave { Weave }
 import ./rules/dish { Dish, pulses_per_day, pulses_per_hour }
@@ -10,9 +11,19 @@ import ./rules/mood { mood_of }
 import ./rules/networks { largest_network }
 import ./rules/patterns { Pattern }
 import ./rules/sieve
+import ./rules/stencil { Stencil }
 
 pub fn open_page() -> BrowserTab {
   tab = open_tab("/")
+  tab.set_frame_rate(1)
+  tab
+}
+
+// Opens the page on a bench as it was stored. Tabs share their storage if they're in one browser.
+pub fn open_bench(bench: Str, browser: Str = "tab") -> BrowserTab {
+  tab = open_blank_tab(browser: browser)
+  tab.store(:local, "bench", bench)
+  tab.visit("/")
   tab.set_frame_rate(1)
   tab
 }
@@ -26,6 +37,15 @@ pub fn drag(tab: BrowserTab, places: [(F64, F64)]) {
   }
 
   tab.pointer_up()
+}
+
+// The place on the dish that's at or behind the middle of an element.
+pub fn place_behind(tab: BrowserTab, target: Str) -> Point {
+  (box, surface) = (tab.bounding_box(target), tab.bounding_box(css("#surface")))
+  Point {
+    x: (box.x + box.width / 2.0 - surface.x) * 80.0 / surface.width - 40.0,
+    y: (box.y + box.height / 2.0 - surface.y) * 80.0 / surface.width - 40.0,
+  }
 }
 
 pub fn color_at(tab: BrowserTab, canvas: Str, x: F64, y: F64) -> TestColor {
@@ -45,6 +65,23 @@ pub fn colors_near(tab: BrowserTab, canvas: Str, x: F64, y: F64) -> List<TestCol
 
 pub fn has_flour_near(tab: BrowserTab, x: F64, y: F64) -> Bool {
   colors_near(tab, "#agar", x, y).any(color => color.r > 120 and color.r > color.b)
+}
+
+// How many of the spots within reach of a place have a crumb drawn.
+pub fn spots_with_crumbs(tab: BrowserTab, place: Point, reach: F64) -> Int {
+  wait(1s)
+  var drawn = 0
+  for site in mesh.sites_around(place, reach) {
+    (at, _) = crumb_place_and_size(site, 0)
+    if color_at(tab, "#agar", at.x, at.y).r > 70 { drawn += 1 }
+  }
+
+  drawn
+}
+
+// The heaps within 2 units of a place, from the smallest up.
+pub fn heaps_at(dish: Dish, x: F64, y: F64) -> List<Int> {
+  mesh.sites_around(Point { x, y }, 2.0).map(site => Int(dish.flour.heaps[site])).sorted()
 }
 
 pub fn number_in(tab: BrowserTab, selector: Str) -> Int {
@@ -80,12 +117,8 @@ pub fn open_growing_doily() -> BrowserTab {
 // Opens the page on a dish that was saved with this schedule.
 pub fn open_saved(dish: Dish, schedule: Str = `{"pace":"paused"}`) -> BrowserTab {
   rest = `"tin":{"keepsakes":[]},"stencil":{},"schedule":` + schedule
-  tab = open_blank_tab()
   saved = json.encode(Saved { bench: SavedBench { dish } })
-  tab.store(:local, "bench", saved.replace(`{"dish":`, "\{" + rest + `,"dish":`))
-  tab.visit("/")
-  tab.set_frame_rate(1)
-  tab
+  open_bench(saved.replace(`{"dish":`, "\{" + rest + `,"dish":`))
 }
 
 data SavedBench { dish: Dish }
@@ -94,16 +127,15 @@ SavedBench is Json
 data Saved { bench: SavedBench }
 Saved is Json { is_saved = true }
 
-// All that's saved of the bench, without the time.
-pub fn saved_bench(tab: BrowserTab) -> Text {
-  saved = tab.stored(:local, "bench") else panic("a page saves as it opens")
-  saved.cut_text(`"seen_at"`).0
+// The bench's save, just as the browser has it.
+pub fn stored_bench(tab: BrowserTab) -> Text {
+  tab.stored(:local, "bench") else panic("a page saves as it opens")
 }
 
-pub fn saved_dish(tab: BrowserTab) -> Dish {
-  text = tab.stored(:local, "bench") else panic("a page saves as it opens")
-  json.decode<Saved>(text).bench.dish
-}
+// This leaves out when it was saved and by which tab, so that two saves can be compared.
+pub fn bench_contents(tab: BrowserTab) -> Text { stored_bench(tab).cut_text(`"seen_at"`).0 }
+
+pub fn saved_dish(tab: BrowserTab) -> Dish { json.decode<Saved>(stored_bench(tab)).bench.dish }
 
 // It's paused, with a new mold in its middle and no flour.
 pub fn open_bare_dish() -> BrowserTab {
@@ -150,10 +182,12 @@ pub fn open_grown_doily() -> BrowserTab {
 }
 
 // This does what "Sift it all for me" does.
-pub fn sift_all(edit dish: Dish, pattern: Pattern) {
-  openings = pattern.stencil().openings()
+pub fn sift_through(edit dish: Dish, stencil: Stencil) {
+  openings = stencil.openings()
   for place in sieve.tour() { dish.sift(place, openings) }
 }
+
+pub fn sift_all(edit dish: Dish, pattern: Pattern) { sift_through(edit dish, pattern.stencil()) }
 
 pub fn pass_midnights(edit dish: Dish, count: Int) {
   end = (dish.pulses / pulses_per_day + count) * pulses_per_day

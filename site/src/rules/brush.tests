@@ -1,5 +1,5 @@
 import json
-import ../helpers { silken_doily }
+import ../helpers { heaps_at, silken_doily }
 import ./dish { Dish }
 
 fn place(x: F64, y: F64) -> Point { Point { x, y } }
@@ -21,18 +21,13 @@ fn pinched_at(places: [Point]) -> Dish {
   dish
 }
 
-// The heaps within 2 units of a place, from the smallest up.
-fn heaps_at(dish: Dish, at: Point) -> List<Int> {
-  mesh.sites_around(at, 2.0).map(site => Int(dish.flour.heaps[site])).sorted()
-}
-
 test "a pinch ends up under the brush, whether it's dragged in one step or many" {
   steps = each(1, 7, 200)
   (from, to) = (place(-20.0, 10.0), place(-20.0, -10.0))
   var dish = pinched_at([from])
   drag(edit dish, List.filled_by(steps + 1, step => from.toward(to, F64(step) / F64(steps))))
   expect dish.flour.on_dish() == 30
-  expect heaps_at(dish, to) == List.filled(6, 1) + List.filled(12, 2)
+  expect heaps_at(dish, to.x, to.y) == List.filled(6, 1) + List.filled(12, 2)
 }
 
 test "a touch evens out the crumbs under it, with the odd ones nearest to its middle" {
@@ -53,7 +48,7 @@ test "crumbs come off the mold, out of the light and out of a groove, and nothin
   pinch = before.flour.served - 8277
   var dish = copy before
   drag(edit dish, [place(0.0, -34.0), Point {}])
-  expect pinch > 0 and heaps_at(dish, Point {}).sum() == 45 + pinch
+  expect pinch > 0 and heaps_at(dish, 0.0, 0.0).sum() == 45 + pinch
   expect dish == Dish { ..before, flour: dish.flour }
 }
 
@@ -84,9 +79,9 @@ test "crumbs wait at the rim while the brush is past it, and come along if it co
   outward = [place(30.0, 0.0), place(45.0, 0.0), place(45.0, 45.0)]
   var left = copy dish
   drag(edit left, outward)
-  expect heaps_at(left, place(36.0, 0.0)).last() == dish.flour.served
+  expect heaps_at(left, 36.0, 0.0).last() == dish.flour.served
   drag(edit dish, outward + [place(0.0, 45.0), place(0.0, 20.0)])
-  expect heaps_at(dish, place(0.0, 20.0)).sum() == dish.flour.served
+  expect heaps_at(dish, 0.0, 20.0).sum() == dish.flour.served
 }
 
 // This goes by the ticket's words, and measures every site against the whole drag.

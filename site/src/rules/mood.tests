@@ -1,15 +1,13 @@
+import ../helpers { sift_all, sift_through }
 import ./geometry { Point, Segment }
 import ./mesh { site_count }
 import ./patterns { Pattern }
-import ./sieve
 import ./stencil { Cut, Stencil }
 
 test "the mold searches, feeds and fasts, and is hungry well before it starves" {
   set_time_limit(120s)
   var dish = Dish(1)
-  openings =
-    each(Pattern.doily, Pattern.daisy, Pattern.snowflake, Pattern.moth).stencil().openings()
-  for place in sieve.tour() { dish.sift(place, openings) }
+  sift_all(edit dish, each(Pattern.doily, Pattern.daisy, Pattern.snowflake, Pattern.moth))
   expect mood_of(dish) == :absent
   dish.set_mold(Point {})
   expect mood_of(dish) == :searching
@@ -40,9 +38,8 @@ test "crumbs under the lamp don't keep it from being hungry" {
 test "a blob in the middle reaches a ring of flour at the rim without going hungry" {
   set_time_limit(120s)
   ring = Cut { fold: :in_eight, points: [Point { y: -33.0 }, Point { x: 12.6, y: -30.5 }] }
-  openings = Stencil { cuts: [ring] }.openings()
   var dish = Dish(u32(each(1..5)))
-  for place in sieve.tour() { dish.sift(place, openings) }
+  sift_through(edit dish, Stencil { cuts: [ring] })
   dish.set_mold(Point {})
   for _ in 0..16 * pulses_per_hour {
     dish.pulse()
@@ -83,8 +80,7 @@ test "the mood is what it would be if the lit crumbs weren't there" (
 test "a mold weaves a doily the same way each time, right up until it's hungry" {
   set_time_limit(120s)
   var dish = Dish(1)
-  openings = Pattern.doily.stencil().openings()
-  for place in sieve.tour() { dish.sift(place, openings) }
+  sift_all(edit dish, :doily)
   dish.set_mold(Point {})
   while mood_of(dish) != :hungry { dish.pulse() }
   expect (dish.pulses, dish.flour.eaten, dish.dice.state) == (2876, 8223, 984_474_552)

@@ -1,6 +1,7 @@
-import test_tabs { BrowserTab, css, open_blank_tab, role, wait }
+import test_tabs { BrowserTab, css, role, wait }
 import ../helpers {
-  clock, open_just_before_midnight, open_page, open_saved, saved_bench, saved_dish, silken_doily,
+  clock, open_bench, open_just_before_midnight, open_page, open_saved, saved_dish, silken_doily,
+  stored_bench,
 }
 import ../rules/dish { pulses_per_day }
 
@@ -77,13 +78,7 @@ fn open_after(tab: BrowserTab, sequel: Sequel) -> BrowserTab {
       open_page().close()
       tab.click("Tend it here")
     }
-    :only_bench_kept => {
-      other = open_blank_tab(browser: "other")
-      other.store(:local, "bench", tab.stored(:local, "bench"))
-      other.visit("/")
-      other.set_frame_rate(1)
-      return other
-    }
+    :only_bench_kept => return open_bench(stored_bench(tab), browser: "other")
     else => {}
   }
 
@@ -127,5 +122,5 @@ test "a page that's torn out before it was filed stays out, even if another tab 
 test "a page that has been filed takes none of the bench's room" {
   tab = open_just_before_midnight()
   _ = press_pages(tab, :wash)
-  expect days_in_album(tab) == ["Day 1"] and saved_bench(tab).contains(`"unfiled_pages":{}`)
+  expect days_in_album(tab) == ["Day 1"] and stored_bench(tab).contains(`"unfiled_pages":{}`)
 }

@@ -1,7 +1,9 @@
 import json
 import random
-import test_tabs { BrowserTab, css, open_blank_tab, role, wait }
-import ../helpers { lift_as, open_page, open_saved, ringed_dish, silken_doily }
+import test_tabs { BrowserTab, css, role, wait }
+import ../helpers {
+  lift_as, open_bench, open_page, open_saved, ringed_dish, silken_doily, stored_bench,
+}
 import ../rules/dish { Dish }
 import ../rules/mesh { link_count }
 
@@ -19,18 +21,6 @@ fn place_of_lace(tab: BrowserTab) -> Place {
     (true, true) => :both
     (false, false) => :neither
   }
-}
-
-fn saved_bench(tab: BrowserTab) -> Text {
-  tab.stored(:local, "bench") else panic("a page saves as it opens")
-}
-
-fn open_bench(bench: Str, browser: Str = "tab") -> BrowserTab {
-  tab = open_blank_tab(browser: browser)
-  tab.store(:local, "bench", bench)
-  tab.visit("/")
-  tab.set_frame_rate(1)
-  tab
 }
 
 test "a doily that's lifted just before a reload is finished" {
@@ -69,9 +59,9 @@ test "lace is finished just once, whichever of its saves were kept" {
   set_time_limit(180s)
   kept = Kept.all[each(0..Kept.all.size)]
   first = open_saved(ringed_dish(10))
-  before = saved_bench(first)
+  before = stored_bench(first)
   lift_as(first, "Cuff")
-  after = saved_bench(first)
+  after = stored_bench(first)
   first.close()
   expect after.contains("Cuff")
   piece = Lace.on(ringed_dish(10), 1, "Cuff", Moment.epoch()) else panic("it has enough eyelets")
@@ -89,7 +79,7 @@ test "lace is finished just once, whichever of its saves were kept" {
 
   // Once it's filed, it takes none of the bench's room.
   wait(4s)
-  expect not saved_bench(tab).contains("Cuff")
+  expect not stored_bench(tab).contains("Cuff")
   tab.reload()
   expect place_of_lace(tab) == :finished
 }
@@ -107,11 +97,11 @@ test "lace that two tabs are asked to lift is lifted once" {
 test "a tab that slept through another's save lifts nothing" {
   set_time_limit(120s)
   tab = open_saved(ringed_dish(10))
-  newer = saved_bench(tab)
+  newer = stored_bench(tab)
   tab.click("Lift the lace")
   tab.store(:local, "bench", newer, is_heard: false)
   tab.press("enter")
-  expect saved_bench(tab) == newer and not tab.has_text(css("body"), "no room")
+  expect stored_bench(tab) == newer and not tab.has_text(css("body"), "no room")
   tab.click("Tend it here")
   expect place_of_lace(tab) == :on_dish
 }

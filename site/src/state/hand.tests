@@ -1,31 +1,12 @@
 // Tests of the brush, as the keeper's hand moves it.
 import test_tabs { BrowserTab, css, wait }
 import ../helpers {
-  color_at, drag, lace_line, open_bare_dish, open_page, open_saved, point_at, saved_dish,
-  silken_doily, strand_count,
+  drag, heaps_at, lace_line, open_bare_dish, open_page, open_saved, point_at, saved_dish,
+  silken_doily, spots_with_crumbs, strand_count,
 }
-import ../paint/agar { crumb_place_and_size }
 import ../rules/dish { Dish }
 
 with test_tabs
-
-// The heaps within 2 units of a place, from the smallest up.
-fn heaps_at(tab: BrowserTab, x: F64, y: F64) -> List<Int> {
-  heaps = saved_dish(tab).flour.heaps
-  mesh.sites_around(Point { x, y }, 2.0).map(site => Int(heaps[site])).sorted()
-}
-
-// How many of the spots within 2 units of a place have a crumb drawn.
-fn spots_drawn(tab: BrowserTab, x: F64, y: F64) -> Int {
-  wait(1s)
-  var drawn = 0
-  for site in mesh.sites_around(Point { x, y }, 2.0) {
-    (at, _) = crumb_place_and_size(site, 0)
-    if color_at(tab, "#agar", at.x, at.y).r > 70 { drawn += 1 }
-  }
-
-  drawn
-}
 
 fn figures(tab: BrowserTab) -> List<Text> { tab.texts(css(".figures dd")) }
 
@@ -33,14 +14,15 @@ test "a pinch is brushed aside, drawn only where it ends up, and is there after 
   set_time_limit(120s)
   tab = open_bare_dish()
   drag(tab, [(-20.0, 10.0)])
-  expect spots_drawn(tab, -20.0, 10.0) >= 5
+  expect spots_with_crumbs(tab, Point { x: -20.0, y: 10.0 }, 2.0) >= 5
   tab.click("Brush")
   expect tab.has_text(css(".tiles + .hint"), "Drag to push crumbs aside.")
   drag(tab, [(-20.0, 10.0), (-20.0, 0.0), (-20.0, -10.0)])
   expect tab.attribute(css(".reach"), "r") == "2"
   for _ in 0..2 {
-    expect [10.0, 0.0, -10.0].map(y => spots_drawn(tab, -20.0, y)) == [0, 0, 18]
-    expect heaps_at(tab, -20.0, -10.0) == List.filled(6, 1) + List.filled(12, 2)
+    expect [10.0, 0.0, -10.0].map(y => spots_with_crumbs(tab, Point { x: -20.0, y }, 2.0))
+      == [0, 0, 18]
+    expect heaps_at(saved_dish(tab), -20.0, -10.0) == List.filled(6, 1) + List.filled(12, 2)
     expect figures(tab) == ["30", "30", "0"]
     tab.reload()
     tab.set_frame_rate(1)
@@ -56,9 +38,10 @@ test "it takes the pinches on its path, even under the lamp, and leaves the one 
   before = saved_dish(tab).flour
   tab.click("Brush")
   drag(tab, [(-20.0, 10.0), (-20.0, -10.0)])
-  expect heaps_at(tab, -20.0, -10.0) == List.filled(18, 3) and figures(tab) == ["78", "78", "0"]
+  expect heaps_at(saved_dish(tab), -20.0, -10.0) == List.filled(18, 3)
+    and figures(tab) == ["78", "78", "0"]
   after = saved_dish(tab).flour
-  expect heaps_at(tab, -15.0, 0.0).sum() == 24
+  expect heaps_at(saved_dish(tab), -15.0, 0.0).sum() == 24
   expect mesh.sites_around(Point { x: -15.0 }, 2.0)
     .all(site => after.heaps[site] == before.heaps[site])
 }
@@ -72,7 +55,7 @@ test "it works by the keyboard alone" {
   for _ in 0..4 { tab.press("right") }
   tab.key_up("space")
   tab.press("right")
-  expect heaps_at(tab, 6.0, 0.0) == List.filled(12, 2) + List.filled(2, 3)
+  expect heaps_at(saved_dish(tab), 6.0, 0.0) == List.filled(12, 2) + List.filled(2, 3)
   expect figures(tab) == ["30", "30", "0"]
 }
 
@@ -82,7 +65,7 @@ test "a stroke through the doily changes nothing but its crumbs" {
   tab = open_saved(doily)
   tab.click("Brush")
   drag(tab, [(0.0, -34.0), (0.0, 0.0)])
-  expect heaps_at(tab, 0.0, 0.0) == List.filled(9, 2) + List.filled(9, 3)
+  expect heaps_at(saved_dish(tab), 0.0, 0.0) == List.filled(9, 2) + List.filled(9, 3)
   expect tab.texts(css("#pieces span")) == ["All in one piece"]
   expect lace_line(tab) == "Your lace: Lace, 128 eyelets Fine lace takes 150"
   dish = saved_dish(tab)
@@ -96,7 +79,7 @@ test "the crumbs follow its last small move, and come back with it from past the
   served = saved_dish(tab).flour.served
   tab.click("Brush")
   drag(tab, [(20.0, 20.0), (39.0, 39.0), (39.0, -39.0), (20.0, -20.0), (19.6, -19.6)])
-  expect served > 0 and heaps_at(tab, 19.6, -19.6).sum() == served
+  expect served > 0 and heaps_at(saved_dish(tab), 19.6, -19.6).sum() == served
 }
 
 test "crumbs that are being pushed are still on the dish if the page is reloaded" {
@@ -109,19 +92,19 @@ test "crumbs that are being pushed are still on the dish if the page is reloaded
   point_at(tab, -20.0, -10.0)
   expect figures(tab) == ["30", "30", "0"]
   tab.reload()
-  expect heaps_at(tab, -20.0, -10.0).sum() == 30
+  expect heaps_at(saved_dish(tab), -20.0, -10.0).sum() == 30
 }
 
 test "a tab that takes over draws the crumbs where the other brushed them" {
   set_time_limit(120s)
   first = open_bare_dish()
   drag(first, [(-20.0, 10.0)])
-  expect spots_drawn(first, -20.0, 10.0) >= 5
+  expect spots_with_crumbs(first, Point { x: -20.0, y: 10.0 }, 2.0) >= 5
   second = open_page()
   second.click("Brush")
   drag(second, [(-20.0, 10.0), (-20.0, -10.0)])
   first.click("Tend it here")
-  expect [10.0, -10.0].map(y => spots_drawn(first, -20.0, y)) == [0, 18]
+  expect [10.0, -10.0].map(y => spots_with_crumbs(first, Point { x: -20.0, y }, 2.0)) == [0, 18]
 }
 
 test "the five tools fit a phone, where a finger brushes" {
@@ -140,5 +123,5 @@ test "the five tools fit a phone, where a finger brushes" {
   tab.finger_down(css("#surface"), -20.0, 10.0)
   tab.finger_move(css("#surface"), -20.0, -10.0)
   tab.finger_up()
-  expect heaps_at(tab, -20.0, -10.0).sum() == 30
+  expect heaps_at(saved_dish(tab), -20.0, -10.0).sum() == 30
 }

@@ -1,8 +1,8 @@
 import codec
-import test_tabs { BrowserTab, css, open_blank_tab, role, wait }
+import test_tabs { BrowserTab, css, role, wait }
 import ../helpers {
-  clock, drag, is_cut_at, number_in, open_growing_doily, open_just_before_midnight, open_page,
-  open_saved, saved_bench, saved_dish,
+  bench_contents, clock, drag, is_cut_at, number_in, open_bench, open_growing_doily,
+  open_just_before_midnight, open_page, open_saved, saved_dish, stored_bench,
 }
 import ../rules/dish { Dish }
 import ../rules/geometry { Point, Segment }
@@ -56,18 +56,18 @@ test "of two tabs, only the one that was last asked tends the dish" {
 
 test "a tab that slept through another's save doesn't save over it" {
   tab = open_page()
-  newer = tab.stored(:local, "bench") else panic("a page saves as it opens")
+  newer = stored_bench(tab)
   tab.click("Moth")
   tab.hide()
   tab.store(:local, "bench", newer, is_heard: false)
   tab.show()
   wait(4s)
-  expect tab.stored(:local, "bench") == newer and tab.is_visible("Tend it here")
+  expect stored_bench(tab) == newer and tab.is_visible("Tend it here")
 }
 
 test "a saved dish whose crumbs don't add up is set aside" {
   tab = open_page()
-  saved = tab.stored(:local, "bench") else panic("a page saves as it opens")
+  saved = stored_bench(tab)
   damaged = saved.replace(`"served":0`, `"served":5`)
   tab.store(:local, "bench", damaged)
   tab.reload()
@@ -82,7 +82,7 @@ test "a dish that was saved with a byte for each heap opens with the same crumbs
   for x in [-20.0, -20.0, 15.0] { dish.sprinkle(Segment.dot(Point { x, y: 10.0 })) }
   dish.flour.eat_crumb(mesh.sites_around(Point { x: -20.0, y: 10.0 }, 1.0)[0])
   tab = open_saved(dish)
-  saved = tab.stored(:local, "bench") else panic("a page saves as it opens")
+  saved = stored_bench(tab)
   as_bytes = codec.base64(dish.flour.heaps.map(heap => u8(heap)))
   older = saved.replace(
     `"stet_version":2,"heaps":` + json.encode(dish.flour.heaps),
@@ -116,12 +116,12 @@ test "a cut that's made just before another window takes over is kept" {
 
 // Hiding a tab saves all that it has, which should be no more than the deed has saved already.
 fn expect_saved_at_once(tab: BrowserTab, deed: fn()) {
-  before = saved_bench(tab)
+  before = bench_contents(tab)
   deed()
-  at_once = saved_bench(tab)
+  at_once = bench_contents(tab)
   tab.hide()
   tab.show()
-  expect at_once == saved_bench(tab) and at_once != before
+  expect at_once == bench_contents(tab) and at_once != before
 }
 
 test "all that the keeper does is saved as it's done, by mouse, finger or key" {
@@ -234,13 +234,9 @@ test "a stencil is kept just once, whether or not the drawer was saved along wit
   set_time_limit(120s)
   first = open_page()
   put_a_cut_in_the_drawer(first)
-  bench = first.stored(:local, "bench") else panic("a page saves as it opens")
+  bench = stored_bench(first)
   first.close()
-  tab = if each(true, false) { open_blank_tab() } else { open_blank_tab(browser: "other") }
-  tab.store(:local, "bench", bench)
-  tab.visit("/")
-  tab.set_frame_rate(1)
-  expect_just_that_cut_in_the_drawer(tab)
+  expect_just_that_cut_in_the_drawer(open_bench(bench, browser: each("tab", "other")))
 }
 
 test "a stencil that's thrown away before the drawer could be saved doesn't come back" {

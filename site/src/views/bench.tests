@@ -1,8 +1,8 @@
 // Tests of when a press on the dish uses a tool, and where.
 import test_tabs { BrowserTab, css, wait }
 import ../helpers {
-  drag, is_cut_at, open_page, lace_line, number_in, open_bare_dish, open_saved, point_at,
-  ringed_dish, saved_bench, saved_dish, silken_doily, strand_count,
+  drag, heaps_at, is_cut_at, lace_line, number_in, open_bare_dish, open_page, open_saved,
+  place_behind, point_at, ringed_dish, saved_dish, silken_doily, stored_bench, strand_count,
 }
 import ../rules/dish { Dish }
 import ../rules/geometry { Point, Segment }
@@ -21,15 +21,6 @@ fn open_doily_with_knife(width: Int, height: Int) -> BrowserTab {
 fn expect_lace(tab: BrowserTab, strands: Int, eyelets: Int) {
   expect strand_count(saved_dish(tab).silk.widths) == strands
   expect lace_line(tab).contains(" {eyelets} eyelets")
-}
-
-// The place on the dish that's behind a button's middle.
-fn place_behind(tab: BrowserTab, button: Str) -> Point {
-  (box, surface) = (tab.bounding_box(button), tab.bounding_box(css("#surface")))
-  Point {
-    x: (box.x + box.width / 2.0 - surface.x) * 80.0 / surface.width - 40.0,
-    y: (box.y + box.height / 2.0 - surface.y) * 80.0 / surface.width - 40.0,
-  }
 }
 
 test "a double click on Cancel doesn't cut the doily, and a touch a second later does" {
@@ -77,7 +68,7 @@ fn let_go(tab: BrowserTab, pointer: Pointer) {
 }
 
 // The dish, the tin and the stencil. The rest of a save changes by itself, as lace is filed.
-fn handiwork(tab: BrowserTab) -> Text { saved_bench(tab).cut_text(`"schedule"`).0 }
+fn handiwork(tab: BrowserTab) -> Text { stored_bench(tab).cut_text(`"schedule"`).0 }
 
 // Whether a short stroke from a place changes anything.
 fn has_effect(tab: BrowserTab, pointer: Pointer, from: Point) -> Bool {
@@ -147,9 +138,7 @@ test "changing from the brush and back in one press leaves its crumbs where they
   tab.press("b")
   point_at(tab, 20.5, 10.0)
   tab.pointer_up()
-  heaps = saved_dish(tab).flour.heaps
-  expect number_in(tab, "#served") == 30
-  expect mesh.sites_around(Point { x: -20.0, y: 10.0 }, 2.0).sum(site => Int(heaps[site])) == 30
+  expect number_in(tab, "#served") == 30 and heaps_at(saved_dish(tab), -20.0, 10.0).sum() == 30
 }
 
 // The ways in which a tool can leave the hand, other than with the last of the mold.

@@ -1,7 +1,7 @@
 import test_tabs { BrowserTab, becomes_true, css, wait }
 import ../helpers {
   clock, drag, has_mold_near, number_in, open_growing_doily, open_lean_dish, open_page, open_saved,
-  saved_dish, silken_doily, weak_mold,
+  place_behind, saved_dish, silken_doily, weak_mold,
 }
 import ../rules/dish { Dish }
 import ../rules/geometry { Point }
@@ -276,11 +276,10 @@ test "each speck of a mold that's too weak is ringed, and a pinch in a ring revi
   drag(tab, [(0.0, 0.0)])
   wait(1s)
   expect tab.is_visible(too_weak) and tab.count(css(".ring")) == 2
-  (ring, surface) = (tab.bounding_box(css(".ring:last-child")), tab.bounding_box(css("#surface")))
-  x = (ring.x + ring.width / 2.0 - surface.x) * 80.0 / surface.width - 40.0
-  y = (ring.y + ring.height / 2.0 - surface.y) * 80.0 / surface.width - 40.0
-  drag(tab, [(x, y)])
+  ring = place_behind(tab, css(".ring:last-child"))
+  drag(tab, [(ring.x, ring.y)])
   wait(2s)
   expect number_in(tab, "#eaten") > 0 and tab.count(css(".ring")) == 0
-  expect has_mold_near(tab, x, y) and tab.texts(css("#pieces span")) == ["All in one piece"]
+  expect has_mold_near(tab, ring.x, ring.y)
+  expect tab.texts(css("#pieces span")) == ["All in one piece"]
 }

@@ -1,6 +1,5 @@
 import test_tabs { BrowserTab, TestColor, role, wait }
-import ../helpers { color_at, drag, number_in, open_saved, saved_dish }
-import ../paint/agar { crumb_place_and_size }
+import ../helpers { color_at, drag, number_in, open_saved, saved_dish, spots_with_crumbs }
 import ../rules/dish { Dish, pulses_per_day }
 import ../rules/geometry { Point }
 import ../rules/mesh
@@ -64,10 +63,12 @@ test "a pressed page has the living veins in gold, and the old trail faintly" {
   expect most_red(tab, plate, abandoned_row) == 68 and most_red(tab, plate, 0.0) < 40
 }
 
+const meal_reach = 2.5
+
 // The mold is ravenous, and each of its sites has one crumb.
 fn open_meal() -> BrowserTab {
   var dish = Dish(1)
-  for site in mesh.sites_around(Point {}, 2.5) {
+  for site in mesh.sites_around(Point {}, meal_reach) {
     dish.mold.settle(site, 100)
     dish.flour.drop_crumb(site)
   }
@@ -75,24 +76,14 @@ fn open_meal() -> BrowserTab {
   open_saved(dish)
 }
 
-fn crumbs_drawn(tab: BrowserTab) -> Int {
-  wait(2s)
-  var drawn = 0
-  for site in mesh.sites_around(Point {}, 2.5) {
-    (at, _) = crumb_place_and_size(site, 0)
-    if color_at(tab, "#agar", at.x, at.y).r > 70 { drawn += 1 }
-  }
-
-  drawn
-}
-
 test "a paused dish doesn't show crumbs that are counted as eaten" {
   tab = open_meal()
-  expect crumbs_drawn(tab) == number_in(tab, "#served")
+  expect spots_with_crumbs(tab, Point {}, meal_reach) == number_in(tab, "#served")
   tab.click("A day a minute")
   wait(1s)
   tab.click("Pause")
-  expect number_in(tab, "#eaten") > 0 and crumbs_drawn(tab) == number_in(tab, "#uneaten")
+  expect number_in(tab, "#eaten") > 0
+    and spots_with_crumbs(tab, Point {}, meal_reach) == number_in(tab, "#uneaten")
 }
 
 test "however and whenever time stops, the crumbs that are drawn are those on the dish" {
@@ -103,7 +94,7 @@ test "however and whenever time stops, the crumbs that are drawn are those on th
   wait(time)
   tab.click(step)
   if step == "Dry" { drag(tab, [(0.0, 0.0)]) }
-  expect crumbs_drawn(tab) == saved_dish(tab).flour.on_dish()
+  expect spots_with_crumbs(tab, Point {}, meal_reach) == saved_dish(tab).flour.on_dish()
 }
 
 test "silk is ivory, lies under the veins, is as wide as they were, and isn't pressed" {
