@@ -101,6 +101,13 @@ pub fn lace_line(tab: BrowserTab) -> Text { tab.texts(css("#lace")).join("") }
 
 pub fn clock(tab: BrowserTab) -> Text { tab.texts(css("[role=timer]")).join("") }
 
+// Lets a paused dish go on for a second, which is eight pulses, and pauses it again.
+pub fn watch_for_a_second(tab: BrowserTab) {
+  tab.click("A day a minute")
+  wait(1s)
+  tab.click("Pause")
+}
+
 fn sift_and_set_mold(tab: BrowserTab) {
   tab.click("Fetch the sieve")
   tab.click("Sift it all for me")

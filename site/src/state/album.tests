@@ -1,7 +1,7 @@
 import test_tabs { BrowserTab, css, role, wait }
 import ../helpers {
   clock, open_bench, open_just_before_midnight, open_page, open_saved, saved_dish, silken_doily,
-  stored_bench,
+  stored_bench, watch_for_a_second,
 }
 import ../rules/dish { pulses_per_day }
 
@@ -17,6 +17,17 @@ fn days_in_album(tab: BrowserTab) -> List<Text> {
 fn tear_out_newest(tab: BrowserTab) {
   tab.press_in(role(:tab, "Dish"), "right")
   for step in [css(".album li:first-child button"), "Tear out", "Tear it out"] { tab.click(step) }
+}
+
+test "a page that's pressed while the browser has no room is kept once there is" {
+  set_time_limit(120s)
+  tab = open_just_before_midnight()
+  tab.set_storage_full(true)
+  watch_for_a_second(tab)
+  tab.set_storage_full(false)
+  wait(15s)
+  tab.reload()
+  expect tab.is_visible(role(:tab, "Album (1)"))
 }
 
 test "a page that's pressed with no room outlasts a reload, until it's torn out" {

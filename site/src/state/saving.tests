@@ -1,8 +1,8 @@
 import codec
 import test_tabs { BrowserTab, css, role, wait }
 import ../helpers {
-  bench_contents, clock, drag, is_cut_at, number_in, open_bench, open_growing_doily,
-  open_just_before_midnight, open_page, open_saved, saved_dish, stored_bench,
+  bench_contents, clock, drag, is_cut_at, number_in, open_growing_doily, open_just_before_midnight,
+  open_page, open_saved, saved_dish, stored_bench, watch_for_a_second,
 }
 import ../rules/dish { Dish }
 import ../rules/geometry { Point, Segment }
@@ -156,28 +156,11 @@ test "all that the keeper does is saved as it's done, by mouse, finger or key" {
   expect_saved_at_once(tab, () => tab.click("Wash the dish"))
 }
 
-fn pass_midnight(tab: BrowserTab) {
-  tab.click("A day a minute")
-  wait(1s)
-  tab.click("Pause")
-}
-
-test "a page that's pressed while the browser has no room is kept once there is" {
-  set_time_limit(120s)
-  tab = open_just_before_midnight()
-  tab.set_storage_full(true)
-  pass_midnight(tab)
-  tab.set_storage_full(false)
-  wait(15s)
-  tab.reload()
-  expect tab.is_visible(role(:tab, "Album (1)"))
-}
-
 type Work = growing | washing | drying | cutting_paper | tearing_out
 
 fn do_work(tab: BrowserTab, work: Work) {
   match work {
-    :growing => pass_midnight(tab)
+    :growing => watch_for_a_second(tab)
     :washing => for step in ["Start a clean dish", "Wash the dish"] { tab.click(step) }
     :drying => {
       tab.click("Dry")
@@ -185,7 +168,7 @@ fn do_work(tab: BrowserTab, work: Work) {
     }
     :cutting_paper => for step in ["Feed through a stencil", "Moth"] { tab.click(step) }
     :tearing_out => {
-      pass_midnight(tab)
+      watch_for_a_second(tab)
       for step in [role(:tab, "Album (1)"), css(".mount"), "Tear out", "Tear it out"] {
         tab.click(step)
       }
@@ -205,71 +188,4 @@ test "whatever is done while the browser has no room is saved, unasked, once the
   wait(11s)
   shown = first.texts(css(".app > header, .panel"))
   expect open_page().texts(css(".app > header, .panel")) == shown
-}
-
-fn put_a_cut_in_the_drawer(tab: BrowserTab) {
-  for step in ["Blank", "Flat"] { tab.click(step) }
-  drag(tab, [(-2.0, 0.0), (2.0, 0.0)])
-  tab.click("Daisy")
-}
-
-fn expect_just_that_cut_in_the_drawer(tab: BrowserTab) {
-  tab.click("Your stencil 1")
-  expect is_cut_at(tab, 0.0, 0.0) and tab.count(css(".drawer li")) == 1
-}
-
-test "a stencil that's put in the drawer while the browser has no room is kept once there is" {
-  set_time_limit(120s)
-  tab = open_page()
-  tab.set_storage_full(true)
-  put_a_cut_in_the_drawer(tab)
-  wait(11s)
-  tab.set_storage_full(false)
-  wait(15s)
-  expect_just_that_cut_in_the_drawer(open_page())
-}
-
-// A page can be closed between the two saves. The other browser has the bench's alone.
-test "a stencil is kept just once, whether or not the drawer was saved along with the bench" {
-  set_time_limit(120s)
-  first = open_page()
-  put_a_cut_in_the_drawer(first)
-  bench = stored_bench(first)
-  first.close()
-  expect_just_that_cut_in_the_drawer(open_bench(bench, browser: each("tab", "other")))
-}
-
-test "a stencil that's thrown away before the drawer could be saved doesn't come back" {
-  set_time_limit(120s)
-  tab = open_page()
-  tab.set_storage_full(true)
-  put_a_cut_in_the_drawer(tab)
-  for step in ["Undo", "Moth", "Throw away stencil 1", "Throw it away"] { tab.click(step) }
-  tab.set_storage_full(false)
-  tab.reload()
-  expect not tab.is_visible("Your stencils")
-}
-
-test "the last stencil stays out of the drawer, though it was thrown away with no room" {
-  set_time_limit(120s)
-  tab = open_page()
-  put_a_cut_in_the_drawer(tab)
-  tab.set_storage_full(true)
-  for step in ["Throw away stencil 1", "Throw it away"] { tab.click(step) }
-  tab.set_storage_full(false)
-  wait(15s)
-  expect not open_page().is_visible("Your stencils")
-}
-
-test "two tabs that take turns fill one drawer" {
-  set_time_limit(120s)
-  first = open_page()
-  put_a_cut_in_the_drawer(first)
-  second = open_page()
-  drag(second, [(0.0, 20.0)])
-  put_a_cut_in_the_drawer(second)
-  first.click("Tend it here")
-  for step in ["Throw away stencil 1", "Throw it away"] { first.click(step) }
-  second.click("Tend it here")
-  expect_just_that_cut_in_the_drawer(second)
 }

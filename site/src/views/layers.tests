@@ -1,5 +1,7 @@
 import test_tabs { BrowserTab, TestColor, role, wait }
-import ../helpers { color_at, drag, number_in, open_saved, saved_dish, spots_with_crumbs }
+import ../helpers {
+  color_at, drag, number_in, open_saved, saved_dish, spots_with_crumbs, watch_for_a_second,
+}
 import ../rules/dish { Dish, pulses_per_day }
 import ../rules/geometry { Point }
 import ../rules/mesh
@@ -79,9 +81,7 @@ fn open_meal() -> BrowserTab {
 test "a paused dish doesn't show crumbs that are counted as eaten" {
   tab = open_meal()
   expect spots_with_crumbs(tab, Point {}, meal_reach) == number_in(tab, "#served")
-  tab.click("A day a minute")
-  wait(1s)
-  tab.click("Pause")
+  watch_for_a_second(tab)
   expect number_in(tab, "#eaten") > 0
     and spots_with_crumbs(tab, Point {}, meal_reach) == number_in(tab, "#uneaten")
 }
