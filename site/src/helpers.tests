@@ -13,6 +13,8 @@ import ./rules/patterns { Pattern }
 import ./rules/sieve
 import ./rules/stencil { Stencil }
 
+// On a first visit the dish takes its seed from the page's random numbers, and any change to the
+// code may shift those. So a test that relies on how flour falls or mold grows opens a saved dish.
 pub fn open_page() -> BrowserTab {
   tab = open_tab("/")
   tab.set_frame_rate(1)
@@ -108,27 +110,32 @@ pub fn watch_for_a_second(tab: BrowserTab) {
   tab.click("Pause")
 }
 
-fn sift_and_set_mold(tab: BrowserTab) {
+// Opens the page on a dish that was saved with this schedule.
+pub fn open_saved(
+  dish: Dish,
+  schedule: Str = `{"pace":"paused"}`,
+  stencil: Stencil = Stencil {},
+) -> BrowserTab {
+  rest = `"tin":{"keepsakes":[]},"schedule":` + schedule
+  saved = json.encode(Saved { bench: SavedBench { dish, stencil } })
+  open_bench(saved.replace(`{"dish":`, "\{" + rest + `,"dish":`))
+}
+
+// This is just as on a first visit, but always has the same seed.
+pub fn open_clean_dish() -> BrowserTab {
+  open_saved(Dish(4_196_761_589), schedule: `{"pace":"steady"}`, stencil: Pattern.doily.stencil())
+}
+
+pub fn open_growing_doily() -> BrowserTab {
+  tab = open_clean_dish()
   tab.click("Fetch the sieve")
   tab.click("Sift it all for me")
   wait(2s)
   tab.click("Set it in the middle")
-}
-
-pub fn open_growing_doily() -> BrowserTab {
-  tab = open_page()
-  sift_and_set_mold(tab)
   tab
 }
 
-// Opens the page on a dish that was saved with this schedule.
-pub fn open_saved(dish: Dish, schedule: Str = `{"pace":"paused"}`) -> BrowserTab {
-  rest = `"tin":{"keepsakes":[]},"stencil":{},"schedule":` + schedule
-  saved = json.encode(Saved { bench: SavedBench { dish } })
-  open_bench(saved.replace(`{"dish":`, "\{" + rest + `,"dish":`))
-}
-
-data SavedBench { dish: Dish }
+data SavedBench { dish: Dish, stencil: Stencil }
 SavedBench is Json
 
 data Saved { bench: SavedBench }

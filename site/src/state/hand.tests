@@ -1,7 +1,7 @@
 // Tests of when a press on the dish uses a tool, and where.
 import test_tabs { BrowserTab, css, wait }
 import ../helpers {
-  drag, heaps_at, is_cut_at, lace_line, number_in, open_bare_dish, open_page, open_saved,
+  drag, heaps_at, is_cut_at, lace_line, number_in, open_bare_dish, open_clean_dish, open_saved,
   place_behind, point_at, ringed_dish, saved_dish, silken_doily, stored_bench, strand_count,
 }
 import ../rules/dish { Dish }
@@ -205,7 +205,7 @@ test "a press that scraped off the last of the mold doesn't go on to cut the nex
 
 test "changing between the paper knife and the sieve ends the press, and what was done stays" {
   set_time_limit(120s)
-  tab = open_page()
+  tab = open_clean_dish()
   for step in ["Doily", "Flat"] { tab.click(step) }
   press_at(tab, :mouse, Point { x: -3.0 })
   point_at(tab, 3.0, 0.0)

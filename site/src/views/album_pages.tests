@@ -1,6 +1,8 @@
 import json
 import test_tabs { BrowserTab, becomes_true, css, role, wait }
-import ../helpers { clock, colors_near, number_in, open_grown_doily, open_page, open_saved }
+import ../helpers {
+  clock, colors_near, number_in, open_clean_dish, open_grown_doily, open_page, open_saved,
+}
 import ../rules/dish { Dish, pulses_per_day }
 import ../rules/geometry { Point }
 import ../rules/pressing { Pressing }
@@ -39,7 +41,7 @@ test "the lace that's on the dish at midnight is the lace in the album" {
 
 test "pages are newest first, can be turned and torn out, and outlast a reload" {
   set_time_limit(180s)
-  tab = open_page()
+  tab = open_clean_dish()
   for step in ["Put the paper away", "Set it in the middle", "Four days a minute"] {
     tab.click(step)
   }

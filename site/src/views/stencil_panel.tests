@@ -1,6 +1,8 @@
 import json
 import test_tabs { BrowserTab, css, wait }
-import ../helpers { color_at, drag, has_flour_near, is_cut_at, number_in, open_page, point_at }
+import ../helpers {
+  color_at, drag, has_flour_near, is_cut_at, number_in, open_clean_dish, open_page, point_at,
+}
 import ../rules/dice { Dice }
 import ../rules/geometry { Point }
 import ../rules/stencil { Cut }
@@ -58,7 +60,7 @@ test "the keyboard can cut too" {
 }
 
 test "flour falls through the slits under the sieve, for as long as it's held" {
-  tab = open_page()
+  tab = open_clean_dish()
   tab.click("Blank")
   expect tab.is_disabled("Fetch the sieve")
   tab.click("Flat")
@@ -79,7 +81,7 @@ test "flour falls through the slits under the sieve, for as long as it's held" {
 }
 
 test "going back to cutting stops the sieve, and leaves the paper down" {
-  tab = open_page()
+  tab = open_clean_dish()
   tab.click("Fetch the sieve")
   tab.click("Sift it all for me")
   wait(200ms)
@@ -91,7 +93,7 @@ test "going back to cutting stops the sieve, and leaves the paper down" {
 
 test "after sifting, the paper is lifted and the mold goes where the dish is touched" {
   set_time_limit(120s)
-  tab = open_page()
+  tab = open_clean_dish()
   tab.click("Fetch the sieve")
   tab.click("Sift it all for me")
   wait(3s)
