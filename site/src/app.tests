@@ -1,7 +1,21 @@
 import test_tabs { css, role, wait }
-import ./helpers { drag, is_cut_at, number_in, open_growing_doily, open_page }
+import ./helpers { clock, drag, is_cut_at, lift_as, number_in, open_growing_doily, open_page }
 
 with test_tabs
+
+// This is README.md's example. The dish has whatever seed a first visit gives it.
+test "a first visit leads to a finished doily" {
+  set_time_limit(300s)
+  tab = open_page()
+  for step in ["Doily", "Fetch the sieve", "Sift it all for me"] { tab.click(step) }
+  wait(2s)
+  for step in ["Set it in the middle", "Four days a minute"] { tab.click(step) }
+  wait(31s)
+  expect clock(tab).starts_with("Day 3")
+  tab.click("Pause")
+  lift_as(tab, "First doily")
+  expect tab.texts(role(:tab)) == ["Dish", "Album (2)", "Finished (1)"]
+}
 
 test "the keys do what the care notes say" {
   tab = open_growing_doily()

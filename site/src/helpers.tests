@@ -234,10 +234,23 @@ pub fn ringed_dish(rings: Int) -> Dish {
   dish
 }
 
+pub fn put_a_cut_in_the_drawer(tab: BrowserTab) {
+  for step in ["Blank", "Flat"] { tab.click(step) }
+  drag(tab, [(-2.0, 0.0), (2.0, 0.0)])
+  tab.click("Daisy")
+}
+
 pub fn lift_as(tab: BrowserTab, name: Str) {
   tab.click("Lift the lace")
   tab.type("Name", name)
   tab.click("Lift it")
+}
+
+// Renames the piece whose close-up is open.
+pub fn rename_as(tab: BrowserTab, name: Str) {
+  tab.click("Rename")
+  tab.type("Name", name)
+  tab.click("Rename it")
 }
 
 // The two networks of a doily that's cut from (10, -36) to (10, 36), the larger first.

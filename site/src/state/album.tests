@@ -135,3 +135,17 @@ test "a page that has been filed takes none of the bench's room" {
   _ = press_pages(tab, :wash)
   expect days_in_album(tab) == ["Day 1"] and stored_bench(tab).contains(`"unfiled_pages":{}`)
 }
+
+test "a day that's lived twice has one page, the later" {
+  set_time_limit(120s)
+  first = open_just_before_midnight()
+  before_midnight = stored_bench(first)
+  watch_for_a_second(first)
+  first.close()
+  wait(48h)
+  tab = open_bench(before_midnight)
+  watch_for_a_second(tab)
+  tab.reload()
+  tab.click(role(:tab, "Album (1)"))
+  expect tab.texts(css(".mount .line")) == ["Day 1 Mar 3, 2027"]
+}

@@ -48,6 +48,15 @@ test "it takes the pinches on its path, even under the lamp, and leaves the one 
     .all(site => after.heaps[site] == before.heaps[site])
 }
 
+test "a new press leaves behind the crumbs that the last one pushed" {
+  tab = open_bare_dish()
+  drag(tab, [(-20.0, 10.0)])
+  tab.click("Brush")
+  drag(tab, [(-20.0, 10.0), (-20.0, -10.0)])
+  drag(tab, [(20.0, 10.0), (20.0, -10.0)])
+  expect heaps_at(saved_dish(tab), -20.0, -10.0).sum() == 30
+}
+
 test "it works by the keyboard alone" {
   set_time_limit(120s)
   tab = open_bare_dish()

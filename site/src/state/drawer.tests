@@ -1,14 +1,8 @@
 // Tests of how the drawer is saved. What goes in it is tested in views/stencil_panel.tests.
 import test_tabs { BrowserTab, css, wait }
-import ../helpers { drag, is_cut_at, open_bench, open_page, stored_bench }
+import ../helpers { drag, is_cut_at, open_bench, open_page, put_a_cut_in_the_drawer, stored_bench }
 
 with test_tabs
-
-fn put_a_cut_in_the_drawer(tab: BrowserTab) {
-  for step in ["Blank", "Flat"] { tab.click(step) }
-  drag(tab, [(-2.0, 0.0), (2.0, 0.0)])
-  tab.click("Daisy")
-}
 
 fn expect_just_that_cut_in_the_drawer(tab: BrowserTab) {
   tab.click("Your stencil 1")

@@ -2,7 +2,7 @@ import json
 import random
 import test_tabs { BrowserTab, css, role, wait }
 import ../helpers {
-  lift_as, open_bench, open_page, open_saved, ringed_dish, silken_doily, stored_bench,
+  lift_as, open_bench, open_page, open_saved, rename_as, ringed_dish, silken_doily, stored_bench,
 }
 import ../rules/dish { Dish }
 import ../rules/mesh { link_count }
@@ -116,9 +116,7 @@ test "renaming or throwing away with no room is saved, unasked, once there is" {
   if is_thrown_away {
     for step in ["Throw away", "Throw it away"] { first.click(step) }
   } else {
-    first.click("Rename")
-    first.type("Name", "Collar")
-    first.click("Rename it")
+    rename_as(first, "Collar")
   }
 
   first.set_storage_full(false)

@@ -46,6 +46,27 @@ test "two quick clicks on the dish itself both count" {
   expect number_in(tab, "#served") == 60
 }
 
+// The ends of each groove, to the nearest tenth of a unit.
+fn grooves_cut(tab: BrowserTab) -> List<Text> {
+  saved_dish(tab).ground.grooves.map(
+    groove => [groove.cut.from, groove.cut.to]
+      .map(end => "({end.x.to_fixed(1)}, {end.y.to_fixed(1)})")
+      .join(" to ")
+  )
+}
+
+test "the knife waits for its small moves to add up, and a right click doesn't use it" {
+  tab = open_bare_dish()
+  tab.click("Knife")
+  drag(tab, [(-20.0, 10.0), (-19.6, 10.0)])
+  expect grooves_cut(tab) == ["(-20.0, 10.0) to (-20.0, 10.0)"]
+  drag(tab, [(20.0, 10.0), (20.4, 10.0), (20.8, 10.0)])
+  expect grooves_cut(tab)[1..] == ["(20.0, 10.0) to (20.0, 10.0)", "(20.0, 10.0) to (20.8, 10.0)"]
+  tab.right_click(css("#surface"))
+  tab.hide()
+  expect grooves_cut(tab).size == 3
+}
+
 type Pointer = mouse | finger
 
 fn move_to(tab: BrowserTab, pointer: Pointer, to: Point) {
@@ -347,6 +368,15 @@ test "a finger whose tool is changed before it has started uses neither" {
   wait(300ms)
   tab.finger_up()
   expect handiwork(tab) == before
+}
+
+test "a quick finger that sets the mold doesn't go on to drop crumbs along its path" {
+  tab = open_saved(Dish(1))
+  tab.click("Put the paper away")
+  put_finger(tab, 1, -20.0, 0.0)
+  slide_finger(tab, 1, -10.0, 0.0)
+  tab.finger_up()
+  expect tab.is_visible("Crumbs") and number_in(tab, "#served") == 0
 }
 
 // While another button is down, a browser reports the main one's release only as a move without it.

@@ -1,10 +1,11 @@
 import codec
 import test_tabs { BrowserTab, css, role, wait }
 import ../helpers {
-  bench_contents, clock, drag, is_cut_at, number_in, open_growing_doily, open_just_before_midnight,
-  open_page, open_saved, saved_dish, stored_bench, watch_for_a_second,
+  bench_contents, clock, drag, is_cut_at, lift_as, number_in, open_growing_doily,
+  open_just_before_midnight, open_page, open_saved, put_a_cut_in_the_drawer, rename_as, ringed_dish,
+  saved_dish, stored_bench, watch_for_a_second,
 }
-import ../rules/dish { Dish }
+import ../rules/dish { Dish, pulses_per_day }
 import ../rules/geometry { Point, Segment }
 import ../rules/mesh
 
@@ -188,4 +189,31 @@ test "whatever is done while the browser has no room is saved, unasked, once the
   wait(11s)
   shown = first.texts(css(".app > header, .panel"))
   expect open_page().texts(css(".app > header, .panel")) == shown
+}
+
+test "a stencil, a page and a new name that all find no room are each kept once there is" {
+  set_time_limit(180s)
+  var dish = ringed_dish(10)
+  dish.set_mold(Point { y: 20.0 })
+  dish.pulses = pulses_per_day - 1
+  tab = open_saved(dish)
+  lift_as(tab, "Cuff")
+  wait(4s)
+  tab.set_storage_full(true)
+  tab.click("Feed through a stencil")
+  put_a_cut_in_the_drawer(tab)
+  tab.click("Put the paper away")
+  watch_for_a_second(tab)
+  for step in [role(:tab, "Finished (1)"), css(".frame")] { tab.click(step) }
+  rename_as(tab, "Collar")
+  wait(11s)
+  tab.set_storage_full(false)
+  wait(15s)
+  tab.reload()
+  expect clock(tab) == "Day 2 · 00:00"
+  tab.click("Feed through a stencil")
+  expect tab.count(css(".drawer li")) == 1
+  expect tab.texts(role(:tab)) == ["Dish", "Album (1)", "Finished (1)"]
+  tab.click(role(:tab, "Finished (1)"))
+  expect tab.texts(css(".frame strong")) == ["Collar"]
 }

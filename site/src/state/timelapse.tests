@@ -194,6 +194,16 @@ test "a week's replay that's only paused runs to its end" {
   expect clock(tab) == "Day 8 · 00:00"
 }
 
+test "of ten days away, a week is replayed and pressed" {
+  set_time_limit(180s)
+  first = open_bare_dish()
+  first.click("A day a minute")
+  tab = come_back_after(first, 24h * 10)
+  expect becomes_true(10s, () => tab.is_visible("The mold lived 168 hours while you were away."))
+  tab.click("Pause")
+  expect clock(tab) == "Day 8 · 00:00" and tab.is_visible(role(:tab, "Album (7)"))
+}
+
 // The mold is two specks, in the middle and to the east, and a third has been dried. It's paused,
 // with a day left to replay.
 fn open_paused_replay() -> BrowserTab {
@@ -266,4 +276,21 @@ test "a replay goes on while any of its mold lives, and a dried piece isn't put 
   pieces = tab.count(css(".tin button"))
   drag(tab, [(0.0, 20.0)])
   expect tab.count(css(".tin button")) == pieces - 1
+}
+
+test "a mold that dozes with its replay paused has to be woken before a piece is set down" {
+  set_time_limit(120s)
+  var dish = Dish(1)
+  for (x, food) in [(-20, 8000), (0, 100)] { dish.mold.settle(mesh.site_count / 2 + x, u32(food)) }
+  tab = open_saved(dish, schedule: `{"pace":"paused","missed_pulses":480}`)
+  take_speck(tab, "Dry", -20.0)
+  tab.click("A day a minute")
+  expect tab.is_visible("Hungry, and dozing")
+  tab.click("Wake piece 1, dried on day 1")
+  drag(tab, [(0.0, 20.0)])
+  expect tab.has_text(css("body"), "has to catch up first") and tab.count(css(".tin button")) == 1
+  tab.click("wake it for a day")
+  wait(1s)
+  drag(tab, [(0.0, 20.0)])
+  expect tab.count(css(".tin button")) == 0 and clock(tab) == "Day 1 · 00:00"
 }

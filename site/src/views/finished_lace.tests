@@ -1,6 +1,8 @@
 import json
 import test_tabs { BrowserTab, css, role, wait }
-import ../helpers { has_framed, has_silk_near, lift_as, open_page, open_saved, ringed_dish }
+import ../helpers {
+  has_framed, has_silk_near, lift_as, open_page, open_saved, rename_as, ringed_dish,
+}
 import ../rules/dish { Dish }
 
 with test_tabs
@@ -25,12 +27,6 @@ fn pieces_down(from: Int, to: Int) -> List<Text> {
   List.filled_by(from - to + 1, index => "Piece {from - index}")
 }
 
-fn rename(tab: BrowserTab, name: Str) {
-  tab.click("Rename")
-  tab.type("Name", name)
-  tab.click("Rename it")
-}
-
 test "with nothing finished, the tab says how to fill it" {
   tab = open_page()
   tab.click(role(:tab, "Finished"))
@@ -45,7 +41,7 @@ test "of 21 pieces the oldest is renamed, outlasts a reload and a wash, and is t
   tab.click(role(:tab, "Finished (21)"))
   expect tab.is_visible("1–20 of 21") and names(tab) == pieces_down(21, 2)
   for step in ["Earlier pieces", css(".frame")] { tab.click(step) }
-  rename(tab, "<b>Gran's</b> collar")
+  rename_as(tab, "<b>Gran's</b> collar")
   tab.reload()
   for step in ["Put the paper away", "Start a clean dish", "Wash the dish"] { tab.click(step) }
   for step in [role(:tab, "Finished (21)"), "Earlier pieces"] { tab.click(step) }
@@ -99,7 +95,7 @@ test "renaming starts from the piece's own name, follows the same rules, and cha
     ("x".repeat(41), "x".repeat(40)),
     (" Cuff ", "Cuff"),
   ] {
-    rename(tab, typed)
+    rename_as(tab, typed)
     expect tab.texts(css(".close-up h2")) == [name]
   }
 

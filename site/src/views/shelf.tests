@@ -1,7 +1,7 @@
 import test_tabs { BrowserTab, css, role, wait }
 import ../helpers {
   clock, drag, has_flour_near, has_mold_near, number_in, open_growing_doily, open_saved,
-  ringed_dish, saved_dish,
+  ringed_dish, saved_dish, silken_doily,
 }
 import ../rules/dish { Dish, pulses_per_day }
 import ../rules/geometry { Point, Segment }
@@ -62,6 +62,28 @@ test "washing asks first, and presses the unfinished day" {
   tab.click("Start a clean dish")
   tab.click("Wash the dish")
   expect tab.is_visible("Cut a stencil") and tab.is_visible(role(:tab, "Album (1)"))
+}
+
+test "a wash presses a page just if the day has begun, and the new dish isn't paused" {
+  set_time_limit(120s)
+  tab = open_saved(silken_doily())
+  for step in ["Start a clean dish", "Wash the dish"] { tab.click(step) }
+  expect tab.is_visible(role(:tab, "Album"))
+  for step in ["Put the paper away", "Set it in the middle"] { tab.click(step) }
+  wait(3s)
+  expect clock(tab) == "Day 1 · 01:00"
+  for step in ["Start a clean dish", "Wash the dish"] { tab.click(step) }
+  expect tab.is_visible(role(:tab, "Album (1)"))
+}
+
+test "the tin takes six pieces, and a seventh stays on the dish" {
+  var dish = Dish(1)
+  for speck in -3..=3 { dish.mold.settle(mesh.site_count / 2 + 11 * speck, 8000) }
+  tab = open_saved(dish)
+  tab.click("Dry")
+  for speck in -3..=3 { drag(tab, [(11.0 * F64(speck), 0.0)]) }
+  expect dried_count(tab) == 6 and saved_dish(tab).mold.covers(mesh.site_count / 2 + 33)
+  expect tab.is_visible("The tin is full. Wake one of its pieces to make room.")
 }
 
 const groove_refusal = "The mold won't settle in the knife's groove. Touch the dish somewhere else."

@@ -1,8 +1,9 @@
 import test_tabs { css, wait }
 import ../helpers {
-  color_at, drag, has_flour_near, has_mold_near, number_in, open_grown_doily, open_growing_doily,
-  open_page,
+  color_at, drag, has_flour_near, has_mold_near, number_in, open_bare_dish, open_growing_doily,
+  open_grown_doily, open_page, saved_dish,
 }
+import ../rules/geometry { Point }
 
 with test_tabs
 
@@ -17,6 +18,15 @@ test "crumbs land all along a drag, and are counted" {
   expect has_flour_near(tab, 17.0, 0.0) and not has_flour_near(tab, -17.0, 0.0)
   expect number_in(tab, "#served") > before
   expect number_in(tab, "#uneaten") == number_in(tab, "#served")
+}
+
+test "pinches stop at full heaps, and the lamp stops at the rim" {
+  tab = open_bare_dish()
+  for _ in 0..3 { drag(tab, [(-20.0, 10.0)]) }
+  expect number_in(tab, "#served") == 60
+  tab.click("Lamp")
+  drag(tab, [(20.0, 0.0), (39.0, 0.0)])
+  expect saved_dish(tab).ground.lamp is some(lamp) and lamp.distance_to(Point { x: 36.0 }) < 0.05
 }
 
 test "the press that sets the mold doesn't go on to drop crumbs" {

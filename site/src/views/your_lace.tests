@@ -1,7 +1,7 @@
 import test_tabs { BrowserTab, becomes_true, css, role, wait }
 import ../helpers {
-  clock, doily_parts, drag, has_framed, has_silk_near, lace_line, lift_as, ringed_dish, open_page,
-  open_saved, pass_midnights, saved_dish, sift_all, silken_doily, strand_count,
+  clock, doily_parts, drag, has_framed, has_silk_near, lace_line, lift_as, open_page, open_saved,
+  pass_midnights, ringed_dish, saved_dish, sift_all, silken_doily, strand_count,
 }
 import ../rules/dish { Dish, pulses_per_day }
 import ../rules/geometry { Point }
