@@ -23,6 +23,7 @@ import ./state/lifting
 import ./state/paper
 import ./state/pointers
 import ./state/saving
+import ./state/tending
 import ./state/timelapse
 import ./views/album_pages { AlbumPages }
 import ./views/bench { Bench }
@@ -78,6 +79,9 @@ claim never uses drawer.restore except [saving.take_over]
 // Only the pages that were saved with the dish are put back in the album.
 claim never uses album.restore except [saving.take_over]
 
+// A tab that went on without reading the other's save would save over it.
+claim never uses tending.resume except [saving.take_over]
+
 // This would replace the dish and the tin without asking.
 claim never uses keeper.restore except [saving.take_over]
 
@@ -132,7 +136,7 @@ view Page() {
     </main>
     if @shows_notes { <CareNotes on.close={@shows_notes = false}/> }
     if lifting.is_asking { <LiftQuestion/> }
-    if saving.is_tended_elsewhere { <Elsewhere/> }
+    if tending.is_elsewhere { <Elsewhere/> }
     <dialog.ConfirmDialog/>
     <toasts.ToastList/>
     <tooltips.Tooltips/>

@@ -2,9 +2,13 @@
 import storage
 import ../rules/dish { Dish }
 import ../rules/pressing { Pressing }
+import ./filing
+import ./saving
 
-// This is private, so that no other file can remove a page without going through `tear_out`.
-live records = storage.records<Pressing>("album", on.outside_change: try_again())
+// This is private, so that no other file can remove a page without going through `tear_out`. A
+// failed save is tried again as soon as another tab finds room, since a later try could put back a
+// page that had been torn out there.
+live records = storage.records<Pressing>("album", on.outside_change: @tray.try_again())
 pub live pages = @records.all
 pub live is_loading = @records.is_loading
 
@@ -14,44 +18,31 @@ pub live newest_first = @pages
   .reversed()
   .map(((_, _, id)) => id)
 
-// Until the records have stored a page, it's saved with the bench. So no save has a dish that's
-// past a midnight or a wash, with that page kept nowhere.
-pub var unfiled = Map<Text, Pressing>()
-pub live has_just_filed = @records.is_saved and not @unfiled.is_empty()
+// A page never waits to be filed, and replaces any from when that day was lived before. Once it's
+// filed it's taken out of the saved bench at once, or it could come back after it's torn out.
+live tray = filing.tray<Pressing, Pressing>(
+  @records,
+  may_file: true,
+  record_for: (_, page) => page,
+  newest: () => @newest_first.first(),
+  on.filed: saving.save(),
+)
 
-pub fn press(dish: Dish) { file(Pressing(dish, Clock.now())) }
+// These are saved with the bench, so no save has a dish that's past a midnight or a wash with that
+// page kept nowhere.
+pub live unfiled = @tray.unfiled
 
-pub fn restore(saved_unfiled: Map<Text, Pressing>) {
-  for _, page in saved_unfiled { file(page) }
+pub fn press(dish: Dish) {
+  page = Pressing(dish, Clock.now())
+  @tray.add(page.id, page)
 }
 
-fn file(page: Pressing) {
-  @unfiled[page.id] = page
-  @records.set(page.id, page)
+// A page goes only when it's torn out, so this keeps any that are in the tray already.
+pub fn restore(saved_unfiled: Map<Text, Pressing>) {
+  for id, page in saved_unfiled { @tray.add(id, page) }
 }
 
 pub fn tear_out(id: Str) {
-  _ = @unfiled.swap_remove(id)
+  @tray.remove(id)
   @records.remove(id)
-}
-
-pub fn forget_filed_pages() {
-  if @has_just_filed { @unfiled.clear() }
-}
-
-// Changes that couldn't be stored are only tried again along with another, so this makes one. It's
-// done as soon as another tab finds room, or it could put back a page that's then torn out there.
-fn try_again() {
-  if not @records.has_failed { return }
-  id = @newest_first.first() else return
-  @records.set(id, @pages[id])
-}
-
-task keep_trying_to_save {
-  run while @records.has_failed
-
-  loop {
-    await sleep(10s)
-    try_again()
-  }
 }

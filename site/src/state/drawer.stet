@@ -1,10 +1,10 @@
-// The stencils that were cut by hand. They're kept apart from the saved bench, which has only a few
-// megabytes and is written every few seconds.
+// The stencils that were cut by hand, which are kept in the browser and outlast any one dish.
 import json { Json }
 import page
 import storage
 import ../rules/patterns { Pattern }
 import ../rules/stencil { Stencil }
+import ./filing
 
 // Later ones have higher numbers, whatever the device's clock has done.
 pub data Kept { key id: Text, number: Int, stencil: Stencil }
@@ -15,45 +15,35 @@ live records = storage.records<Kept>("drawer")
 
 pub live newest_first = @records.all.values().sorted_by(kept => -kept.number)
 
-// The records take a moment to read and to write. Until they've stored a sheet, it's saved with the
-// bench, beside the one that replaced it. It has its id already, so that two tabs file it as one.
-pub var unfiled = Map<Text, Stencil>()
+// A sheet waits until the records have been read, since they give it its number, and may have it
+// already.
+live tray = filing.tray<Stencil, Kept>(
+  @records,
+  may_file: not @records.is_loading,
+  record_for: (id, sheet) => record_for(id, sheet),
+  newest: () => @newest_first.first()?.id,
+)
 
-// Takes a sheet that's leaving the dish, unless it's just a pattern, of which Blank is one.
+pub live unfiled = @tray.unfiled
+
+fn record_for(id: Str, sheet: Stencil) -> Kept? {
+  if @newest_first.any(kept => kept.stencil == sheet) { return none }
+  Kept { id, number: (@newest_first.first()?.number else 0) + 1, stencil: sheet }
+}
+
+// Takes a sheet that's leaving the dish, unless it's just a pattern, of which Blank is one. It gets
+// its id now, so that two tabs file it as one.
 pub fn keep(sheet: Stencil) {
-  if not Pattern.all.any(pattern => pattern.stencil() == sheet) { @unfiled[page.uuid()] = sheet }
+  if not Pattern.all.any(pattern => pattern.stencil() == sheet) { @tray.add(page.uuid(), sheet) }
 }
 
-pub fn restore(saved_unfiled: Map<Text, Stencil>) { @unfiled = saved_unfiled }
+pub fn restore(saved_unfiled: Map<Text, Stencil>) { @tray.restore(saved_unfiled) }
 
+// The same sheet may be in the tray under other ids.
 pub fn throw_away(kept: Kept) {
-  @unfiled.retain((_, sheet) => sheet != kept.stencil)
-  @records.remove(kept.id)
-}
-
-fn holds(sheet: Stencil) -> Bool { @newest_first.any(kept => kept.stencil == sheet) }
-
-task file_sheets {
-  run while not @records.is_loading
-  restart on @unfiled
-
   for id, sheet in @unfiled {
-    if holds(sheet) { continue }
-    number = (@newest_first.first()?.number else 0) + 1
-    @records.set(id, Kept { id, number, stencil: sheet })
+    if sheet == kept.stencil { @tray.remove(id) }
   }
 
-  await until @records.is_saved
-  @unfiled.retain((_, sheet) => not holds(sheet))
-}
-
-// Changes that couldn't be stored are only tried again along with another, so this makes one.
-task keep_trying_to_save {
-  run while @records.has_failed
-
-  loop {
-    await sleep(10s)
-    kept = @newest_first.first() else continue
-    @records.set(kept.id, kept)
-  }
+  @records.remove(kept.id)
 }

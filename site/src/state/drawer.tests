@@ -30,6 +30,22 @@ test "a stencil is kept just once, whether or not the drawer was saved along wit
   expect_just_that_cut_in_the_drawer(open_bench(bench, browser: each("tab", "other")))
 }
 
+test "sheets that were saved only with the bench are filed in order, and each just once" {
+  set_time_limit(120s)
+  first = open_page()
+  first.set_storage_full(true)
+  put_a_cut_in_the_drawer(first)
+  for step in ["Undo", "Blank"] { first.click(step) }
+  drag(first, [(0.0, 20.0)])
+  first.click("Moth")
+  first.set_storage_full(false)
+  wait(3s)
+  tab = open_bench(stored_bench(first), browser: "other")
+  expect tab.count(css(".drawer li")) == 2
+  tab.click("Your stencil 2")
+  expect is_cut_at(tab, 0.0, 0.0) and not is_cut_at(tab, 0.0, 20.0)
+}
+
 test "a stencil that's thrown away before the drawer could be saved doesn't come back" {
   set_time_limit(120s)
   tab = open_page()

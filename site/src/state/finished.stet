@@ -1,17 +1,28 @@
-// Finished lace, which outlasts any one dish. Like the drawer's stencils, it's kept in records of
-// its own, and is saved with the bench until those have stored it.
+// Finished lace, which is kept in the browser and outlasts any one dish.
 import page
 import storage
 import ../rules/lace { Lace }
+import ./filing
 import ./keeper
 import ./lifting
 import ./saving
+import ./tending
 
 // This is private, so that no other file can change a finished piece.
 live records = storage.records<Lace>("finished")
 pub live is_loading = @records.is_loading
 
-pub var unfiled = Map<Text, Lace>()
+// A piece that the records have may have been renamed since, so it waits until they've been read,
+// and never replaces theirs. Nor is it filed while another tab, which could throw it away, tends
+// the dish.
+live tray = filing.tray<Lace, Lace>(
+  @records,
+  may_file: not @records.is_loading and not tending.is_elsewhere,
+  record_for: (id, lace) => if @records.all.has(id) { none } else { lace },
+  newest: () => @records.all.keys().max_by(id => @records.all[id].number),
+)
+
+pub live unfiled = @tray.unfiled
 
 // The number of the last piece that has left this bench's dish.
 pub var last_lifted = 0
@@ -28,7 +39,7 @@ fn merged(take waiting: Map<Text, Lace>, filed: Map<Text, Lace>) -> Map<Text, La
 }
 
 pub fn restore(saved_unfiled: Map<Text, Lace>, saved_last_lifted: Int) {
-  @unfiled = saved_unfiled
+  @tray.restore(saved_unfiled)
   @last_lifted = saved_last_lifted
   take_off_the_dish()
 }
@@ -38,9 +49,14 @@ pub fn restore(saved_unfiled: Map<Text, Lace>, saved_last_lifted: Int) {
 pub fn lift(typed_name: Str) -> Bool {
   lace = Lace.on(keeper.dish, @last_lifted + 1, typed_name, Clock.now()) else return false
   id = page.uuid()
-  @unfiled[id] = lace
+  @tray.add(id, lace)
+
+  // The first save finds out whether there's room for the piece, while its silk is still safe.
   is_stored = saving.save()
-  if is_stored { take_off_the_dish() } else { _ = @unfiled.swap_remove(id) }
+  if is_stored { take_off_the_dish() } else { @tray.remove(id) }
+
+  // The second has the dish without that silk. Or it takes the piece back, since the bench's slot
+  // keeps even a value that it couldn't store.
   saving.save()
   is_stored
 }
@@ -64,34 +80,11 @@ task follow_records {
 }
 
 pub fn rename(id: Str, typed_name: Str) {
-  if edit @unfiled.get(id) is some(lace) { lace.rename(typed_name) }
+  @tray.change(id, lace => lace.rename(typed_name))
   @records.change(id, lace => lace.rename(typed_name))
 }
 
 pub fn throw_away(id: Str) {
-  _ = @unfiled.swap_remove(id)
+  @tray.remove(id)
   @records.remove(id)
-}
-
-task file_lace {
-  run while not @records.is_loading and not saving.is_tended_elsewhere
-  restart on @unfiled
-
-  for id, lace in @unfiled {
-    if not @records.all.has(id) { @records.set(id, lace) }
-  }
-
-  await until @records.is_saved
-  @unfiled.retain((id, _) => not @records.all.has(id))
-}
-
-// Changes that couldn't be stored are only tried again along with another, so this makes one.
-task keep_trying_to_save {
-  run while @records.has_failed
-
-  loop {
-    await sleep(10s)
-    id = @newest_first.first() else continue
-    @records.set(id, @pieces[id])
-  }
 }

@@ -3,6 +3,7 @@ import widgets/toasts
 import ./finished
 import ./hand
 import ./saving
+import ./tending
 import ./timelapse
 
 pub var is_asking = false
@@ -26,7 +27,7 @@ pub fn agree(typed_name: Str) {
   stop_asking()
   if finished.lift(typed_name) {
     toasts.show("Your lace is mounted under “Finished”.")
-  } else if not saving.is_tended_elsewhere {
+  } else if not tending.is_elsewhere {
     toasts.show(
       "The browser has no room to keep your lace, so it's still on the dish.",
       kind: :error,

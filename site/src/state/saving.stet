@@ -1,5 +1,4 @@
-// Keeps the dish from one visit to the next. Only one tab tends it at a time, since two would each
-// grow their own mold and save over the other's.
+// Keeps the dish from one visit to the next, and passes it from one tab to another.
 import json { Json }
 import storage
 import widgets/toasts
@@ -16,6 +15,7 @@ import ./hand
 import ./keeper
 import ./lifting
 import ./paper
+import ./tending
 import ./timelapse
 
 // The tin is saved with the dish, so that a dried piece is never in both of them, or in neither.
@@ -39,14 +39,13 @@ Saved is Json { is_saved = true }
 
 // This makes one tab's save differ from another's, which it must for the other to hear of it.
 var tab_id = Random.below(1 << 48)
-pub var is_tended_elsewhere = false
 
-live slot = storage.slot("bench", Saved {}, on.outside_change: @is_tended_elsewhere = true)
+live slot = storage.slot("bench", Saved {}, on.outside_change: tending.stand_aside())
 
 // Saving at once is what tells any other tab to stand aside.
 pub fn take_over() {
   // This comes first, since a tab that stands aside counts no time away.
-  @is_tended_elsewhere = false
+  tending.resume()
   lifting.stop_asking()
   saved = @slot.value
   if saved.bench is some(bench) {
@@ -84,7 +83,7 @@ fn current_bench() -> Bench {
 pub fn save() -> ignorable Bool {
   // A tab that the browser had frozen may not have heard of another's save.
   @slot.read_again()
-  if @is_tended_elsewhere { return false }
+  if tending.is_elsewhere { return false }
   @slot.set(Saved { bench: current_bench(), seen_at: timelapse.seen_at, tab_id: @tab_id })
   not @slot.has_failed
 }
@@ -119,14 +118,6 @@ task save_each_deed {
     await until not paper.sift_evenly.running
     save_changes()
   }
-}
-
-// A filed page that was left in the saved bench could come back after it's torn out.
-task save_once_pages_are_filed {
-  run while album.has_just_filed
-
-  album.forget_filed_pages()
-  save()
 }
 
 task save_on_leaving {

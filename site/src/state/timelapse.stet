@@ -6,7 +6,7 @@ import ../rules/schedule { Pace, Schedule }
 import ./keeper
 import ./lifting
 import ./paper
-import ./saving
+import ./tending
 
 const unwatched_pulse = 24h / pulses_per_day
 const longest_absence = 7 * pulses_per_day
@@ -19,7 +19,7 @@ var pulses_replayed = 0
 pub live rest = @schedule.rest(keeper.dish, keeper.mood)
 
 pub live is_time_passing = @schedule.pace != :paused
-  and not saving.is_tended_elsewhere
+  and not tending.is_elsewhere
   and paper.stage == :lifted
   and not lifting.is_asking
   and keeper.mood != :absent
