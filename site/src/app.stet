@@ -93,7 +93,7 @@ view Page() {
 
   fn go_to(next: Room) {
     // Once the dish has gone from the page, it won't hear a press end.
-    hand.let_go()
+    hand.cancel_press()
     @room = next
   }
 

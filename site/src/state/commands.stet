@@ -1,8 +1,8 @@
 // The keyboard's shortcuts.
 import widgets/shortcuts { Command }
-import ./hand { Tool }
 import ./paper
 import ./timelapse
+import ./tools { Tool }
 
 pub type Deed = pick_up(Tool) | pause | lay_paper | undo
 
@@ -31,7 +31,7 @@ pub fn press(key: KeyEvent) {
 
   deed = pressed else return
   match deed {
-    :pick_up(tool) => hand.pick_up(tool)
+    :pick_up(tool) => tools.pick_up(tool)
     :pause => timelapse.set_pace(if timelapse.schedule.pace == :paused { :steady } else { :paused })
     :lay_paper => paper.lay_down()
     :undo => paper.undo_cut()

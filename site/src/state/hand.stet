@@ -1,108 +1,43 @@
-// The keeper's hand over the dish. A mouse, a finger and the arrow keys all move it.
-import widgets/toasts
-import ../rules/brush { brush_reach }
-import ../rules/dish { pinch_reach, starter_reach }
+// The keeper's hand over the dish, and the life of a press: when it starts, where it takes its
+// tool, and how it ends. A mouse, a finger and the arrow keys all move the hand.
 import ../rules/geometry { Point, Segment }
-import ../rules/ground { groove_reach, lamp_radius }
-import ../rules/mesh { Site, dish_radius }
-import ../rules/refusal { Refusal }
-import ../rules/sieve { sieve_radius }
-import ../rules/stencil { slit_reach }
-import ../rules/tin { filter_radius }
-import ./keeper
 import ./paper
 import ./pointers
+import ./tools { Tool }
+import ./toolwork
 
-const shortest_stroke = 0.6
 const wait_for_second_finger = 200ms
-
-pub table Tool | label: Str    | reach: F64 {
-  cutter       | "Paper knife" | slit_reach
-  sieve        | "Sieve"       | sieve_radius
-  blob         | "Blob"        | starter_reach
-  crumbs       | "Crumbs"      | pinch_reach
-  lamp         | "Lamp"        | lamp_radius
-  knife        | "Knife"       | groove_reach
-  filter       | "Dry"         | filter_radius
-  brush        | "Brush"       | brush_reach
-}
-
-var chosen = Tool.crumbs
-
-// The place in the tin of a dried piece that's about to be set down.
-pub var waking: Int? = none
-
-pub live tool: Tool = match paper.stage {
-  :cutting => :cutter
-  :sifting => :sieve
-  :lifted => if keeper.mood == :absent or @waking is not none { :blob } else { @chosen }
-}
 
 pub var place: Point? = none
 
-// A press belongs to one pointer, and others are ignored until that lets go. It also belongs to one
-// tool, and ends when that leaves the hand.
-data Press {
-  pointer: Int,
-  tool: Tool,
-  last_used_at: Point,
-  // Until the tool starts, these are the places that the press has moved on to.
-  path_to_follow: List<Point>? = some([]),
-  // This is where the brush has pushed its crumbs to.
-  pile: List<Site> = [],
-}
+// A press belongs to one pointer, and others are ignored until it ends. It also belongs to one
+// tool.
+data Press { pointer: Int, tool: Tool, phase: Phase }
 
-var pressing: Press? = none
+// A press that's waiting hasn't used its tool yet, and remembers where it has been since it landed.
+type Phase = waiting(landed_at: Point, path: List<Point>) | working(last_used_at: Point)
+
+var current: Press? = none
 
 live is_pinching = pointers.has_second_finger and paper.stage == :lifted
 
 // The tool also changes with the paper and the mold, so this watches it and not the controls.
-task end_spoiled_press {
-  run while @pressing is some(held) and (held.tool != @tool or @is_pinching)
-
-  @pressing = none
-}
+live is_spoiled = @current is some(held) and (held.tool != tools.in_hand or @is_pinching)
 
 fn is_ignored(pointer: Int) -> Bool {
-  @is_pinching or (@pressing is some(held) and held.pointer != pointer)
+  @is_pinching or (@current is some(held) and held.pointer != pointer)
 }
 
-pub fn pick_up(next: Tool) {
-  @chosen = next
-  @waking = none
-}
-
-pub fn toggle_waking(index: Int) {
-  @waking = if @waking == index { none } else { index }
-}
-
-// Sets down the dried piece that's in hand, or else a blob from the jar.
-pub fn set_down(at: Point) {
-  // A second touch should feed the new mold, and not cut it or dry it again.
-  @chosen = :crumbs
-  land_blob(at) catch refusal { toasts.show(explanation(refusal)) }
-}
-
-// A piece that's refused stays in hand, so that the next touch doesn't take one from the jar.
-fn land_blob(at: Point) {
-  index = @waking else return keeper.set_mold(at)
-  keeper.wake(index, at)
-  @waking = none
-}
-
-table explanation(refusal: Refusal) -> Str {
-  :tin_is_full   => "The tin is full. Wake one of its pieces to make room."
-  :no_mold_there => "There's no mold there to dry."
-  :off_the_dish  => "That's off the edge of the dish."
-  :in_a_groove   => "The mold won't settle in the knife's groove. Touch the dish somewhere else."
-  :catching_up   => "The mold has to catch up first. Let its time run, and then set the piece down."
+pub fn press_by(event: PointerEvent, at: Point) {
+  if event.button != 0 or pointers.repeats_button_click(event) { return }
+  press(at, event.id, is_finger: event.touch)
 }
 
 pub fn press(at: Point, pointer: Int, is_finger: Bool = false) {
   if is_ignored(pointer) { return }
   @place = at
-  @pressing = Press { pointer, tool: @tool, last_used_at: at }
-  if is_finger and paper.stage == :lifted { start_unless_pinched() } else { start_tool() }
+  @current = Press { pointer, tool: tools.in_hand, phase: :waiting(at, []) }
+  if is_finger and paper.stage == :lifted { start_unless_pinched() } else { start_work() }
 }
 
 // A cut can't be undone, so a finger does nothing while it may still be half of a pinch.
@@ -110,81 +45,81 @@ action start_unless_pinched() {
   restart if running
 
   await sleep(wait_for_second_finger)
-  start_tool()
+  start_work()
 }
 
-// Uses the tool where the press landed, and wherever it has been since, unless that's done already.
-fn start_tool() {
-  held = @pressing else return
-  path = held.path_to_follow else return
-  @pressing = Press { ..held, path_to_follow: none }
-  spot = held.last_used_at.within(dish_radius - 1.0)
-  match held.tool {
-    :cutter => paper.start_cut(spot)
-    :blob => set_down(spot)
-    :filter => keeper.dry(spot) catch refusal { toasts.show(explanation(refusal)) }
-    :sieve | :crumbs | :lamp | :knife | :brush => draw_along(Segment.dot(held.last_used_at))
-  }
+// If the press is waiting, this uses its tool where it landed and wherever it has been since.
+fn start_work() {
+  held = @current else return
+  :waiting(landed_at, path) = held.phase else return
+  @current = Press { ..held, phase: :working(landed_at) }
+  toolwork.apply(held.tool, :touch, Segment.dot(landed_at))
+  for to in path { carry_to(to) }
+}
 
-  for to in path { carry_tool(to) }
+pub fn move_by(event: PointerEvent, to: Point) {
+  // There's no pointerup until the last of a mouse's buttons is let go.
+  if pointers.is_main_button_up(event) { finish_press(event.id) }
+  move(to, event.id)
 }
 
 pub fn move(to: Point, pointer: Int) {
   if is_ignored(pointer) { return }
   @place = to
-  if edit @pressing is some(held) and edit held.path_to_follow is some(path) {
-    path.push(to)
-  } else {
-    carry_tool(to)
+  carry_to(to)
+}
+
+fn carry_to(to: Point) {
+  // A press can spoil itself partway along a path, as by scraping off the last of the mold, and
+  // `end_spoiled_press` only runs once that's all over.
+  if @is_spoiled { return }
+  edit held = @current else return
+  match edit held.phase {
+    :waiting(_, path) => path.push(to)
+    :working(last_used_at) => {
+      if last_used_at.distance_to(to) < held.tool.shortest_drag { return }
+      stroke = Segment { from: last_used_at, to }
+      last_used_at = to
+      toolwork.apply(held.tool, :drag, stroke)
+    }
   }
 }
 
-fn carry_tool(to: Point) {
-  held = @pressing else return
-  if held.tool != @tool { return }
+task keep_working_at_rest {
+  run while @current?.tool is some(tool) and tool.works_at_rest
 
-  // The brush follows even the smallest move, so that its crumbs are under it wherever it stops.
-  if @tool != :brush and held.last_used_at.distance_to(to) < shortest_stroke { return }
-  @pressing = Press { ..held, last_used_at: to }
-  draw_along(Segment { from: held.last_used_at, to })
-}
-
-fn draw_along(stroke: Segment) {
-  match @tool {
-    :cutter => paper.extend_cut(stroke.to)
-    :crumbs => keeper.sprinkle(stroke)
-    :lamp => keeper.aim_lamp(stroke.to.within(dish_radius))
-    :knife => keeper.cut(stroke)
-    :brush => if edit @pressing is some(held) { held.pile = keeper.sweep(stroke, held.pile) }
-    :sieve | :blob | :filter => {}
+  loop {
+    if @place is some(place) { toolwork.apply(tool, :rest, Segment.dot(place)) }
+    await sleep(40ms)
   }
 }
 
-pub fn release(pointer: Int) {
+// The pointer was let go. A waiting press does its work, and a cut in the paper is kept.
+pub fn finish_press(pointer: Int) {
   if is_ignored(pointer) { return }
-  start_tool()
-  @pressing = none
+  start_work()
+  @current = none
   paper.finish_cut()
 }
 
-// The hand has gone, perhaps because something interrupted it.
-pub fn withdraw(pointer: Int) {
+// The pointer has left the dish, or was interrupted. A waiting press still does its work, but a cut
+// in the paper is dropped.
+pub fn lose_pointer(pointer: Int) {
   if is_ignored(pointer) { return }
-  start_tool()
-  let_go()
+  start_work()
+  cancel_press()
 }
 
-pub fn let_go() {
-  @pressing = none
+// Takes the hand off the dish, whichever pointer has it. Nothing that was left to do is done.
+pub fn cancel_press() {
+  @current = none
   @place = none
   paper.abandon_cut()
 }
 
-task keep_sifting {
-  run while paper.stage == :sifting and @pressing?.tool == :sieve
+// Otherwise it would go on once its tool was back in hand, or the second finger had lifted.
+task end_spoiled_press {
+  run while @is_spoiled
 
-  loop {
-    if @place is some(place) { paper.shake_sieve(place) }
-    await sleep(40ms)
-  }
+  @current = none
 }

@@ -10,7 +10,7 @@ pub var is_asking = false
 
 pub fn ask() {
   // A finger that's still down mustn't go on cutting the lace that's shown.
-  hand.let_go()
+  hand.cancel_press()
   @is_asking = true
 }
 

@@ -1,10 +1,13 @@
-// What pointers do anywhere in the window, which tells whether a press on the dish is meant for a
-// tool.
+// What pointers do anywhere in the window. This only watches, and hand.stet decides what that means
+// for a press.
 import browser
 import ../rules/geometry { Point }
 
 const double_click_ms = 500.0
 const double_click_pixels = 30.0
+
+// This is its bit among the buttons that are down.
+const main_button = 1
 
 data Click { at: Point, time: F64 }
 
@@ -37,6 +40,12 @@ pub fn repeats_button_click(press: PointerEvent) -> Bool {
   @last_button_click is some(first)
     and press.time_stamp - first.time <= double_click_ms
     and first.at.distance_to(Point { x: press.client_x, y: press.client_y }) <= double_click_pixels
+}
+
+// This is never true of a finger, which has no buttons.
+pub fn is_main_button_up(event: PointerEvent) -> Bool {
+  mouse = browser.event_of(event.handle)?.as<MouseEvent>()
+  not event.touch and mouse is some(state) and (state.buttons & main_button) == 0
 }
 
 fn note_landing(event: browser.PointerEvent) {

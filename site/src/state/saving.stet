@@ -11,12 +11,12 @@ import ../rules/tin { Tin }
 import ./album
 import ./drawer
 import ./finished
-import ./hand
 import ./keeper
 import ./lifting
 import ./paper
 import ./tending
 import ./timelapse
+import ./tools
 
 // The tin is saved with the dish, so that a dried piece is never in both of them, or in neither.
 data Bench {
@@ -58,7 +58,7 @@ pub fn take_over() {
     // No time has passed if the tab that saved this was still asking its question.
     seen_at = if bench.is_asking_to_lift { Clock.now() } else { saved.seen_at }
     timelapse.restore(bench.schedule, seen_at)
-    hand.pick_up(:crumbs)
+    tools.pick_up(:crumbs)
   }
 
   save()

@@ -1,5 +1,4 @@
-// The dish, and the pointer and keys that work on it.
-import browser
+// The dish, which passes what the pointer and the keys do on it to the hand.
 import ../paint/pen { picture_radius }
 import ../rules/dish { pinch_reach }
 import ../rules/geometry { Point }
@@ -7,15 +6,12 @@ import ../rules/mesh { dish_radius }
 import ../state/hand
 import ../state/keeper
 import ../state/paper
-import ../state/pointers
 import ../state/timelapse
+import ../state/tools
 import ./layers { AgarLayer, MoldLayer, PaperLayer, SilkLayer }
 
 // The keyboard counts as a pointer, with an id that no real one has.
 const keyboard = -2
-
-// This is its bit among the buttons that are down.
-const main_button = 1
 
 pub view Bench() {
   <div class="dish">
@@ -29,18 +25,18 @@ pub view Bench() {
       role="application"
       aria-label="The dish. The arrow keys move your hand, and Space presses it down."
       tabindex="0"
-      on.pointerdown={press_pointer(event)}
-      on.pointermove={move_pointer(event)}
-      on.pointerup={hand.release(event.id)}
-      on.pointercancel={hand.withdraw(event.id)}
-      on.pointerleave={hand.withdraw(event.id)}
+      on.pointerdown={hand.press_by(event, point_of(event))}
+      on.pointermove={hand.move_by(event, point_of(event))}
+      on.pointerup={hand.finish_press(event.id)}
+      on.pointercancel={hand.lose_pointer(event.id)}
+      on.pointerleave={hand.lose_pointer(event.id)}
       on.keydown={press_key(event)}
-      on.keyup={if event.key == " " { hand.release(keyboard) }}
-      on.blur={hand.withdraw(keyboard)}
+      on.keyup={if event.key == " " { hand.finish_press(keyboard) }}
+      on.blur={hand.lose_pointer(keyboard)}
     >
       if timelapse.rest == :too_weak and paper.stage == :lifted { <MoldMarks/> }
       if hand.place is some(place) {
-        <circle class="reach" cx={place.x} cy={place.y} r={hand.tool.reach}/>
+        <circle class="reach" cx={place.x} cy={place.y} r={tools.in_hand.reach}/>
       }
     </svg>
   </div>
@@ -63,21 +59,6 @@ view MoldMarks() {
 fn point_of(event: PointerEvent) -> Point {
   scale = 2.0 * picture_radius / event.width
   Point { x: event.x * scale - picture_radius, y: event.y * scale - picture_radius }
-}
-
-fn press_pointer(event: PointerEvent) {
-  if event.button != 0 or pointers.repeats_button_click(event) { return }
-  hand.press(point_of(event), event.id, is_finger: event.touch)
-}
-
-fn move_pointer(event: PointerEvent) {
-  // There's no pointerup until the last of a mouse's buttons is let go.
-  mouse = browser.event_of(event.handle)?.as<MouseEvent>()
-  if not event.touch and mouse is some(state) and (state.buttons & main_button) == 0 {
-    hand.release(event.id)
-  }
-
-  hand.move(point_of(event), event.id)
 }
 
 fn press_key(event: KeyEvent) {

@@ -4,10 +4,11 @@ import ../rules/dish { pulses_per_day }
 import ../rules/geometry { Point }
 import ../rules/mood { Mood }
 import ../rules/schedule { Pace }
-import ../state/hand
 import ../state/keeper
 import ../state/paper
 import ../state/timelapse
+import ../state/tools
+import ../state/toolwork
 import ./ledger { Ledger }
 import ./shelf { Shelf }
 import ./toolbox { Toolbox }
@@ -45,10 +46,10 @@ view Vacancy() {
       }
     </h2>
     <p>
-      {if hand.waking is none { advice(:absent) } else { toolbox.hint(:blob) }}
+      {if tools.waking is none { advice(:absent) } else { toolbox.hint(:blob) }}
     </p>
   </hgroup>
-  <button class="primary" on.click={hand.set_down(Point {})}>"Set it in the middle"</button>
+  <button class="primary" on.click={toolwork.set_down(Point {})}>"Set it in the middle"</button>
   <StencilButton/>
 }
 

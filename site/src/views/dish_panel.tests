@@ -8,7 +8,7 @@ import ../rules/geometry { Point }
 import ../rules/mesh { site_count }
 import ../rules/mood { mood_of }
 import ../rules/schedule { Schedule }
-import ../state/hand { Tool }
+import ../state/tools { Tool }
 
 with test_tabs
 

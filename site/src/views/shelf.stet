@@ -4,9 +4,9 @@ import widgets/dialog
 import ../paint/pen { fresh_pen }
 import ../paint/plate
 import ../rules/tin { filter_radius, tin_capacity }
-import ../state/hand
 import ../state/keeper
 import ../state/paper
+import ../state/tools
 
 pub view Shelf() {
   <section>
@@ -19,9 +19,9 @@ pub view Shelf() {
         <button
           class="plain"
           aria-label="Wake piece {index + 1}, dried on day {keepsake.day}"
-          aria-pressed={hand.waking == index}
+          aria-pressed={tools.waking == index}
           data-tip="Dried on day {keepsake.day}. Choose it to wake it."
-          on.click={hand.toggle_waking(index)}
+          on.click={tools.toggle_waking(index)}
         >
           <canvas
             key="{keepsake.center.x} {keepsake.center.y} {keepsake.food}"

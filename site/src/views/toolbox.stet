@@ -1,7 +1,7 @@
 // The tools for tending a living mold.
 import icons { Icon }
-import ../state/hand { Tool }
 import ../state/keeper
+import ../state/tools { Tool }
 
 pub const tending_tools: List<Tool> = [:crumbs, :lamp, :knife, :filter, :brush]
 
@@ -9,14 +9,18 @@ pub view Toolbox() {
   <section>
     <div class="tiles" role="group" aria-label="Tools">
       for tool in tending_tools {
-        <button class="plain tile" aria-pressed={hand.tool == tool} on.click={hand.pick_up(tool)}>
+        <button
+          class="plain tile"
+          aria-pressed={tools.in_hand == tool}
+          on.click={tools.pick_up(tool)}
+        >
           <ToolIcon tool={tool}/>
           {tool.label}
         </button>
       }
     </div>
     <p class="hint">
-      {hint(hand.tool)}
+      {hint(tools.in_hand)}
       if keeper.dish.ground.lamp is not none {
         " "
         <button class="link" on.click={keeper.aim_lamp(none)}>"Switch the lamp off"</button>
