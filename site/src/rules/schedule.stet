@@ -1,4 +1,4 @@
-// When the mold is up, and when it rests, which stops the dish's time.
+// When the mold is up, when it rests, which stops the dish's time, and when it has time to replay.
 import json { Json }
 import ./dish { Dish, pulses_per_day, pulses_per_hour }
 import ./mood { Mood }
@@ -6,6 +6,8 @@ import ./refusal { Refusal }
 
 // This is long enough for a hungry mold to reach crumbs that are put near it.
 const hours_roused_by_food = 2
+
+const longest_replay = 7 * pulses_per_day
 
 pub table Pace | label: Str {
   paused       | "Pause"
@@ -21,7 +23,8 @@ pub type Schedule {
   awake_until: Int = 0,
   // The keeper has chosen to keep it up until this pulse, even if it starves.
   may_starve_until: Int = 0,
-  pub missed_pulses: Size = 0,
+  // The time away that has yet to be replayed.
+  missed_pulses: Size = 0,
 }
 
 pub Schedule is Json
@@ -47,8 +50,28 @@ pub fn Schedule.wake_for_a_day(edit self, dish: Dish) {
   @may_starve_until = dish.pulses + pulses_per_day
 }
 
+// A replay is started by `miss`, and is ended by `count_off_replayed_pulse` or `admit_mold`.
+// Nothing else changes it, so whatever stops time only holds it up.
+pub fn Schedule.is_replaying(self) -> Bool { @missed_pulses > 0 }
+
+pub fn Schedule.miss(edit self, pulses: Size) {
+  claim identical(self, Schedule { ..old self, missed_pulses: @missed_pulses })
+
+  @missed_pulses = min(@missed_pulses + pulses, longest_replay)
+}
+
+// Once it was hungry, a mold would have dozed through the rest, even if it had been roused.
+pub fn goes_on_unwatched(mood: Mood) -> Bool { mood is not (:hungry | :absent) }
+
+// The replay ends with its last pulse, or sooner if that has left the mold hungry or dead.
+pub fn Schedule.count_off_replayed_pulse(edit self, mood_after: Mood) {
+  claim identical(self, Schedule { ..old self, missed_pulses: @missed_pulses })
+
+  @missed_pulses = if goes_on_unwatched(mood_after) { @missed_pulses - 1 } else { 0 }
+}
+
 // Gets ready for mold to be set down. The whole dish shares its time, so none can join a mold that
-// has yet to catch up.
+// has yet to catch up. If the last mold has gone, its replay ends here.
 pub fn Schedule.admit_mold(edit self, dish: Dish) {
   // A mold never lives through time from before it was set down.
   claim fails or @missed_pulses == 0
@@ -67,7 +90,7 @@ pub fn Schedule.admit_mold(edit self, dish: Dish) {
     @missed_pulses = 0
   }
 
-  if @missed_pulses > 0 { fail Refusal.catching_up }
+  if @is_replaying() { fail Refusal.catching_up }
 }
 
 fn Schedule.may_starve(self, dish: Dish) -> Bool { dish.pulses < @may_starve_until }

@@ -2,19 +2,17 @@
 // a day, and what was missed is played quickly on their return.
 import widgets/toasts
 import ../rules/dish { pulses_per_day, pulses_per_hour }
-import ../rules/schedule { Pace, Schedule }
+import ../rules/schedule { Pace, Schedule, goes_on_unwatched }
 import ./keeper
 import ./lifting
 import ./paper
 import ./tending
 
 const unwatched_pulse = 24h / pulses_per_day
-const longest_absence = 7 * pulses_per_day
 
 pub var schedule = Schedule()
 pub var seen_at = Clock.now()
 pub var is_in_sight = Window.is_visible()
-var pulses_replayed = 0
 
 pub live rest = @schedule.rest(keeper.dish, keeper.mood)
 
@@ -37,7 +35,7 @@ pub fn admit_mold() {
 
   // What the last mold lived through mustn't be told of the next.
   if keeper.mood == :absent {
-    @pulses_replayed = 0
+    replay.stop()
     tell_of_replay.stop()
   }
 }
@@ -55,10 +53,7 @@ pub fn count_absence() {
 
   // The device's clock may have been set back.
   missed = max(0, (now - @seen_at).ms() / unwatched_pulse.ms())
-  if @is_time_passing {
-    @schedule.missed_pulses = min(@schedule.missed_pulses + missed, longest_absence)
-  }
-
+  if @is_time_passing { @schedule.miss(missed) }
   @seen_at = now
 }
 
@@ -76,7 +71,11 @@ task keep_pulsing {
   var due = Clock.monotonic()
   loop {
     await until @is_in_sight and @is_time_passing
-    if @schedule.missed_pulses > 0 { await catch_up() }
+    if @schedule.is_replaying() {
+      replay()
+      await until not replay.running
+    }
+
     day = if @schedule.pace == :fast { 15s } else { 1m }
 
     // Each pulse is timed from when the last was due, so that working it out doesn't slow the day.
@@ -88,15 +87,19 @@ task keep_pulsing {
   }
 }
 
-fn catch_up() {
-  @pulses_replayed = 0
-  while @is_time_passing and @schedule.missed_pulses > 0 {
-    play_missed_pulse()
-    @pulses_replayed += 1
-    if @pulses_replayed % 5 == 0 { await sleep(10ms) }
+// Plays time away for as long as time passes and the schedule has any left.
+action replay() {
+  skip if running
+
+  var played = 0
+  while @is_time_passing and @schedule.is_replaying() {
+    if goes_on_unwatched(keeper.mood) { keeper.pulse() }
+    @schedule.count_off_replayed_pulse(keeper.mood)
+    played += 1
+    if played % 5 == 0 { await sleep(10ms) }
   }
 
-  hours = @pulses_replayed / pulses_per_hour
+  hours = played / pulses_per_hour
   if hours > 0 { tell_of_replay(hours) }
 }
 
@@ -108,14 +111,6 @@ action tell_of_replay(hours: Int) {
     "The mold lived {hours.with_noun("hour", "hours")} while you were away.",
     "OK",
   )
-}
-
-fn play_missed_pulse() {
-  if keeper.mood != :hungry { keeper.pulse() }
-  @schedule.missed_pulses -= 1
-
-  // Once hungry it would have dozed through the rest, even if it had been roused.
-  if keeper.mood is :hungry | :absent { @schedule.missed_pulses = 0 }
 }
 
 task follow_visibility {

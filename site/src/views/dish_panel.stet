@@ -102,7 +102,7 @@ view Condition() {
     } else if timelapse.schedule.pace == :paused {
       <h2>"Paused"</h2>
       <p>"No time will pass on the dish, even while you're away. You can still tend it."</p>
-    } else if timelapse.schedule.missed_pulses > 0 {
+    } else if timelapse.schedule.is_replaying() {
       <h2>"Catching up"</h2>
       <p>"This is what the mold did while you were away."</p>
     } else {
