@@ -135,9 +135,9 @@ dialog > h2 { margin-bottom: 1rem; outline: none }
 .tin > [aria-pressed="true"] { box-shadow: 0 0 0 2px #13100c, 0 0 0 4px var(--yellow) }
 .tin canvas { display: block; width: 100%; border-radius: 50% }
 
-/* The album */
+/* The gallery, and the mounts of the album's pages */
 
-.album {
+.gallery {
   display: grid;
   grid-template-columns: repeat(auto-fill, minmax(min(16rem, 42vw), 1fr));
   gap: clamp(0.75rem, 2.5vw, 2rem);
@@ -163,14 +163,14 @@ dialog > h2 { margin-bottom: 1rem; outline: none }
 }
 
 .mount:hover, .frame:hover { translate: 0 -4px }
-.album li:nth-child(3n + 1) .mount { rotate: -0.7deg }
-.album li:nth-child(3n) .mount { rotate: 0.6deg }
+.gallery li:nth-child(3n + 1) .mount { rotate: -0.7deg }
+.gallery li:nth-child(3n) .mount { rotate: 0.6deg }
 .mount canvas { width: 100%; margin-bottom: 0.5rem }
 .mount .line { flex-wrap: wrap; gap: 0 0.5rem }
 .mount strong { font: italic 1.3rem var(--font-heading) }
 .caption { font-size: 0.85rem; white-space: normal }
 
-.blank-album { display: grid; gap: 0.75rem; max-width: 22rem; margin: 25dvh auto 0; text-align: center }
+.blank-gallery { display: grid; gap: 0.75rem; max-width: 22rem; margin: 25dvh auto 0; text-align: center }
 .pager { display: flex; justify-content: center; align-items: center; gap: clamp(0.4rem, 2vw, 1.5rem); text-align: center }
 .pager button { flex: none }
 

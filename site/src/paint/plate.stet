@@ -1,4 +1,4 @@
-// Paints a page of the album. The lace is mounted on blue paper, as in a lacemaker's sample book.
+// Paints the things that are kept: album pages, finished lace and dried pieces.
 import browser
 import ../rules/geometry { Point }
 import ../rules/pressing { Pressing }
@@ -10,7 +10,8 @@ import ./slime { paint_tubes }
 import ./strands
 import ./weave { Weave }
 
-pub fn paint(pen: Pen, page: Pressing) {
+// An album page's lace is mounted on blue paper, as in a lacemaker's sample book.
+pub fn paint_page(pen: Pen, page: Pressing) {
   pen.fill_style = radial_fade(pen, Point {}, 58.0, [(0.0, "#24406e"), (1.0, "#14264a")])
   pen.fill_rect(-picture_radius, -picture_radius, 2.0 * picture_radius, 2.0 * picture_radius)
   pen.stroke_style = "rgb(190 210 245 / 0.25)"

@@ -84,7 +84,7 @@ test "crumbs wait at the rim while the brush is past it, and come along if it co
   expect heaps_at(dish, 0.0, 20.0).sum() == dish.flour.served
 }
 
-// This goes by the ticket's words, and measures every site against the whole drag.
+// This goes by README.md's rules for the brush, and measures every site against the whole drag.
 test "a drag gathers the crumbs that it reaches evenly under its end, and leaves all the rest" (
   path: [(i8, i8); 4],
   pinches: [(i8, i8); 6],

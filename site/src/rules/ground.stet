@@ -38,7 +38,7 @@ pub fn Ground.is_fresh(self, site: Site) -> Bool {
   true
 }
 
-// A thread's trail lasts for hours, and a thick vein's for ten days.
+// A new thread's trail lasts for about a day, and a thick vein's for ten.
 pub fn Ground.mark_trails(edit self, widths: [u16]) {
   require widths.size == link_count
   claim identical(self, Ground { ..old self, trails: @trails })

@@ -5,7 +5,7 @@ import ./dish { Dish }
 import ./eyelets { count_eyelets }
 import ./mesh { link_count }
 import ./networks { largest_network }
-import ./pressing { Print }
+import ./print { Print }
 
 pub const eyelets_to_lift = 10
 pub const longest_name = 40

@@ -4,7 +4,7 @@ import ./geometry { Point }
 import ./ground { Ground }
 import ./mesh { Site, link, link_count, site_count }
 import ./mold { Mold }
-import ./pressing { Print }
+import ./print { Print }
 import ./refusal { Refusal }
 
 pub const filter_radius = 5.0

@@ -9,14 +9,14 @@ with test_tabs
 
 fn days_in_album(tab: BrowserTab) -> List<Text> {
   tab.press_in(role(:tab, "Dish"), "right")
-  days = tab.texts(css(".album strong"))
+  days = tab.texts(css(".gallery strong"))
   tab.click(role(:tab, "Dish"))
   days
 }
 
 fn tear_out_newest(tab: BrowserTab) {
   tab.press_in(role(:tab, "Dish"), "right")
-  for step in [css(".album li:first-child button"), "Tear out", "Tear it out"] { tab.click(step) }
+  for step in [css(".gallery li:first-child button"), "Tear out", "Tear it out"] { tab.click(step) }
 }
 
 test "a page that's pressed while the browser has no room is kept once there is" {

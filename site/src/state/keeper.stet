@@ -14,14 +14,15 @@ pub var dish = clean_dish()
 pub var tin = Tin()
 pub live mood = mood_of(@dish)
 
-// This goes up whenever crumbs may have moved, though none were served or eaten.
-pub var rearrangements = 0
+// A change in this has the crumbs repainted. It's for when they may have moved, though none were
+// served or eaten, and its value means nothing.
+pub var crumb_repaint_signal = 0
 
 // This seldom changes, so what follows from it isn't worked out again at each pulse.
 pub live strands = @dish.silk.widths
 pub live has_silk = @strands.any(width => width > 0)
-pub live lace = largest_network(@strands)
-pub live lace_eyelets = count_eyelets(@lace)
+pub live largest_silk_network = largest_network(@strands)
+pub live lace_eyelets = count_eyelets(@largest_silk_network)
 pub live can_lift = @lace_eyelets >= eyelets_to_lift
 
 fn clean_dish() -> Dish { Dish(u32(Random.below(1 << 32))) }
@@ -29,7 +30,7 @@ fn clean_dish() -> Dish { Dish(u32(Random.below(1 << 32))) }
 pub fn restore(saved_dish: Dish, saved_tin: Tin) {
   @dish = saved_dish
   @tin = saved_tin
-  @rearrangements += 1
+  @crumb_repaint_signal += 1
 }
 
 pub fn pulse() {
@@ -63,7 +64,7 @@ pub fn sprinkle(along: Segment) {
 pub fn sweep(along: Segment, pile: [Site]) -> List<Site> {
   pushed = @dish.sweep(along, pile)
   if not pushed.is_empty() {
-    @rearrangements += 1
+    @crumb_repaint_signal += 1
     timelapse.rouse_for_meal()
   }
 

@@ -13,7 +13,7 @@ pub view AlbumPages() {
   var open_id: Text? = none
 
   if album.newest_first.is_empty() and not album.is_loading {
-    <div class="blank-album">
+    <div class="blank-gallery">
       <h2>"Nothing is pressed yet"</h2>
       <p class="hint">
         "Each midnight on the dish, the day's lace is pressed here. That's after a minute of watching."
@@ -58,7 +58,7 @@ view Plate(page: Pressing, pixels: Int) {
     height={pixels}
     role="img"
     aria-label="Pressed lace"
-    on.mount={plate.paint(fresh_pen(element) else return, page)}
+    on.mount={plate.paint_page(fresh_pen(element) else return, page)}
   ></canvas>
 }
 

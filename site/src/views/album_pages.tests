@@ -24,9 +24,9 @@ test "the lace that's on the dish at midnight is the lace in the album" {
   tab.click("Pause")
   (grade, eaten) = (tab.texts(css("#grade span"))[0], number_in(tab, "#eaten"))
   tab.click(role(:tab, "Album (1)"))
-  expect tab.texts(css(".album li")) == ["Day 1 Mar 1, 2027 {grade}"]
-  expect colors_near(tab, ".album canvas", 29.0, -17.0).any(color => color.r > 180)
-  expect colors_near(tab, ".album canvas", 34.0, 0.0).all(color => color.r < 100)
+  expect tab.texts(css(".gallery li")) == ["Day 1 Mar 1, 2027 {grade}"]
+  expect colors_near(tab, ".gallery canvas", 29.0, -17.0).any(color => color.r > 180)
+  expect colors_near(tab, ".gallery canvas", 34.0, 0.0).all(color => color.r < 100)
 
   tab.click(css(".mount"))
   expect tab.texts(css(".close-up hgroup p"))
@@ -59,7 +59,7 @@ test "pages are newest first, can be turned and torn out, and outlast a reload" 
   tab.click("Tear it out")
   tab.reload()
   tab.click(role(:tab, "Album (2)"))
-  expect tab.texts(css(".album strong")) == ["Day 3", "Day 1"]
+  expect tab.texts(css(".gallery strong")) == ["Day 3", "Day 1"]
 }
 
 // Saves a dish's first days, whose lace is a blob at `x`. Days that are caught up on can be pressed
@@ -79,7 +79,7 @@ fn reopen_album(tab: BrowserTab, pages: Int) {
   tab.click(role(:tab, "Album ({pages})"))
 }
 
-fn days_shown(tab: BrowserTab) -> List<Text> { tab.texts(css(".album strong")) }
+fn days_shown(tab: BrowserTab) -> List<Text> { tab.texts(css(".gallery strong")) }
 
 fn days_down(from: Int, to: Int) -> List<Text> {
   List.filled_by(from - to + 1, index => "Day {from - index}")
@@ -89,7 +89,7 @@ test "a close-up turns to a page that isn't listed yet, and can tear it out" {
   tab = open_page()
   store_pages(tab, 7, 21, 0.0, 1h)
   reopen_album(tab, 21)
-  tab.click(css(".album li:last-child button"))
+  tab.click(css(".gallery li:last-child button"))
   tab.click("Earlier page")
   expect tab.texts(css(".close-up h2")) == ["Day 1"] and tab.is_disabled("Earlier page")
   for step in ["Tear out", "Tear it out"] { tab.click(step) }
@@ -97,7 +97,7 @@ test "a close-up turns to a page that isn't listed yet, and can tear it out" {
 }
 
 fn has_lace_at(tab: BrowserTab, place: Int, x: F64) -> Bool {
-  canvas = ".album li:nth-child({place}) canvas"
+  canvas = ".gallery li:nth-child({place}) canvas"
   colors_near(tab, canvas, x, 0.0).any(color => color.r > 150)
 }
 
@@ -123,7 +123,7 @@ test "an album of hundreds of pages from two dishes lists them all in order, and
   expect has_lace_at(tab, 15, 20.0) and not has_lace_at(tab, 15, -20.0)
 
   // Each dish has a first day, and only one of them goes.
-  tab.click(css(".album li:nth-child(15) button"))
+  tab.click(css(".gallery li:nth-child(15) button"))
   for step in ["Tear out", "Tear it out"] { tab.click(step) }
   expect_listed(tab, days_down(115, 2) + days_down(190, 1), 100)
 
@@ -140,14 +140,14 @@ test "going back through the album doesn't add to the pictures that are listed" 
   store_pages(tab, 7, 41, 0.0, 1h)
   reopen_album(tab, 41)
   tab.click("Earlier pages")
-  expect tab.count(css(".album canvas")) == 20
+  expect tab.count(css(".gallery canvas")) == 20
 }
 
 // The list is `days` from `start` on, up to twenty of them, and the controls say so.
 fn expect_listed(tab: BrowserTab, days: [Text], start: Int) {
   end = min(start + 20, days.size)
   expect days_shown(tab) == days[start..end]
-  expect tab.count(css(".album canvas")) == end - start
+  expect tab.count(css(".gallery canvas")) == end - start
   if days.size <= 20 {
     expect not tab.is_visible(css(".pager"))
   } else {
@@ -166,7 +166,7 @@ test "in an album of any size, each page is listed once each way, twenty at a ti
   reopen_album(tab, pages)
   last_list = (pages - 1) / 20
   always(
-    () => tab.count(css(".album canvas")) <= 20,
+    () => tab.count(css(".gallery canvas")) <= 20,
     () => {
       for list in 0..=last_list {
         expect_listed(tab, days_down(pages, 1), 20 * list)
@@ -201,13 +201,14 @@ test "each list is shown from its top, where the keyboard goes on from, and fits
   tab.resize(340, 700)
   store_pages(tab, 7, 40, 0.0, 1h)
   reopen_album(tab, 40)
-  top = tab.bounding_box(css(".album")).y
+  top = tab.bounding_box(css(".gallery")).y
   for step in ["Earlier pages", "Later pages"] {
     tab.hover(step)
-    expect tab.bounding_box(css(".album")).y < 0.0 and not tab.overflows_horizontally(css(".pager"))
+    expect tab.bounding_box(css(".gallery")).y < 0.0
+      and not tab.overflows_horizontally(css(".pager"))
     tab.press_in(step, "enter")
-    expect tab.bounding_box(css(".album")).y == top
+    expect tab.bounding_box(css(".gallery")).y == top
     tab.press("tab")
-    expect tab.is_focused(css(".album li:first-child button"))
+    expect tab.is_focused(css(".gallery li:first-child button"))
   }
 }

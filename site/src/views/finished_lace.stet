@@ -14,7 +14,7 @@ pub view FinishedLace() {
   var open_id: Text? = none
 
   if finished.newest_first.is_empty() and not finished.is_loading {
-    <div class="blank-album">
+    <div class="blank-gallery">
       <h2>"Nothing is finished yet"</h2>
       <p class="hint">
         "Veins that last two midnights leave silk. Once yours has {eyelets_to_lift} eyelets, choose “Lift the lace” beside the dish, and it's framed here."

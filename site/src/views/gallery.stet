@@ -4,7 +4,7 @@ import icons { Icon }
 import extra/zoomable { Zoomable }
 import widgets/dialog
 import widgets/toasts
-import ../rules/listing { listing_with, pages_at_a_time }
+import ../rules/listing { listing_with, entries_at_a_time }
 
 // `ids` are newest first, and `noun` is what one of them is called.
 pub view Gallery(ids: [Text], noun: Str, entry: view(Text)) {
@@ -21,16 +21,16 @@ pub view Gallery(ids: [Text], noun: Str, entry: view(Text)) {
 
   fn list_from(index: Int) {
     @start = index
-    Window.focus("pages")
+    Window.focus("gallery")
     Window.scroll("html", 0, 0)
   }
 
-  <ul id="pages" class="album" tabindex="-1">
+  <ul id="gallery" class="gallery" tabindex="-1">
     for id in ids[@listed.start..@listed.end] { <li>entry(id)</li> }
   </ul>
-  if @count > pages_at_a_time {
+  if @count > entries_at_a_time {
     <div class="pager">
-      <button disabled={@listed.start == 0} on.click={list_from(@listed.start - pages_at_a_time)}>
+      <button disabled={@listed.start == 0} on.click={list_from(@listed.start - entries_at_a_time)}>
         "Later {noun}s"
       </button>
       <span role="status">"{@listed.start + 1}–{@listed.end} of {@count}"</span>

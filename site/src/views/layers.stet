@@ -27,7 +27,7 @@ task follow_window {
 pub view AgarLayer() {
   // Crumbs are eaten and trails fade too slowly for every pulse to need a new picture, but one
   // that's going to stay has to be up to date.
-  live stage = if timelapse.is_time_passing {
+  live pulse_to_paint = if timelapse.is_time_passing {
     keeper.dish.pulses / 10 * 10
   } else {
     keeper.dish.pulses
@@ -35,9 +35,9 @@ pub view AgarLayer() {
 
   task repaint {
     restart on @pixels,
-      @stage,
+      @pulse_to_paint,
       keeper.dish.flour.served,
-      keeper.rearrangements,
+      keeper.crumb_repaint_signal,
       keeper.dish.ground.lamp,
       keeper.dish.ground.grooves.size
 

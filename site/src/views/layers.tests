@@ -113,6 +113,6 @@ test "silk is ivory, lies under the veins, is as wide as they were, and isn't pr
   tab.click("A day a minute")
   wait(200ms)
   tab.click(role(:tab, "Album (1)"))
-  expect most_red(tab, ".album canvas", thick_row) > 230
-  expect most_red(tab, ".album canvas", 0.0) < 40
+  expect most_red(tab, ".gallery canvas", thick_row) > 230
+  expect most_red(tab, ".gallery canvas", 0.0) < 40
 }

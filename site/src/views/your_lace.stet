@@ -46,7 +46,7 @@ pub view LiftQuestion() {
     on.name={lift(value)}
     on.close={lifting.stop_asking()}
   >
-    <LacePicture widths={keeper.lace} pixels={800}/>
+    <LacePicture widths={keeper.largest_silk_network} pixels={800}/>
     <p class="hint">
       "{graded(keeper.lace_eyelets)}. All else stays on the dish, and veins will need two new midnights to leave more silk."
     </p>

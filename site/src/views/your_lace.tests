@@ -66,7 +66,7 @@ test "three meals make heirloom lace, and the daily page is still of the living 
   wait(200ms)
   expect lace_line(tab) == "Your lace: Heirloom lace, 275 eyelets"
   tab.click(role(:tab, "Album (1)"))
-  expect tab.texts(css(".album .caption")) == ["Lace, 126 eyelets"]
+  expect tab.texts(css(".gallery .caption")) == ["Lace, 126 eyelets"]
 }
 
 // It was never fed, and it's at its second midnight.
