@@ -18,8 +18,12 @@ pub helper tray<Thing: Copy + Owned, Record: Json + Copy + Owned>(
 ) {
   pub var unfiled = Map<Text, Thing>()
 
+  // The ids of those that haven't been handed to the records yet.
+  var arrivals = List<Text>()
+
   pub fn add(id: Str, thing: Thing) {
     @unfiled[id] = thing
+    @arrivals.push(id)
     file.restart()
   }
 
@@ -31,19 +35,21 @@ pub helper tray<Thing: Copy + Owned, Record: Json + Copy + Owned>(
 
   pub fn restore(saved: Map<Text, Thing>) {
     @unfiled = saved
+    @arrivals = saved.keys()
     file.restart()
   }
 
   task file {
     run while may_file and not @unfiled.is_empty()
 
-    ids = @unfiled.keys()
-    for id, thing in @unfiled {
+    for id in @arrivals {
+      thing = @unfiled.get(id) else continue
       if record_for(id, thing) is some(record) { records.set(id, record) }
     }
 
+    @arrivals.clear()
     await until records.is_saved
-    for id in ids { remove(id) }
+    @unfiled.retain((id, _) => @arrivals.has(id))
     on.filed()
   }
 
