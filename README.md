@@ -118,7 +118,7 @@ The dish is a mesh of about 4,700 *spots*, each about one *unit* from the next, 
 - Otherwise silk leaves the dish only by lifting or washing. Drying and the lamp leave it alone.
 - **Proved:** A pulse does just the same to the rest of the dish, whatever silk is on it. Lifting changes nothing on the dish but silk.
 - *Your lace* is the connected network of silk with the most strands, or of equals the one that reaches the highest row. It's graded as album pages are. Finding it and counting its eyelets are only tested.
-- **Proved:** The network that was found can be lifted if it has 10 eyelets or more, and not otherwise. Each strand ends up either in the piece or on the dish, as wide as it was, and every vein then needs two new midnights.
+- **Proved:** Lifting takes 10 eyelets: a piece can be made if the network that was found has that many or more, and not otherwise. Each strand ends up either in the piece or on the dish, as wide as it was, and every vein then needs two new midnights.
 - Lifting asks for a name, and closing the page cancels that.
 - A dish whose mold is gone says "Only silk and trails are left" while it has any silk, and otherwise "Only trails are left". Its lace can be lifted, but the knife can't trim it until a mold is set down.
 
